@@ -1,0 +1,67 @@
+import ./helpers { ratio }
+
+fn amount(top: Int, bottom: Int, unit: Str) -> Amount { Amount { count: ratio(top, bottom), unit } }
+
+test "headings" {
+  expect parse_line("units") == :heading(:units)
+  expect parse_line("ingredient  veal\tbones ") == :heading(:ingredient("veal bones"))
+  expect parse_line("Recipe Crème brûlée") == :heading(:recipe("Crème brûlée"))
+  expect parse_line(each("recipe", "ingredient # onion")) fails :missing_name
+  expect parse_line(
+    each("recipie soup", "units kg", "salt to taste", "-1 g salt")
+  ) fails :unknown_line
+}
+
+test "comments" {
+  expect parse_line(each("", " \t", "# a note", "  #note")) == :blank
+  expect parse_line("1 kg flour # sifted") == :detail(:takes(amount(1, 1, "kg"), "flour"))
+  expect parse_line("1 kg flour #2") == :detail(:takes(amount(1, 1, "kg"), "flour #2"))
+}
+
+test "prices" {
+  expect parse_line("price 18.50 per 10 kg")
+    == :detail(:price(Price { cost: ratio(37, 2), per: amount(10, 1, "kg") }))
+  expect parse_line("price 0 per l")
+    == :detail(:price(Price { cost: ratio(0), per: amount(1, 1, "l") }))
+  expect parse_line(
+    each("price 3", "price per kg", "price $3 per kg", "price -3 per kg")
+  ) fails :bad_price
+  expect parse_line(each("price 3 per", "price 3 per 10", "price 3 per 10kg")) fails :bad_amount
+  expect parse_line("price 3 per 0 kg") fails :zero_amount
+}
+
+test "yields" {
+  expect parse_line(each("yield 85%", "yield 85 %", "yield 0.85", "yield 17/20"))
+    == :detail(:trim_yield(ratio(17, 20)))
+  expect parse_line("yield 33 1/3%") == :detail(:trim_yield(ratio(1, 3)))
+  expect parse_line("yield 100%") == :detail(:trim_yield(ratio(1)))
+  expect parse_line(
+    each("yield", "yield 0%", "yield 100.1%", "yield 85", "yield 85%%")
+  ) fails :bad_yield
+}
+
+test "what a recipe makes" {
+  expect parse_line("makes 2 1/2 l") == :detail(:makes(amount(5, 2, "l")))
+  expect parse_line("makes 8 portions") == :detail(:makes(amount(8, 1, "portion")))
+  expect parse_line("serves 8") == :detail(:serves(ratio(8)))
+  expect parse_line(each("makes", "makes 8", "makes l", "makes 8 fl oz")) fails :bad_amount
+  expect parse_line(each("serves", "serves 0", "serves 4-6", "serves 4 people")) fails :bad_serves
+}
+
+test "conversions and what a recipe takes" {
+  expect parse_line("1 each = 150 g")
+    == :detail(:conversion(Conversion { left: amount(1, 1, "each"), right: amount(150, 1, "g") }))
+  expect parse_line("1 1/2 cup 00 flour") == :detail(:takes(amount(3, 2, "cup"), "00 flour"))
+  expect parse_line(each("each = 150 g", "1 each =", "1 a = 2 b = 3 c")) fails :bad_amount
+  expect parse_line(each("2 eggs", "2")) fails :bad_use
+  expect parse_line(each("500g plain flour", "1,5 kg flour", "2 400 g tin")) fails :bad_number
+  expect parse_line("0 g salt") fails :zero_amount
+}
+
+test "a control character can't hide a line or reach the terminal" {
+  expect parse_line(each("# note\r1 kg beef", "recipe \u{1b}[2J")) fails :control_character
+}
+
+test "any line is read or refused" (text: Text) {
+  _ = parse_line(text) catch _ { return }
+}

@@ -1,0 +1,28 @@
+fn source(name: Str, text: Str) -> Source { Source { name, text } }
+
+fn places_of_mistakes(sources: [Source]) -> Text {
+  _ = split(sources) catch mistakes {
+    return mistakes.all.map(mistake => mistake.place.label()).join(" ")
+  }
+
+  ""
+}
+
+test "a line belongs to the heading above it, however it's indented" {
+  found = split([source("a", "recipe tea\n  serves 1\n\n1 g leaves\n  units\n")])
+  expect found.map(section => (section.place.line, section.details.size)) == [(1, 2), (5, 0)]
+}
+
+test "a file may have a byte-order mark and CR LF" {
+  expect split([source("a", "\u{feff}units\r\n1 kg = 1000 g\r\n")])
+    == split([source("a", "units\n1 kg = 1000 g")])
+}
+
+test "every bad line is reported" {
+  expect places_of_mistakes([source("a", "recipe tea\nsugar\n1 g tea\n2 lemons"), source("b", "?")])
+    == "a:2 a:4 b:1"
+}
+
+test "a section doesn't go on into the next file" {
+  expect places_of_mistakes([source("a", "recipe tea"), source("b", "1 g leaves")]) == "b:1"
+}

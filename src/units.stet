@@ -3,6 +3,8 @@ import ./fraction { Positive }
 
 pub data Amount { count: Positive, unit: Text }
 
+pub fn Amount.exact_text(self) -> Text { "{@count.exact_text()} {@unit}" }
+
 // Says that two amounts are the same, as in "1 each = 150 g".
 pub data Conversion { left: Amount, right: Amount }
 

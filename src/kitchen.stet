@@ -1,0 +1,157 @@
+// All that the files say, checked for contradictions. Something may still be missing from it.
+import unicode
+import ./fraction
+import ./notation { Detail, Price, Yield, portion }
+import ./sections { Mistake, Mistakes, Place, Section, Source }
+import ./units { Amount, Conversion, Units }
+
+pub data Ingredient { name: Text, place: Place, price: Price?, trim_yield: Yield, units: Units }
+
+// A line of a recipe. Its name is as it was written, and may not be defined anywhere.
+pub data Use { place: Place, amount: Amount, name: Text }
+
+pub data Recipe {
+  name: Text,
+  place: Place,
+  makes: Amount,
+  lines: List<Use>,
+  units: Units,
+  mentions_portions: Bool,
+}
+
+// An index in a Kitchen's ingredients or its recipes.
+pub type Item = ingredient(Size) | recipe(Size)
+
+pub type Kitchen {
+  pub readonly ingredients: List<Ingredient> = [],
+  pub readonly recipes: List<Recipe> = [],
+  items_by_name: Map<Text, Item> = Map(),
+}
+
+pub fn Kitchen.find(self, name: Str) -> Item? { @items_by_name.get(unicode.name_key(name)) }
+
+// The order of the files, and of the sections in them, makes no difference to any cost.
+pub fn read(sources: [Source]) -> Kitchen {
+  all_sections = sections.split(sources)
+  general = general_units(all_sections) catch mistake { fail Mistakes { all: [mistake] } }
+  var kitchen = Kitchen {}, mistakes = List<Mistake>()
+  for section in all_sections {
+    kitchen.add(section, general) catch mistake { mistakes.push(mistake) }
+  }
+
+  if not mistakes.is_empty() { fail Mistakes { all: mistakes } }
+  kitchen
+}
+
+fn Kitchen.add(edit self, section: Section, general: Units) {
+  match section.heading {
+    :units => {}
+    :ingredient(name) => {
+      @check_name_is_free(name, section.place)
+      @ingredients.push(read_ingredient(name, section, general))
+      @items_by_name[unicode.name_key(name)] = :ingredient(@ingredients.size - 1)
+    }
+    :recipe(name) => {
+      @check_name_is_free(name, section.place)
+      @recipes.push(read_recipe(name, section, general))
+      @items_by_name[unicode.name_key(name)] = :recipe(@recipes.size - 1)
+    }
+  }
+}
+
+fn Kitchen.check_name_is_free(self, name: Str, place: Place) {
+  item = @find(name) else return
+  earlier = match item {
+    :ingredient(index) => @ingredients[index].place
+    :recipe(index) => @recipes[index].place
+  }
+
+  fail Mistake { place, message: "{name} is already defined at {earlier.label()}" }
+}
+
+fn general_units(all_sections: [Section]) -> Units {
+  var conversions = List<(Place, Conversion)>()
+  for section in all_sections {
+    if section.heading is not :units { continue }
+    for (place, detail) in section.details {
+      :conversion(conversion) = detail else fail misplaced(place, "units")
+      conversions.push((place, conversion))
+    }
+  }
+
+  extend_units(Units(), conversions)
+}
+
+fn read_ingredient(name: Str, section: Section, general: Units) -> Ingredient {
+  var price: Price? = none, trim_yield: Yield? = none, conversions = List<(Place, Conversion)>()
+  for (place, detail) in section.details {
+    match detail {
+      :price(given) => set_once(edit price, given, place, "price")
+      :trim_yield(given) => set_once(edit trim_yield, given, place, "yield")
+      :conversion(conversion) => conversions.push((place, conversion))
+      :makes(_) | :serves(_) | :takes(_, _) => fail misplaced(place, "an ingredient")
+    }
+  }
+
+  Ingredient {
+    name,
+    place: section.place,
+    price,
+    trim_yield: trim_yield else fraction.whole(1),
+    units: extend_units(general, conversions),
+  }
+}
+
+fn read_recipe(name: Str, section: Section, general: Units) -> Recipe {
+  var makes: Amount? = none, serves: (Place, Amount)? = none
+  var lines = List<Use>(), conversions = List<(Place, Conversion)>()
+  for (place, detail) in section.details {
+    match detail {
+      :makes(amount) => set_once(edit makes, amount, place, "makes")
+      :serves(count) =>
+        set_once(edit serves, (place, Amount { count, unit: portion }), place, "serves")
+      :takes(amount, used) => lines.push(Use { place, amount, name: used })
+      :conversion(conversion) => conversions.push((place, conversion))
+      :price(_) | :trim_yield(_) => fail misplaced(place, "a recipe")
+    }
+  }
+
+  batch = makes else serves.map(((_, portions)) => portions) else fail Mistake {
+    place: section.place,
+    message: "{name} needs a makes line or a serves line",
+  }
+
+  if serves is some((place, portions)) {
+    conversions.push((place, Conversion { left: batch, right: portions }))
+  }
+
+  Recipe {
+    name,
+    place: section.place,
+    makes: batch,
+    lines,
+    units: extend_units(general, conversions),
+    mentions_portions: batch.unit == portion
+      or conversions.any(((_, given)) => given.left.unit == portion or given.right.unit == portion),
+  }
+}
+
+fn set_once<T>(edit slot: T?, take value: T, place: Place, keyword: Str) {
+  if slot is not none {
+    fail Mistake { place, message: "this is a second {keyword} line" }
+  }
+
+  slot = value
+}
+
+fn misplaced(place: Place, heading: Str) -> Mistake {
+  Mistake { place, message: "this line doesn't belong under {heading}" }
+}
+
+fn extend_units(known: Units, conversions: [(Place, Conversion)]) -> Units {
+  known.extended(conversions.map(((_, conversion)) => conversion)) catch contradiction {
+    (place, conversion) = conversions[contradiction.index]
+    implied = "{conversion.left.exact_text()} = {contradiction.implied.exact_text()}"
+    fail Mistake { place, message: "this contradicts other lines, by which {implied}" }
+  }
+}

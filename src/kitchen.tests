@@ -1,0 +1,64 @@
+import ./helpers { ratio }
+
+fn read_text(text: Str) -> Kitchen { read([Source { name: "f", text }]) }
+
+fn mistakes_in(text: Str) -> Text {
+  _ = read_text(text) catch mistakes {
+    return mistakes.all.map(mistake => "{mistake.place.line}: {mistake.message}").join("\n")
+  }
+
+  ""
+}
+
+fn one(unit: Str) -> Amount { Amount { count: ratio(1), unit } }
+
+test "names are found whatever their case, and however an accent was typed" {
+  kitchen = read_text("ingredient Crème\nrecipe Soup\nserves 2")
+  expect kitchen.find("CRE\u{300}ME") == :ingredient(0)
+  expect kitchen.find("soup") == :recipe(0)
+  expect kitchen.find("soups") is none
+}
+
+test "general conversions apply everywhere, and an ingredient's own only to it" {
+  kitchen = read_text("ingredient egg\n1 each = 50 g\ningredient leek\nunits\n1 kg = 1000 g")
+  expect kitchen.ingredients[0].units.ratio(one("kg"), one("each")) == ratio(20)
+  expect kitchen.ingredients[1].units.ratio(one("kg"), one("each")) is none
+  expect kitchen.ingredients[1].units.ratio(one("kg"), one("g")) == ratio(1000)
+}
+
+test "serves says how many portions a batch is" {
+  expect read_text("recipe soup\nserves 8").recipes[0].makes.exact_text() == "8 portion"
+  soup = read_text("recipe soup\nserves 8\nmakes 2 l").recipes[0]
+  expect soup.units.ratio(one(portion), soup.makes) == ratio(1, 8)
+}
+
+test "nothing may be said twice" {
+  expect mistakes_in("ingredient stock\nrecipe Stock\nmakes 1 l")
+    == "2: Stock is already defined at f:1"
+  expect mistakes_in("recipe a\nserves 1\ningredient a") == "3: a is already defined at f:1"
+  expect mistakes_in("ingredient a\nprice 1 per g\nprice 2 per g")
+    == "3: this is a second price line"
+  expect mistakes_in("ingredient a\nyield 1\nyield 1") == "3: this is a second yield line"
+  expect mistakes_in("recipe a\nmakes 1 l\nmakes 2 l\nrecipe b\nserves 1\nserves 2")
+    == "3: this is a second makes line\n6: this is a second serves line"
+}
+
+test "a line under the wrong heading isn't ignored" {
+  expect mistakes_in("units\n1 g salt") == "2: this line doesn't belong under units"
+  expect mistakes_in("ingredient a\n1 g salt") == "2: this line doesn't belong under an ingredient"
+  expect mistakes_in("recipe a\nserves 1\nyield 80%")
+    == "3: this line doesn't belong under a recipe"
+}
+
+test "a recipe has to say how much it makes" {
+  expect mistakes_in("recipe a\n1 g salt") == "1: a needs a makes line or a serves line"
+}
+
+test "conversions that disagree are refused" {
+  expect mistakes_in("units\n1 kg = 1000 g\n1 lb = 454 g\n1 kg = 2.2 lb")
+    == "4: this contradicts other lines, by which 1 kg = 500/227 lb"
+  expect mistakes_in("units\n1 case = 12 each\ningredient egg\n1 case = 180 each")
+    == "4: this contradicts other lines, by which 1 case = 12 each"
+  expect mistakes_in("recipe a\nmakes 2 l\nserves 6\n1 portion = 1/4 l")
+    == "3: this contradicts other lines, by which 2 l = 8 portion"
+}

@@ -1,0 +1,32 @@
+// The reasons why a recipe can't be costed.
+import ./sections { Place }
+
+pub type Cause =
+  | undefined(name: Text)
+  | no_price(name: Text)
+  | no_conversion(name: Text, from: Text, to: Text)
+  | impossible_loop(recipes: List<Text>)
+  | buys_nothing(recipes: List<Text>)
+
+pub data Problem { cause: Cause, places: List<Place> }
+
+// Each cause is listed once, with all the places where it was met.
+pub type Problems { pub readonly all: List<Problem> = [], indexes: Map<Cause, Size> = Map() }
+
+pub fn Problems.new() -> Problems { Problems {} }
+
+// Returns the problem's index in `all`.
+pub fn Problems.note(edit self, cause: Cause, place: Place) -> Size {
+  index = @indexes.get_or_insert(cause, @all.size)
+  if index == @all.size { @all.push(Problem { cause, places: [] }) }
+  @all[index].places.push(place)
+  index
+}
+
+test "a cause that's met twice is one problem" {
+  var problems = Problems()
+  expect problems.note(:no_price("salt"), Place { file: "a", line: 1 }) == 0
+  expect problems.note(:no_price("leek"), Place { file: "a", line: 2 }) == 1
+  expect problems.note(:no_price("salt"), Place { file: "a", line: 3 }) == 0
+  expect problems.all.map(problem => problem.places.size) == [2, 1]
+}

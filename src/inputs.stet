@@ -38,7 +38,7 @@ pub fn of(known: Kitchen, recipe: Recipe, edit found: Problems) -> Inputs {
     match measure(known, line) {
       :packs(ingredient, count) => solver.add(edit inputs.packs, ingredient, count)
       :batches(used, count) => solver.add(edit inputs.batches, used, count)
-      :unknown(cause) => inputs.problems.push(found.note(cause, line.place))
+      :unknown(cause) => inputs.problems.push(found.note(cause, [line.place]))
     }
   }
 

@@ -16,17 +16,17 @@ pub type Problems { pub readonly all: List<Problem> = [], indexes: Map<Cause, Si
 pub fn Problems.new() -> Problems { Problems {} }
 
 // Returns the problem's index in `all`.
-pub fn Problems.note(edit self, cause: Cause, place: Place) -> Size {
+pub fn Problems.note(edit self, cause: Cause, places: [Place]) -> Size {
   index = @indexes.get_or_insert(cause, @all.size)
   if index == @all.size { @all.push(Problem { cause, places: [] }) }
-  @all[index].places.push(place)
+  @all[index].places.extend(places)
   index
 }
 
 test "a cause that's met twice is one problem" {
   var problems = Problems()
-  expect problems.note(:no_price("salt"), Place { file: "a", line: 1 }) == 0
-  expect problems.note(:no_price("leek"), Place { file: "a", line: 2 }) == 1
-  expect problems.note(:no_price("salt"), Place { file: "a", line: 3 }) == 0
+  expect problems.note(:no_price("salt"), [Place { file: "a", line: 1 }]) == 0
+  expect problems.note(:no_price("leek"), [Place { file: "a", line: 2 }]) == 1
+  expect problems.note(:no_price("salt"), [Place { file: "a", line: 3 }]) == 0
   expect problems.all.map(problem => problem.places.size) == [2, 1]
 }

@@ -1,0 +1,101 @@
+// Follows recipes through the recipes that they use, down to what has to be bought.
+import graph
+import ./inputs { Inputs }
+import ./kitchen { Kitchen }
+import ./problems { Cause, Problems }
+import ./solver { Equation, Quantities }
+
+// The packs of each ingredient that one batch needs, or the indexes of the problems in the way.
+pub type Batch = needs(Quantities) | blocked(Set<Int>)
+
+// Returns a Batch for each of the kitchen's recipes.
+pub fn for_each_recipe(known: Kitchen, edit found: Problems) -> List<Batch> {
+  direct = known.recipes.map(recipe => inputs.of(known, recipe, edit found))
+
+  // A group is a loop of recipes that all use each other, or else one recipe. Each group comes
+  // after those that it uses.
+  groups = graph.Graph
+    .of(direct, (edges, recipe) => edges.add_all(recipe.recipes_used))
+    .strongly_connected_components()
+    .to_lists()
+
+  var finished = Map<Int, Batch>()
+  for group in groups {
+    for at, batch in solve_group(known, group, direct, finished, edit found) {
+      finished[group[at]] = batch
+    }
+  }
+
+  List.filled_by(direct.size, recipe => {
+    finished.swap_remove(recipe) else panic("every recipe is in a group")
+  })
+}
+
+// Returns a Batch for each member. They all depend on each other, so what blocks one blocks all.
+fn solve_group(
+  known: Kitchen,
+  group: [Int],
+  direct: [Inputs],
+  finished: Map<Int, Batch>,
+  edit found: Problems,
+) -> List<Batch> {
+  var blockers = blockers_of(group, direct, finished)
+
+  // A blocked loop is solved too. What's missing could only add to what it consumes, so if it's
+  // impossible already, the chef hears of both at once.
+  match solver.solve(equations_of(group, direct, finished)) {
+    none => blockers.add(note_group(known, group, names => :impossible_loop(names), edit found))
+    some(solution) if blockers.is_empty() => {
+      if not solution.any(packs => packs.is_empty()) { return solution.map(packs => :needs(packs)) }
+      blockers.add(note_group(known, group, names => :buys_nothing(names), edit found))
+    }
+    some(_) => {}
+  }
+
+  List.filled(group.size, :blocked(blockers))
+}
+
+// Returns the members' own problems, and those of the finished recipes that they use.
+fn blockers_of(group: [Int], direct: [Inputs], finished: Map<Int, Batch>) -> Set<Int> {
+  var blockers = Set<Int>()
+  for member in group {
+    blockers.extend(direct[member].problems)
+    for used in direct[member].recipes_used {
+      if finished.get(used) is some(:blocked(inherited)) { blockers.add_all(inherited) }
+    }
+  }
+
+  blockers
+}
+
+// The group's members are the unknowns. Any other recipe is replaced by what's bought for it.
+fn equations_of(group: [Int], direct: [Inputs], finished: Map<Int, Batch>) -> List<Equation> {
+  positions = Map.of_pairs(List.filled_by(group.size, at => (group[at], at)))
+  group.map(member => {
+    var equation = Equation { batches: Map(), purchases: direct[member].packs }
+    for used, batches in direct[member].batches {
+      match finished.get(used) {
+        some(:needs(packs)) => solver.add_scaled(edit equation.purchases, packs, batches)
+        some(:blocked(_)) => {}  // This blocks the group too, so its purchases won't be used.
+        none => {
+          position = positions.get(used) else panic("only the group's own members are unfinished")
+          equation.batches[position] = batches
+        }
+      }
+    }
+
+    equation
+  })
+}
+
+// Notes a problem of the whole group, at each member's heading, and returns its index.
+fn note_group(
+  known: Kitchen,
+  group: [Int],
+  cause_for: fn(List<Text>) -> Cause,
+  edit found: Problems,
+) -> Int {
+  members = group.sorted()
+  cause = cause_for(members.map(member => known.recipes[member].name))
+  found.note(cause, members.map(member => known.recipes[member].place))
+}

@@ -1,0 +1,60 @@
+import ./helpers { ratio }
+import ./sections { Source }
+
+const pantry = """
+  units
+    1 kg = 1000 g
+  ingredient beef
+    price 60 per 2 kg
+    yield 75%
+  ingredient water
+    price 0 per l
+  ingredient air
+    price 0 per l
+  """
+
+fn costing_of(recipes: Str) -> Costing {
+  of(kitchen.read([Source { name: "f", text: "{pantry}\n{recipes}" }]))
+}
+
+fn first_breakdown(recipes: Str) -> Breakdown {
+  :costed(found) = costing_of(recipes).recipes[0].outcome else panic("expected a cost")
+  found
+}
+
+test "a portion's cost is the same however its size is given" {
+  size =
+    each("serves 4", "makes 4 portions", "makes 1 kg\nserves 4", "makes 1 kg\n1 portion = 250 g")
+  beef = Purchase {
+    ingredient: "beef",
+    bought: Amount { count: ratio(1, 3), unit: "kg" },
+    cost: ratio(10),
+  }
+
+  expect first_breakdown("recipe roast\n{size}\n1000 g beef")
+    == Breakdown { basis: :one_portion, purchases: [beef], total: ratio(10) }
+}
+
+test "a recipe without portions is costed by the batch" {
+  found = first_breakdown("recipe stock\nmakes 5 l\n3 kg beef")
+  expect found.basis == :batch(Amount { count: ratio(5), unit: "l" }) and found.total == ratio(120)
+}
+
+test "the dearest purchase comes first, then by name, and free ones are listed too" {
+  found = first_breakdown("recipe broth\nserves 1\n1 l water\n1 g beef\n1 l air")
+  expect found.purchases.map(purchase => purchase.ingredient) == ["beef", "air", "water"]
+}
+
+test "a portion that can't be converted stops only that recipe" {
+  found = costing_of(
+    "recipe sauce\nmakes 1 l\n1 portion = 50 g\n3 kg beef\nrecipe dish\nserves 1\n1/2 l sauce"
+  )
+  expect found.problems.map(problem => problem.cause) == [:no_conversion("sauce", "portion", "l")]
+  expect found.recipes[0].outcome == :refused([0])
+  expect found.recipes[1].outcome is :costed(dish) and dish.total == ratio(60)
+}
+
+test "a portion that can't be converted is reported beside other problems" {
+  expect costing_of("recipe sauce\nmakes 1 l\n1 portion = 50 g\n1 g salt").recipes[0].outcome
+    == :refused([0, 1])
+}

@@ -31,6 +31,13 @@ pub fn for_each_recipe(known: Kitchen, edit found: Problems) -> List<Batch> {
   })
 }
 
+// Whether a recipe has no problem of its own, and none from a finished recipe that it uses.
+spec fn is_clear(recipe: Inputs, finished: Map<Int, Batch>) -> Bool {
+  recipe.problems.is_empty() and every used in recipe.recipes_used {
+    if finished.get(used) is some(:blocked(inherited)) { inherited.is_empty() }
+  }
+}
+
 // Returns a Batch for each member. They all depend on each other, so what blocks one blocks all.
 fn solve_group(
   known: Kitchen,
@@ -39,6 +46,21 @@ fn solve_group(
   finished: Map<Int, Batch>,
   edit found: Problems,
 ) -> List<Batch> {
+  // No member gets a shopping list unless every member is clear.
+  claim if any batch in result { batch is :needs(_) } {
+    every member in group {
+      direct.get(member) is some(recipe) and is_clear(recipe, finished)
+    }
+  }
+
+  // A refusal always has a reason, and nothing is made from nothing.
+  claim every batch in result {
+    match batch {
+      :blocked(reasons) => not reasons.is_empty()
+      :needs(packs) => not packs.is_empty()
+    }
+  }
+
   var blockers = blockers_of(group, direct, finished)
 
   // A blocked loop is solved too. What's missing could only add to what it consumes, so if it's
@@ -57,10 +79,29 @@ fn solve_group(
 
 // Returns the members' own problems, and those of the finished recipes that they use.
 fn blockers_of(group: [Int], direct: [Inputs], finished: Map<Int, Batch>) -> Set<Int> {
+  claim if result.is_empty() {
+    every member in group {
+      direct.get(member) is some(recipe) and is_clear(recipe, finished)
+    }
+  }
+
   var blockers = Set<Int>()
-  for member in group {
+  for at, member in group {
+    invariant if blockers.is_empty() {
+      every done in group[..at] {
+        direct.get(done) is some(recipe) and is_clear(recipe, finished)
+      }
+    }
+
     blockers.extend(direct[member].problems)
-    for used in direct[member].recipes_used {
+    spec was_empty = blockers.is_empty()
+    for step, used in direct[member].recipes_used {
+      invariant if blockers.is_empty() {
+        was_empty and every done in direct[member].recipes_used[..step] {
+          if finished.get(done) is some(:blocked(reasons)) { reasons.is_empty() }
+        }
+      }
+
       if finished.get(used) is some(:blocked(inherited)) { blockers.add_all(inherited) }
     }
   }

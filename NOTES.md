@@ -21,3 +21,27 @@
    other loop is called impossible.
 6. A problem in one recipe never changes or hides the cost of a dish that doesn't use it.
 7. A portion's exact cost is the sum of the exact costs in its breakdown.
+
+## Other rules
+- An impossible loop is named by all the recipes that use each other, even if fewer would be
+  impossible by themselves. Prices play no part in it, so a loop of free ingredients can be impossible.
+- A loop with a missing conversion is called impossible only if its other lines already make it so.
+- A recipe that no purchased ingredient goes into, such as an empty one, gets no cost, and nor does
+  what uses it.
+- A price may be 0, as for tap water. An amount may not, and a yield is above 0% and at most 100%.
+- A yield can be written as `85%`, `0.85` or `17/20`. Only ingredients have one: a recipe's losses are
+  already in what it makes.
+- An ingredient without a price is only reported if a recipe uses it.
+- A name is defined once, as an ingredient or as a recipe. A second definition, or a second price,
+  yield, makes or serves line, is a mistake and never an override.
+- Conversions chain, work both ways, and have to agree exactly. An ingredient's or a recipe's own
+  can't override a general one.
+- `portions` is the same unit as `portion`. No other plural is guessed.
+- If a recipe's portion can't be converted to what it makes, that recipe gets no cost, but those that
+  use it by another unit still do.
+- A line that begins with `#` is a comment. Later in a line, `#` needs a space on both sides, so
+  `flour #2` is a name. Indentation means nothing, and control characters other than tabs are refused.
+- Files with no recipe at all give exit code 2.
+- Recipes are reported in the files' order, and purchases from the dearest down, in the unit of their
+  price. Totals have 2 decimal places, and the breakdown has 4. A figure that would round to zero
+  but isn't zero is shown as `<0.01` or `<0.0001`.

@@ -84,7 +84,7 @@ NOTES.md has the finer points.
 **Only tested**
 - Which loops are impossible, a portion's cost and its breakdown, that unaffected dishes keep their
   costs, the notation and the report. The solver is compared with Cramer's rule, and the whole
-  program with an independent model on 400 random kitchens (test/reference.py).
+  program with an independent model on 1,500 random kitchens (test/reference.py).
 
 5,000 nested recipes take under a second, and so does a loop of 40 stocks that all use each other.
 Exact fractions grow long in larger tangles: 100 such stocks take about 20 seconds.

@@ -8,13 +8,18 @@ import os
 import random
 import re
 import subprocess
-from collections import Counter
+from collections import Counter, namedtuple
 from fractions import Fraction as F
 
-KITCHENS = 400
+KITCHENS = 1500
 GRAMS = {"g": F(1), "kg": F(1000), "lb": F("453.59237")}
 MILLILITRES = {"ml": F(1), "l": F(1000), "ladle": F(200)}
 UNITS = "units\n1 kg = 1000 g\n1 lb = 0.45359237 kg\n5 ladle = 1 l\n1000 ml = 1 l"
+
+# The lines that can give a recipe its size. "portion" stands for one such as `1 portion = 250 g`.
+WAYS = ["makes", "serves", "makes, serves", "makes, portion", "serves, portion"]
+
+Line = namedtuple("Line", "item unit share")
 
 
 class Item:
@@ -24,7 +29,7 @@ class Item:
         self.name = name
         self.text = [f"{'recipe' if is_recipe else 'ingredient'} {name}"]
         self.sizes = dict(GRAMS)
-        if rng.random() < 0.9:
+        if rng.random() < (0.6 if is_recipe else 0.9):
             density = F(rng.randint(5, 15), 10)
             self.sizes.update({unit: ml * density for unit, ml in MILLILITRES.items()})
             self.sizes["each"] = F(rng.randint(20, 300))
@@ -32,6 +37,51 @@ class Item:
         self.unit = rng.choice(list(self.sizes))
         self.count = rng.choice([1, 2, 5]) * 1000 / self.sizes[self.unit]
         self.size = self.count * self.sizes[self.unit]
+
+
+UNDEFINED = Item(random.Random(0), "mystery", False)
+
+
+def give_size(rng, recipe):
+    """Says what a recipe makes, and what a portion is, in one of the ways that a chef can."""
+    recipe.way = rng.choice(WAYS)
+    recipe.portions = None if recipe.way == "makes" else F(rng.randint(2, 24), 2)
+    recipe.has_unknown_portion = False
+    if "makes" in recipe.way:
+        recipe.text.append(f"makes {recipe.count} {recipe.unit}")
+    else:
+        recipe.count, recipe.unit = recipe.portions, "portion"
+    if "serves" in recipe.way:
+        spellings = ["serves {}"] + ["makes {} portions"] * ("makes" not in recipe.way)
+        recipe.text.append(rng.choice(spellings).format(recipe.portions))
+
+    if "portion" in recipe.way:
+        unit = rng.choice([*GRAMS, *MILLILITRES])
+        sides = ["1 portion", f"{recipe.size / recipe.portions / recipe.sizes.get(unit, 1)} {unit}"]
+        recipe.text.append(" = ".join(rng.sample(sides, 2)))
+        if unit not in recipe.sizes and recipe.way == "makes, portion":
+            recipe.has_unknown_portion = True
+            return
+        if unit not in recipe.sizes:
+            # With no density, this links the portion to the volumes, and to nothing else.
+            recipe.sizes = {each: ml / MILLILITRES[unit] for each, ml in MILLILITRES.items()}
+    elif recipe.way == "serves":
+        recipe.sizes = {}
+    if recipe.portions:
+        recipe.sizes["portion"] = recipe.size / recipe.portions
+
+
+def add_line(rng, recipe, item):
+    """A line's share is of the item's pack or batch, or None if its unit doesn't convert."""
+    any_unit = [*GRAMS, *MILLILITRES, "each", "portion"]
+    unit = rng.choice(any_unit if rng.random() < 0.2 else [*item.sizes])
+    if "portion" in item.sizes and rng.random() < 0.3:
+        unit = "portion"
+    share = rng.choice([F(1, 10), F(1, 7), F(1, 3), F(1, 2), F(1, 2), F(1), F(2)])
+    count = share * item.size / item.sizes.get(unit, 1)
+    spelled = rng.choice(["portion", "portions"]) if unit == "portion" else unit
+    recipe.text.append(f"{count} {spelled} {item.name}")
+    recipe.lines.append(Line(item, unit, share if unit in item.sizes else None))
 
 
 def random_kitchen(rng):
@@ -45,30 +95,25 @@ def random_kitchen(rng):
 
     recipes = [Item(rng, f"dish {n}", True) for n in range(rng.randint(1, 7))]
     for recipe in recipes:
-        recipe.portions = rng.choice([None, rng.randint(1, 12)])
-        recipe.text.append(f"makes {recipe.count} {recipe.unit}")
-        if recipe.portions:
-            recipe.text.append(f"serves {recipe.portions}")
-        # Each line is an item and the share of its pack or batch, or None if that's unknown.
+        give_size(rng, recipe)
+    for recipe in recipes:
         recipe.lines = []
-        bought = rng.choices(ingredients, k=rng.randint(1, 2))
-        for item in bought + rng.choices(recipes, k=rng.randint(0, 2)):
-            unit = rng.choice([*GRAMS, *MILLILITRES, "each"] if rng.random() < 0.3 else [*GRAMS])
-            share = rng.choice([F(1, 10), F(1, 7), F(1, 3), F(1, 2), F(1, 2), F(1), F(2)])
-            recipe.text.append(f"{share * item.size / item.sizes.get(unit, 1)} {unit} {item.name}")
-            recipe.lines.append((item, share if unit in item.sizes else None))
+        items = rng.choices(ingredients, k=rng.randint(1, 2) if rng.random() < 0.9 else 0)
+        items += rng.choices(recipes, k=rng.randint(0, 2)) + [UNDEFINED] * (rng.random() < 0.02)
+        for item in rng.sample(items, len(items)):
+            add_line(rng, recipe, item)
     return ingredients, recipes
 
 
 def reached_from(recipe, recipes):
     reached = {recipe}
     for _ in recipes:
-        reached |= {item for user in reached for item, _ in user.lines if item in recipes}
+        reached |= {line.item for user in reached for line in user.lines if line.item in recipes}
     return [each for each in recipes if each in reached]
 
 
 def share_used(user, used):
-    return sum((share or 0 for item, share in user.lines if item is used), F(0))
+    return sum((line.share or 0 for line in user.lines if line.item is used), F(0))
 
 
 def batches_made(recipes):
@@ -90,17 +135,24 @@ def batches_made(recipes):
     return inverse if all(x >= 0 for row in inverse for x in row) else None
 
 
-def expected_problems(below, recipes):
+def expected_problems(dish, below, recipes):
     problems = set()
+    if dish.has_unknown_portion:
+        problems.add((f"no conversion from portion to {dish.unit} for", dish.name))
     for recipe in below:
-        for item, share in recipe.lines:
-            if item not in recipes and item.price is None:
-                problems.add(("no price", item.name))
+        for item, unit, share in recipe.lines:
+            if item is UNDEFINED:
+                problems.add(("no price or recipe for", item.name))
+            elif item not in recipes and item.price is None:
+                problems.add(("no price for", item.name))
             elif share is None:
-                problems.add(("no conversion", item.name))
+                problems.add((f"no conversion from {unit} to {item.unit} for", item.name))
         loop = [r for r in reached_from(recipe, recipes) if recipe in reached_from(r, recipes)]
+        names = [member.name for member in loop]
         if batches_made(loop) is None:
-            problems.add(("impossible loop", *(member.name for member in loop)))
+            problems.add(("impossible loop, which consumes as much as it makes, or more:", *names))
+        elif all(line.item in loop and line.share for member in loop for line in member.lines):
+            problems.add(("no purchased ingredient goes into", *names))
     return problems
 
 
@@ -131,7 +183,7 @@ def run(rng, items):
     report, _, listed = done.stdout.partition("\nProblems\n")
     problems = {}
     for line in listed.splitlines():
-        number, kind = re.match(r"  (\d+)\. (\w+ \w+)", line).groups()
+        number, kind = re.match(r'  (\d+)\. (.*?) "', line).groups()
         problems[number] = (kind, *sorted(re.findall(r'"(.*?)"', line)))
     paragraphs = {text.split(":")[0]: text.splitlines() for text in report.split("\n\n")}
     return done.returncode, paragraphs, problems
@@ -145,10 +197,11 @@ def compare(rng, seen):
     for recipe in recipes:
         heading, *rows = paragraphs[recipe.name]
         below = reached_from(recipe, recipes)
-        if wanted := expected_problems(below, recipes):
+        if wanted := expected_problems(recipe, below, recipes):
             numbers = re.fullmatch(r".*: NO COST, see problems? (.*)", heading)[1].split(", ")
             assert {problems[number] for number in numbers} == wanted and not rows, heading
-            seen.update(problem[0] for problem in wanted)
+            seen.update(re.sub(" from .*|,.*", "", problem[0]) for problem in wanted)
+            seen["unknown portion"] += recipe.has_unknown_portion
             continue
 
         purchases = expected_purchases(recipe, below, ingredients)
@@ -160,6 +213,9 @@ def compare(rng, seen):
         ], heading
         is_mutual = any(recipe in reached_from(r, recipes) for r in below if r is not recipe)
         seen["solved together" if is_mutual else "costed"] += 1
+        seen[recipe.way] += 1
+        seen["used by the portion"] += any(line.unit == "portion" for line in recipe.lines)
+        seen["uses an unknown portion"] += any(r.has_unknown_portion for r in below)
 
 
 seen = Counter()
@@ -171,4 +227,4 @@ for seed in range(KITCHENS):
         raise
 
 print(dict(seen))
-assert len(seen) == 5 and min(seen.values()) >= 50, "the kitchens should reach every outcome"
+assert len(seen) == 15 and min(seen.values()) >= 50, "the kitchens should reach every outcome"

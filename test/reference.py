@@ -3,12 +3,14 @@
 
 The model shares no method with the program. It knows each unit's true size, finds loops by
 reachability, judges them by the signs of an inverse matrix, and solves a whole dish at once.
+Each kitchen is run twice, for the exact report and for the rounded one.
 """
 import os
 import random
 import re
 import subprocess
 from collections import Counter, namedtuple
+from decimal import ROUND_HALF_UP, Decimal, getcontext
 from fractions import Fraction as F
 
 KITCHENS = 1500
@@ -87,7 +89,8 @@ def add_line(rng, recipe, item):
 def random_kitchen(rng):
     ingredients = [Item(rng, f"food {n}", False) for n in range(4)]
     for item in ingredients:
-        item.price = F(rng.randint(0, 5000), 100) if rng.random() < 0.95 else None
+        scale = rng.choice([100, 100, 10_000, 10_000_000])
+        item.price = F(rng.randint(0, 5000), scale) if rng.random() < 0.95 else None
         item.usable = F(rng.choice([100, rng.randint(1, 100)]), 100)
         item.text.append(f"yield {item.usable * 100}%")
         if item.price is not None:
@@ -167,17 +170,38 @@ def expected_purchases(recipe, below, ingredients):
     return purchases
 
 
-def run(rng, items):
-    """Returns the exit code, each recipe's lines of the report, and the numbered problems."""
-    sections = [UNITS] + ["\n".join(item.text) for item in items]
-    files = [[], []]
-    for section in rng.sample(sections, len(sections)):
-        rng.choice(files).append(section)
-    for name, contents in zip("ab", files):
-        with open(name, "w") as file:
-            file.write("\n".join(contents))
+def rounded(value, places):
+    """Rounds half up, by the decimal module and not by dividing whole numbers."""
+    step = Decimal(10) ** -places
+    shown = (Decimal(value.numerator) / value.denominator).quantize(step, ROUND_HALF_UP)
+    return f"<{step}" if value and not shown else str(shown)
 
-    command = [os.environ["PROGRAM"], "--exact", "a", "b"]
+
+def expected_paragraph(recipe, purchases, is_exact):
+    """Returns a costed recipe's heading, and the cells of its rows, from the dearest down."""
+    money = (lambda value, _: str(value)) if is_exact else rounded
+    quantity = str if is_exact else lambda value: rounded(value, 4).rstrip("0").rstrip(".")
+    total = sum(cost for _, _, cost in purchases.values())
+    basis = "portion" if recipe.portions else f"batch of {quantity(recipe.count)} {recipe.unit}"
+    in_order = sorted(purchases.items(), key=lambda entry: (-entry[1][2], entry[0]))
+    rows = [[name, quantity(count), unit, money(cost, 4)] for name, (count, unit, cost) in in_order]
+    return f"{recipe.name}: {money(total, 2)} per {basis}", rows
+
+
+def write_files(rng, items):
+    """Shuffles the sections into two files, and returns the items in their new order."""
+    sections = [(None, UNITS)] + [(item, "\n".join(item.text)) for item in items]
+    rng.shuffle(sections)
+    cut = rng.randint(0, len(sections))
+    for name, part in [("a", sections[:cut]), ("b", sections[cut:])]:
+        with open(name, "w") as file:
+            file.write("\n".join(text for _, text in part))
+    return [item for item, _ in sections]
+
+
+def run(is_exact):
+    """Returns the exit code, each recipe's lines of the report, and the numbered problems."""
+    command = [os.environ["PROGRAM"], *["--exact"] * is_exact, "a", "b"]
     done = subprocess.run(command, capture_output=True, text=True)
     assert done.returncode in (0, 1), done.stderr
     report, _, listed = done.stdout.partition("\nProblems\n")
@@ -185,39 +209,51 @@ def run(rng, items):
     for line in listed.splitlines():
         number, kind = re.match(r'  (\d+)\. (.*?) "', line).groups()
         problems[number] = (kind, *sorted(re.findall(r'"(.*?)"', line)))
-    paragraphs = {text.split(":")[0]: text.splitlines() for text in report.split("\n\n")}
-    return done.returncode, paragraphs, problems
+    return done.returncode, [text.splitlines() for text in report.split("\n\n")], problems
 
 
 def compare(rng, seen):
     ingredients, recipes = random_kitchen(rng)
-    exit_code, paragraphs, problems = run(rng, ingredients + recipes)
-    assert len(paragraphs) == len(recipes)
-    assert exit_code == (1 if problems else 0)
-    for recipe in recipes:
-        heading, *rows = paragraphs[recipe.name]
+    in_files = [item for item in write_files(rng, ingredients + recipes) if item in recipes]
+    reports = {is_exact: run(is_exact) for is_exact in (True, False)}
+    all_wanted = set()
+    for position, recipe in enumerate(in_files):
         below = reached_from(recipe, recipes)
-        if wanted := expected_problems(recipe, below, recipes):
-            numbers = re.fullmatch(r".*: NO COST, see problems? (.*)", heading)[1].split(", ")
-            assert {problems[number] for number in numbers} == wanted and not rows, heading
-            seen.update(re.sub(" from .*|,.*", "", problem[0]) for problem in wanted)
-            seen["unknown portion"] += recipe.has_unknown_portion
-            continue
+        wanted = expected_problems(recipe, below, recipes)
+        all_wanted |= wanted
+        purchases = None if wanted else expected_purchases(recipe, below, ingredients)
+        count_outcome(seen, recipe, below, wanted, purchases)
+        for is_exact, (_, paragraphs, problems) in reports.items():
+            heading, *rows = paragraphs[position]
+            if wanted:
+                numbers = re.fullmatch(f"{recipe.name}: NO COST, see problems? (.*)", heading)[1]
+                assert {problems[n] for n in numbers.split(", ")} == wanted and not rows, heading
+            else:
+                cells = [re.split(r"  +", row.strip()) for row in rows]
+                assert (heading, cells) == expected_paragraph(recipe, purchases, is_exact), heading
 
-        purchases = expected_purchases(recipe, below, ingredients)
-        total = sum(cost for _, _, cost in purchases.values())
-        basis = "portion" if recipe.portions else f"batch of {recipe.count} {recipe.unit}"
-        assert heading == f"{recipe.name}: {total} per {basis}", heading
-        assert sorted(re.split(r"  +", row.strip()) for row in rows) == [
-            [name, *map(str, cells)] for name, cells in sorted(purchases.items())
-        ], heading
-        is_mutual = any(recipe in reached_from(r, recipes) for r in below if r is not recipe)
-        seen["solved together" if is_mutual else "costed"] += 1
-        seen[recipe.way] += 1
-        seen["used by the portion"] += any(line.unit == "portion" for line in recipe.lines)
-        seen["uses an unknown portion"] += any(r.has_unknown_portion for r in below)
+    for exit_code, paragraphs, problems in reports.values():
+        assert exit_code == (1 if all_wanted else 0) and len(paragraphs) == len(recipes)
+        assert sorted(problems.values()) == sorted(all_wanted)
 
 
+def count_outcome(seen, recipe, below, problems, purchases):
+    if problems:
+        seen.update(re.sub(" from .*|,.*", "", problem[0]) for problem in problems)
+        seen["unknown portion"] += recipe.has_unknown_portion
+        return
+
+    is_mutual = any(recipe in reached_from(r, below) for r in below if r is not recipe)
+    seen["solved together" if is_mutual else "costed"] += 1
+    seen[recipe.way] += 1
+    seen["used by the portion"] += any(line.unit == "portion" for line in recipe.lines)
+    seen["uses an unknown portion"] += any(r.has_unknown_portion for r in below)
+    costs = [cost for _, _, cost in purchases.values()]
+    seen["rounded from a tie"] += any(cost * 10_000 % 1 == F(1, 2) for cost in costs)
+    seen["too small to show"] += any(0 < cost < F(1, 20_000) for cost in costs)
+
+
+getcontext().prec = 200
 seen = Counter()
 for seed in range(KITCHENS):
     try:
@@ -227,4 +263,4 @@ for seed in range(KITCHENS):
         raise
 
 print(dict(seen))
-assert len(seen) == 15 and min(seen.values()) >= 50, "the kitchens should reach every outcome"
+assert len(seen) == 17 and min(seen.values()) >= 50, "the kitchens should reach every outcome"

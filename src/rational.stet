@@ -1,0 +1,289 @@
+// The rational numbers from zero up, for claims about what a Fraction is worth. None of this runs.
+//
+// A number has just one form, so `==` compares values. The operations are opaque, and proofs use
+// the laws at the end of this file in place of multiplying out.
+
+pub spec type Rational { pub readonly top: Int, pub readonly bottom: Int }
+  claim @top >= 0, @bottom > 0, smaller_bottom(@top, @bottom, @bottom - 1) is none
+
+// Returns a denominator, from 1 to `most`, that top / bottom can be written with.
+spec fn smaller_bottom(top: Int, bottom: Int, most: Int) -> Int? {
+  opaque
+
+  require bottom > 0
+  claim if result is some(found) { 0 < found <= most and top * found % bottom == 0 }
+
+  if most <= 0 { return none }
+  if top * most % bottom == 0 { most } else { smaller_bottom(top, bottom, most - 1) }
+}
+
+// Whether this number is top / bottom.
+pub spec fn Rational.is_ratio(self, top: Int, bottom: Int) -> Bool {
+  bottom > 0 and @top * bottom == top * @bottom
+}
+
+pub spec fn of(top: Int, bottom: Int) -> Rational {
+  opaque
+
+  require top >= 0, bottom > 0
+  decreases bottom
+  claim result.is_ratio(top, bottom)
+
+  smaller = smaller_bottom(top, bottom, bottom - 1) else return Rational { top, bottom }
+  scaled = top * smaller / bottom
+  prove scaled * bottom == top * smaller
+  found = of(scaled, smaller)
+  cross(found.top, found.bottom, scaled, smaller, top, bottom)
+  found
+}
+
+pub spec fn zero() -> Rational { of(0, 1) }
+pub spec fn one() -> Rational { of(1, 1) }
+
+pub spec fn Rational.plus(self, other: Rational) -> Rational {
+  opaque
+  of(@top * other.bottom + other.top * @bottom, @bottom * other.bottom)
+}
+
+pub spec fn Rational.times(self, other: Rational) -> Rational {
+  opaque
+  of(@top * other.top, @bottom * other.bottom)
+}
+
+// Dividing by zero gives zero.
+pub spec fn Rational.over(self, divisor: Rational) -> Rational {
+  opaque
+  if divisor.top == 0 { zero() } else { of(@top * divisor.bottom, @bottom * divisor.top) }
+}
+
+pub spec fn Rational.is_less_than(self, other: Rational) -> Bool {
+  opaque
+  @top * other.bottom < other.top * @bottom
+}
+
+// ## From whole numbers to rational ones
+
+// If a / b is c / d, and that's e / f, then so is a / b.
+proof fn cross(a: Int, b: Int, c: Int, d: Int, e: Int, f: Int) {
+  require d > 0, a * d == c * b, c * f == e * d
+  claim a * f == e * b
+
+  multiply_both_sides(a * d, c * b, f)
+  multiply_both_sides(c * f, e * d, b)
+  prove (a * f - e * b) * d == 0
+}
+
+// Two numbers are the same just if their ratios are.
+pub proof fn same_ratio(x: Rational, a: Int, b: Int, y: Rational, c: Int, d: Int) {
+  require x.is_ratio(a, b), y.is_ratio(c, d)
+  claim (x == y) == (a * d == c * b)
+
+  if x == y { cross(a, b, x.top, x.bottom, c, d) }
+  if a * d == c * b {
+    cross(x.top, x.bottom, a, b, c, d)
+    cross(x.top, x.bottom, c, d, y.top, y.bottom)
+    no_smaller(x, y)
+    no_smaller(y, x)
+  }
+}
+
+proof fn no_smaller(x: Rational, y: Rational) {
+  require x.top * y.bottom == y.top * x.bottom
+  claim x.bottom <= y.bottom
+
+  if y.bottom < x.bottom { is_found(x.top, x.bottom, y.top, y.bottom, x.bottom - 1) }
+}
+
+proof fn is_found(a: Int, b: Int, c: Int, d: Int, most: Int) {
+  require b > 0, 0 < d <= most, a * d == c * b
+  decreases most
+  claim smaller_bottom(a, b, most) is not none
+
+  unfold smaller_bottom(a, b, most)
+  if d < most { is_found(a, b, c, d, most - 1) }
+}
+
+pub proof fn sum_of_ratios(x: Rational, a: Int, b: Int, y: Rational, c: Int, d: Int) {
+  require x.is_ratio(a, b), y.is_ratio(c, d)
+  claim x.plus(y).is_ratio(a * d + c * b, b * d)
+
+  unfold x.plus(y)
+  multiply_both_sides(x.top * b, a * x.bottom, y.bottom * d)
+  multiply_both_sides(y.top * d, c * y.bottom, x.bottom * b)
+  top = x.top * y.bottom + y.top * x.bottom
+  cross(x.plus(y).top, x.plus(y).bottom, top, x.bottom * y.bottom, a * d + c * b, b * d)
+}
+
+pub proof fn product_of_ratios(x: Rational, a: Int, b: Int, y: Rational, c: Int, d: Int) {
+  require x.is_ratio(a, b), y.is_ratio(c, d)
+  claim x.times(y).is_ratio(a * c, b * d)
+
+  unfold x.times(y)
+  multiply_both_sides(x.top * b, a * x.bottom, y.top * d)
+  multiply_both_sides(y.top * d, c * y.bottom, a * x.bottom)
+  cross(x.times(y).top, x.times(y).bottom, x.top * y.top, x.bottom * y.bottom, a * c, b * d)
+}
+
+pub proof fn order_of_ratios(x: Rational, a: Int, b: Int, y: Rational, c: Int, d: Int) {
+  require x.is_ratio(a, b), y.is_ratio(c, d)
+  claim x.is_less_than(y) == (a * d < c * b)
+
+  unfold x.is_less_than(y)
+  multiply_both_sides(x.top * b, a * x.bottom, y.bottom * d)
+  multiply_both_sides(y.top * d, c * y.bottom, x.bottom * b)
+  same_sign(y.top * x.bottom - x.top * y.bottom, b * d, c * b - a * d, x.bottom * y.bottom)
+}
+
+proof fn same_sign(a: Int, b: Int, c: Int, d: Int) {
+  require b > 0, d > 0, a * b == c * d
+  claim (a > 0) == (c > 0)
+}
+
+// ## Laws
+
+pub proof fn plus_commutes(x: Rational, y: Rational) {
+  claim x.plus(y) == y.plus(x)
+
+  unfold x.plus(y)
+  unfold y.plus(x)
+}
+
+pub proof fn times_commutes(x: Rational, y: Rational) {
+  claim x.times(y) == y.times(x)
+
+  unfold x.times(y)
+  unfold y.times(x)
+}
+
+pub proof fn plus_regroups(x: Rational, y: Rational, z: Rational) {
+  claim x.plus(y).plus(z) == x.plus(y.plus(z))
+
+  (a, b, c, d, e, f) = (x.top, x.bottom, y.top, y.bottom, z.top, z.bottom)
+  sum_of_ratios(x, a, b, y, c, d)
+  sum_of_ratios(y, c, d, z, e, f)
+  sum_of_ratios(x.plus(y), a * d + c * b, b * d, z, e, f)
+  sum_of_ratios(x, a, b, y.plus(z), c * f + e * d, d * f)
+  (top, bottom) = (a * d * f + c * b * f + e * b * d, b * d * f)
+  same_ratio(x.plus(y).plus(z), top, bottom, x.plus(y.plus(z)), top, bottom)
+}
+
+pub proof fn times_regroups(x: Rational, y: Rational, z: Rational) {
+  claim x.times(y).times(z) == x.times(y.times(z))
+
+  (a, b, c, d, e, f) = (x.top, x.bottom, y.top, y.bottom, z.top, z.bottom)
+  product_of_ratios(x, a, b, y, c, d)
+  product_of_ratios(y, c, d, z, e, f)
+  product_of_ratios(x.times(y), a * c, b * d, z, e, f)
+  product_of_ratios(x, a, b, y.times(z), c * e, d * f)
+  (top, bottom) = (a * c * e, b * d * f)
+  same_ratio(x.times(y).times(z), top, bottom, x.times(y.times(z)), top, bottom)
+}
+
+pub proof fn distributes(x: Rational, y: Rational, z: Rational) {
+  claim x.times(y.plus(z)) == x.times(y).plus(x.times(z))
+
+  (a, b, c, d, e, f) = (x.top, x.bottom, y.top, y.bottom, z.top, z.bottom)
+  sum_of_ratios(y, c, d, z, e, f)
+  product_of_ratios(x, a, b, y.plus(z), c * f + e * d, d * f)
+  product_of_ratios(x, a, b, y, c, d)
+  product_of_ratios(x, a, b, z, e, f)
+  sum_of_ratios(x.times(y), a * c, b * d, x.times(z), a * e, b * f)
+  (left, right) = (x.times(y.plus(z)), x.times(y).plus(x.times(z)))
+  (top, bottom) = (a * (c * f + e * d), b * (d * f))
+  same_ratio(left, top, bottom, right, a * c * (b * f) + a * e * (b * d), b * d * (b * f))
+}
+
+pub proof fn identities(x: Rational) {
+  claim x.plus(zero()) == x, zero().plus(x) == x
+  claim x.times(one()) == x, one().times(x) == x
+  claim x.times(zero()) == zero(), zero().times(x) == zero()
+
+  (a, b) = (x.top, x.bottom)
+  sum_of_ratios(x, a, b, zero(), 0, 1)
+  same_ratio(x.plus(zero()), a, b, x, a, b)
+  product_of_ratios(x, a, b, one(), 1, 1)
+  same_ratio(x.times(one()), a, b, x, a, b)
+  product_of_ratios(x, a, b, zero(), 0, 1)
+  same_ratio(x.times(zero()), 0, b, zero(), 0, 1)
+  plus_commutes(x, zero())
+  times_commutes(x, one())
+  times_commutes(x, zero())
+}
+
+pub proof fn over_undoes_times(x: Rational, divisor: Rational) {
+  require divisor != zero()
+  claim x.over(divisor).times(divisor) == x
+
+  (a, b, c, d) = (x.top, x.bottom, divisor.top, divisor.bottom)
+  same_ratio(divisor, c, d, zero(), 0, 1)
+  unfold x.over(divisor)
+  product_of_ratios(x.over(divisor), a * d, b * c, divisor, c, d)
+  same_ratio(x.over(divisor).times(divisor), a * d * c, b * c * d, x, a, b)
+}
+
+pub proof fn order_is_total(x: Rational, y: Rational) {
+  claim (x != y) == (x.is_less_than(y) or y.is_less_than(x))
+  claim not (x.is_less_than(y) and y.is_less_than(x))
+  claim not x.is_less_than(zero())
+
+  same_ratio(x, x.top, x.bottom, y, y.top, y.bottom)
+  unfold x.is_less_than(y)
+  unfold y.is_less_than(x)
+  unfold x.is_less_than(zero())
+}
+
+pub proof fn order_chains(x: Rational, y: Rational, z: Rational) {
+  claim if x.is_less_than(y) and y.is_less_than(z) { x.is_less_than(z) }
+
+  (a, b, c, d, e, f) = (x.top, x.bottom, y.top, y.bottom, z.top, z.bottom)
+  unfold x.is_less_than(y)
+  unfold y.is_less_than(z)
+  unfold x.is_less_than(z)
+  same_sign(c * b - a * d, f, (c * b - a * d) * f, 1)
+  same_sign(e * d - c * f, b, (e * d - c * f) * b, 1)
+  same_sign(e * b - a * f, d, (c * b - a * d) * f + (e * d - c * f) * b, 1)
+}
+
+pub proof fn plus_keeps_order(x: Rational, y: Rational, z: Rational) {
+  claim z.plus(x).is_less_than(z.plus(y)) == x.is_less_than(y)
+
+  (a, b, c, d, e, f) = (x.top, x.bottom, y.top, y.bottom, z.top, z.bottom)
+  sum_of_ratios(z, e, f, x, a, b)
+  sum_of_ratios(z, e, f, y, c, d)
+  order_of_ratios(z.plus(x), e * b + a * f, f * b, z.plus(y), e * d + c * f, f * d)
+  unfold x.is_less_than(y)
+  same_sign(c * b - a * d, f * f, (e * d + c * f) * (f * b) - (e * b + a * f) * (f * d), 1)
+}
+
+pub proof fn times_keeps_order(x: Rational, y: Rational, z: Rational) {
+  require z != zero()
+  claim z.times(x).is_less_than(z.times(y)) == x.is_less_than(y)
+
+  (a, b, c, d, e, f) = (x.top, x.bottom, y.top, y.bottom, z.top, z.bottom)
+  same_ratio(z, e, f, zero(), 0, 1)
+  product_of_ratios(z, e, f, x, a, b)
+  product_of_ratios(z, e, f, y, c, d)
+  order_of_ratios(z.times(x), e * a, f * b, z.times(y), e * c, f * d)
+  unfold x.is_less_than(y)
+  same_sign(c * b - a * d, e * f, e * c * (f * b) - e * a * (f * d), 1)
+}
+
+pub proof fn times_cancels(x: Rational, y: Rational, z: Rational) {
+  require z != zero()
+  claim (z.times(x) == z.times(y)) == (x == y)
+
+  times_keeps_order(x, y, z)
+  times_keeps_order(y, x, z)
+  order_is_total(x, y)
+  order_is_total(z.times(x), z.times(y))
+}
+
+pub proof fn is_the_quotient(quotient: Rational, x: Rational, divisor: Rational) {
+  require divisor != zero(), quotient.times(divisor) == x
+  claim quotient == x.over(divisor)
+
+  over_undoes_times(x, divisor)
+  times_commutes(quotient, divisor)
+  times_commutes(x.over(divisor), divisor)
+  times_cancels(quotient, x.over(divisor), divisor)
+}

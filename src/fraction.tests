@@ -6,8 +6,24 @@ type Bottom = Int where 1 <= it <= 1000
 test "a fraction is kept in lowest terms" {
   expect ratio(6, 4).exact_text() == "3/2"
   expect ratio(6, 3).exact_text() == "2"
-  expect ratio(0, 7) == whole(0)
+  expect ratio(0, 7).exact_text() == "0"
   expect of(Nat.from_u64(1), Nat.zero()) is none
+}
+
+test "every result is written in lowest terms" (a: Top, b: Bottom, c: Bottom, d: Bottom) {
+  expect ratio(a, b).plus(ratio(c, d)).exact_text() == in_lowest_terms(a * d + c * b, b * d)
+  expect ratio(a, b).times(ratio(c, d)).exact_text() == in_lowest_terms(a * c, b * d)
+  expect ratio(a, b).over(ratio(c, d)).exact_text() == in_lowest_terms(a * d, b * c)
+}
+
+fn in_lowest_terms(top: Int, bottom: Int) -> Text {
+  common = top.gcd(bottom)
+  if common == bottom { "{top / common}" } else { "{top / common}/{bottom / common}" }
+}
+
+test "equal values are equal, in lowest terms or not" {
+  unreduced = Fraction { numerator: Nat.from_u64(6), denominator: Nat.from_u64(4) }
+  expect unreduced == ratio(3, 2) and unreduced != ratio(3, 4)
 }
 
 test "arithmetic agrees with the schoolbook" (a: Top, b: Bottom, c: Bottom, d: Bottom) {

@@ -74,7 +74,7 @@ fn measure(known: Kitchen, line: Use) -> Measure {
 // Returns how much to buy.
 fn before_trimming(usable: Positive, trim_yield: Yield) -> Positive {
   // Trimming what's bought leaves just what's needed.
-  claim usable.equals(result.top() * trim_yield.top(), result.bottom() * trim_yield.bottom())
+  claim usable.is_ratio(result.top() * trim_yield.top(), result.bottom() * trim_yield.bottom())
 
   // We never buy less than we serve.
   claim result.top() * usable.bottom() >= usable.top() * result.bottom()

@@ -287,3 +287,28 @@ pub proof fn is_the_quotient(quotient: Rational, x: Rational, divisor: Rational)
   times_commutes(x.over(divisor), divisor)
   times_cancels(quotient, x.over(divisor), divisor)
 }
+
+pub proof fn distributes_right(x: Rational, y: Rational, z: Rational) {
+  claim x.plus(y).times(z) == x.times(z).plus(y.times(z))
+
+  distributes(z, x, y)
+  times_commutes(x.plus(y), z)
+  times_commutes(x, z)
+  times_commutes(y, z)
+}
+
+pub proof fn plus_swaps(x: Rational, y: Rational, z: Rational) {
+  claim x.plus(y).plus(z) == x.plus(z).plus(y)
+
+  plus_regroups(x, y, z)
+  plus_regroups(x, z, y)
+  plus_commutes(y, z)
+}
+
+pub proof fn times_swaps(x: Rational, y: Rational, z: Rational) {
+  claim x.times(y).times(z) == x.times(z).times(y)
+
+  times_regroups(x, y, z)
+  times_regroups(x, z, y)
+  times_commutes(y, z)
+}

@@ -1,0 +1,121 @@
+// How a change to some quantities changes their worth.
+part of worth
+
+pub proof fn nothing(quantities: SpecMap<Int, Positive>, values: Values) {
+  require every key, _ in quantities { values.at(key) == rational.zero() }
+  claim values.of_entries(quantities) == rational.zero()
+
+  nothing_below(quantities, values, values.list.size)
+  unfold values.of_entries(quantities)
+}
+
+proof fn nothing_below(quantities: SpecMap<Int, Positive>, values: Values, end: Int) {
+  require every key, _ in quantities { values.at(key) == rational.zero() }
+  decreases end
+  claim sum_below(quantities, values, end) == rational.zero()
+
+  if end > 0 {
+    nothing_below(quantities, values, end - 1)
+    rational.identities(amount_of(quantities, end - 1))
+    rational.identities(values.at(end - 1))
+    rational.identities(rational.zero())
+  }
+}
+
+// `larger` has `more` of one thing than `smaller` has, and the same of every other.
+pub spec fn has_more(
+  larger: SpecMap<Int, Positive>,
+  smaller: SpecMap<Int, Positive>,
+  key: Int,
+  more: Rational,
+) -> Bool {
+  amount_of(larger, key) == amount_of(smaller, key).plus(more) and every other: Int {
+    other == key or amount_of(larger, other) == amount_of(smaller, other)
+  }
+}
+
+pub proof fn one_more(
+  larger: SpecMap<Int, Positive>,
+  smaller: SpecMap<Int, Positive>,
+  key: Int,
+  more: Rational,
+  values: Values,
+) {
+  require has_more(larger, smaller, key, more)
+  claim values.of_entries(larger) == values.of_entries(smaller).plus(more.times(values.at(key)))
+
+  one_more_below(larger, smaller, key, more, values, values.list.size)
+  unfold values.of_entries(larger)
+  unfold values.of_entries(smaller)
+  rational.identities(more)
+  rational.identities(values.of_entries(smaller))
+}
+
+proof fn one_more_below(
+  larger: SpecMap<Int, Positive>,
+  smaller: SpecMap<Int, Positive>,
+  key: Int,
+  more: Rational,
+  values: Values,
+  end: Int,
+) {
+  require has_more(larger, smaller, key, more)
+  decreases end
+  claim sum_below(larger, values, end)
+    == if 0 <= key < end {
+      sum_below(smaller, values, end).plus(more.times(values.at(key)))
+    } else {
+      sum_below(smaller, values, end)
+    }
+
+  if end > 0 {
+    last = end - 1
+    one_more_below(larger, smaller, key, more, values, last)
+    (below, had, extra) =
+      (sum_below(smaller, values, last), amount_of(smaller, last), more.times(values.at(key)))
+    if last == key {
+      rational.distributes_right(had, more, values.at(last))
+      rational.plus_regroups(below, had.times(values.at(last)), extra)
+    } else {
+      prove amount_of(larger, last) == had
+      rational.plus_swaps(below, extra, had.times(values.at(last)))
+    }
+  }
+}
+
+// A loop's steps can't name `_rest`, so they keep a copy of it, in any order.
+pub spec fn are_same(a: SpecMap<Int, Positive>, b: SpecMap<Int, Positive>) -> Bool {
+  every key: Int {
+    a.has(key) == b.has(key) and amount_of(a, key) == amount_of(b, key)
+  }
+}
+
+// Takes one thing out, as each pass of a loop over the quantities does.
+pub proof fn take_out(all: SpecMap<Int, Positive>, key: Int, values: Values) {
+  claim values.of_entries(all)
+    == values.of_entries(all.without(key)).plus(amount_of(all, key).times(values.at(key)))
+
+  rational.identities(amount_of(all, key))
+  one_more(all, all.without(key), key, amount_of(all, key), values)
+}
+
+// Moving one thing from what's left to a total doesn't change the worth of both together.
+pub proof fn move_scaled(
+  total: Rational,
+  rest: SpecMap<Int, Positive>,
+  key: Int,
+  factor: Rational,
+  values: Values,
+) {
+  spec moved = amount_of(rest, key).times(factor).times(values.at(key))
+  claim total.plus(moved).plus(factor.times(values.of_entries(rest.without(key))))
+    == total.plus(factor.times(values.of_entries(rest)))
+
+  (amount, others) = (amount_of(rest, key), values.of_entries(rest.without(key)))
+  take_out(rest, key, values)
+  rational.distributes(factor, others, amount.times(values.at(key)))
+  rational.times_regroups(factor, amount, values.at(key))
+  rational.times_commutes(factor, amount)
+  rational.plus_swaps(total, moved, factor.times(others))
+  rational.plus_regroups(total, factor.times(others), moved)
+}

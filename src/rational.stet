@@ -312,3 +312,49 @@ pub proof fn times_swaps(x: Rational, y: Rational, z: Rational) {
   times_regroups(x, z, y)
   times_commutes(y, z)
 }
+
+pub proof fn plus_cancels(x: Rational, y: Rational, z: Rational) {
+  claim (z.plus(x) == z.plus(y)) == (x == y)
+
+  plus_keeps_order(x, y, z)
+  plus_keeps_order(y, x, z)
+  order_is_total(x, y)
+  order_is_total(z.plus(x), z.plus(y))
+}
+
+// Adding to a number never makes it less.
+pub proof fn plus_adds(x: Rational, y: Rational) {
+  claim not x.plus(y).is_less_than(x), not y.plus(x).is_less_than(x)
+
+  identities(x)
+  order_is_total(y, zero())
+  plus_keeps_order(y, zero(), x)
+  plus_commutes(x, y)
+}
+
+// If x is at most y, and that's at most z, so is x, and it's less if either step is.
+pub proof fn at_most_chains(x: Rational, y: Rational, z: Rational) {
+  require not y.is_less_than(x), not z.is_less_than(y)
+  claim not z.is_less_than(x)
+  claim if x.is_less_than(y) or y.is_less_than(z) { x.is_less_than(z) }
+
+  order_is_total(x, y)
+  order_is_total(y, z)
+  order_is_total(x, z)
+  order_chains(x, y, z)
+}
+
+// If x is at most y, then the same goes for start + factor * x and start + factor * y.
+pub proof fn grows_with(start: Rational, factor: Rational, x: Rational, y: Rational) {
+  require not y.is_less_than(x)
+  claim not start.plus(factor.times(y)).is_less_than(start.plus(factor.times(x)))
+
+  plus_keeps_order(factor.times(y), factor.times(x), start)
+  if factor == zero() {
+    identities(x)
+    identities(y)
+    order_is_total(zero(), zero())
+  } else {
+    times_keeps_order(y, x, factor)
+  }
+}

@@ -119,3 +119,57 @@ pub proof fn move_scaled(
   rational.plus_swaps(total, moved, factor.times(others))
   rational.plus_regroups(total, factor.times(others), moved)
 }
+
+pub proof fn move(total: Rational, rest: SpecMap<Int, Positive>, key: Int, values: Values) {
+  spec moved = amount_of(rest, key).times(values.at(key))
+  claim total.plus(moved).plus(values.of_entries(rest.without(key)))
+    == total.plus(values.of_entries(rest))
+
+  take_out(rest, key, values)
+  rational.plus_swaps(total, moved, values.of_entries(rest.without(key)))
+  rational.plus_regroups(total, values.of_entries(rest.without(key)), moved)
+}
+
+pub proof fn none_left(rest: SpecMap<Int, Positive>) {
+  require every key: Int { not rest.has(key) }
+  claim every values: Values, total: Rational { total.plus(values.of_entries(rest)) == total } by {
+    nothing(rest, values)
+    rational.identities(total)
+  }
+}
+
+pub proof fn scaled(
+  whole: SpecMap<Int, Positive>,
+  share: SpecMap<Int, Positive>,
+  factor: Rational,
+  values: Values,
+) {
+  require every key: Int { amount_of(share, key).times(factor) == amount_of(whole, key) }
+  claim factor.times(values.of_entries(share)) == values.of_entries(whole)
+
+  scaled_below(whole, share, factor, values, values.list.size)
+  unfold values.of_entries(whole)
+  unfold values.of_entries(share)
+}
+
+proof fn scaled_below(
+  whole: SpecMap<Int, Positive>,
+  share: SpecMap<Int, Positive>,
+  factor: Rational,
+  values: Values,
+  end: Int,
+) {
+  require every key: Int { amount_of(share, key).times(factor) == amount_of(whole, key) }
+  decreases end
+  claim factor.times(sum_below(share, values, end)) == sum_below(whole, values, end)
+
+  rational.identities(factor)
+  if end > 0 {
+    last = end - 1
+    scaled_below(whole, share, factor, values, last)
+    amount = amount_of(share, last)
+    rational.distributes(factor, sum_below(share, values, last), amount.times(values.at(last)))
+    rational.times_regroups(factor, amount, values.at(last))
+    rational.times_commutes(factor, amount)
+  }
+}

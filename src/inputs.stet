@@ -1,10 +1,14 @@
 // Works out what goes directly into one batch of a recipe, in the units that prices and batches
 // have.
+part proofs/inputs
+
 import ./fraction { Positive }
 import ./kitchen { Kitchen, Recipe, Use }
 import ./notation { Yield }
-import ./problems { Cause, Problems }
+import ./problems { Cause, Problem, Problems }
+import ./rational { Rational }
 import ./solver { Quantities }
+import ./worth { Valuation }
 
 pub data Inputs {
   // For each ingredient, how many packs are bought. A pack is the amount that its price is for.
@@ -29,19 +33,127 @@ pub spec fn is_complete(known: Kitchen, line: Use) -> Bool {
   }
 }
 
+// Whether this cause tells the chef what a line lacks.
+pub spec fn explains(known: Kitchen, line: Use, cause: Cause) -> Bool {
+  opaque
+  match known.find(line.name) {
+    none => cause is :undefined(name) and name == line.name
+    some(:ingredient(index)) => known.ingredients.get(index) is some(ingredient)
+      and match ingredient.price {
+        none => cause is :no_price(name) and name == ingredient.name
+        some(price) => cause is :no_conversion(name, from, to)
+          and name == ingredient.name
+          and from == line.amount.unit
+          and to == price.per.unit
+      }
+    some(:recipe(index)) => known.recipes.get(index) is some(recipe)
+      and cause is :no_conversion(name, from, to)
+      and name == recipe.name
+      and from == line.amount.unit
+      and to == recipe.makes.unit
+  }
+}
+
+// What a line adds to its batch: the packs that leave its amount once they're trimmed, or its share
+// of another recipe's batch. A line that isn't complete adds nothing.
+pub spec fn line_worth(known: Kitchen, line: Use, valuation: Valuation) -> Rational {
+  opaque
+  match known.find(line.name) {
+    none => rational.zero()
+    some(:ingredient(index)) => {
+      ingredient = known.ingredients.get(index) else return rational.zero()
+      price = ingredient.price else return rational.zero()
+      usable = ingredient.units.ratio(line.amount, price.per) else return rational.zero()
+      usable.value().over(ingredient.trim_yield.value()).times(valuation.packs.at(index))
+    }
+    some(:recipe(index)) => {
+      recipe = known.recipes.get(index) else return rational.zero()
+      share = recipe.units.ratio(line.amount, recipe.makes) else return rational.zero()
+      share.value().times(valuation.batches.at(index))
+    }
+  }
+}
+
+pub spec fn lines_worth(known: Kitchen, lines: [Use], valuation: Valuation) -> Rational {
+  line = lines.last() else return rational.zero()
+  lines_worth(known, lines[..lines.size - 1], valuation).plus(line_worth(known, line, valuation))
+}
+
+pub spec fn are_complete(known: Kitchen, lines: [Use]) -> Bool {
+  every line in lines { is_complete(known, line) }
+}
+
+pub spec fn names_recipe(known: Kitchen, lines: [Use], used: Int) -> Bool {
+  any line in lines {
+    known.find(line.name) is some(:recipe(index)) and index == used
+  }
+}
+
+pub spec fn names_ingredient(known: Kitchen, lines: [Use], used: Int) -> Bool {
+  any line in lines {
+    known.find(line.name) is some(:ingredient(index)) and index == used
+  }
+}
+
+// Whether no line is left out of these inputs, and nothing else is in them.
+pub spec fn Inputs.stand_for(self, known: Kitchen, lines: [Use]) -> Bool {
+  opaque
+  @problems.is_empty() == are_complete(known, lines)
+    and (every used: Int { @recipes_used.has(used) == names_recipe(known, lines, used) })
+    and (every used, _ in @batches { @recipes_used.has(used) })
+    and (if @problems.is_empty() {
+      every used: Int {
+        @batches.has(used) == @recipes_used.has(used)
+          and @packs.has(used) == names_ingredient(known, lines, used)
+      }
+    })
+    and every valuation: Valuation {
+      valuation.of(@packs, @batches) == lines_worth(known, lines, valuation)
+    }
+}
+
+// Whether the problem at this index says what a line lacks.
+pub spec fn is_told_at(known: Kitchen, line: Use, index: Int, all: [Problem]) -> Bool {
+  0 <= index < all.size and explains(known, line, all[index].cause)
+}
+
+// Whether each line that isn't complete has a problem among these that says why.
+pub spec fn Inputs.tell_of(self, known: Kitchen, lines: [Use], all: [Problem]) -> Bool {
+  opaque
+  every line in lines {
+    is_complete(known, line) or any index in @problems { is_told_at(known, line, index, all) }
+  }
+}
+
 pub fn of(known: Kitchen, recipe: Recipe, edit found: Problems) -> Inputs {
   claim result.problems.is_empty() == every line in recipe.lines { is_complete(known, line) }
+  claim result.stand_for(known, recipe.lines), result.tell_of(known, recipe.lines, found.all)
+  claim problems.are_kept(old found.all, found.all)
 
   var inputs = Inputs {}
-  for line in recipe.lines {
+  proof no_lines(known, inputs, recipe.lines[..0], found.all)
+  for at, line in recipe.lines {
+    invariant inputs.stand_for(known, recipe.lines[..at])
+    invariant inputs.tell_of(known, recipe.lines[..at], found.all)
+    invariant problems.are_kept(old found.all, found.all)
+
+    spec before = inputs
+    spec noted = found.all
     if known.find(line.name) is some(:recipe(used)) { inputs.recipes_used.push(used) }
-    match measure(known, line) {
+    measured = measure(known, line)
+    match measured {
       :packs(ingredient, count) => solver.add(edit inputs.packs, ingredient, count)
       :batches(used, count) => solver.add(edit inputs.batches, used, count)
       :unknown(cause) => inputs.problems.push(found.note(cause, [line.place]))
     }
+
+    proof one_more_line(known, recipe.lines[..at], line, measured, before, inputs)
+    proof one_more_told(known, recipe.lines[..at], line, before, inputs, noted, found.all)
+    prove identical(recipe.lines[..at] + [line], recipe.lines[..at + 1])
   }
 
+  prove identical(recipe.lines[..recipe.lines.size], recipe.lines)
+  proof unfold inputs.stand_for(known, recipe.lines)
   inputs
 }
 
@@ -50,8 +162,26 @@ type Measure =
   | batches(recipe: Int, count: Positive)
   | unknown(Cause)
 
+spec fn Measure.is_of(self, known: Kitchen, line: Use) -> Bool {
+  match self {
+    :packs(index, count) => known.find(line.name) is some(:ingredient(named))
+      and named == index
+      and every valuation: Valuation {
+        line_worth(known, line, valuation) == count.value().times(valuation.packs.at(index))
+      }
+    :batches(index, count) => known.find(line.name) is some(:recipe(named))
+      and named == index
+      and every valuation: Valuation {
+        line_worth(known, line, valuation) == count.value().times(valuation.batches.at(index))
+      }
+    :unknown(cause) => explains(known, line, cause)
+      and every valuation: Valuation { line_worth(known, line, valuation) == rational.zero() }
+  }
+}
+
 fn measure(known: Kitchen, line: Use) -> Measure {
   claim (result is not :unknown(_)) == is_complete(known, line)
+  claim result.is_of(known, line)
 
   item = known.find(line.name) else return :unknown(:undefined(line.name))
   match item {
@@ -75,6 +205,8 @@ fn measure(known: Kitchen, line: Use) -> Measure {
 fn before_trimming(usable: Positive, trim_yield: Yield) -> Positive {
   // Trimming what's bought leaves just what's needed.
   claim usable.is_ratio(result.top() * trim_yield.top(), result.bottom() * trim_yield.bottom())
+
+  claim result.value() == usable.value().over(trim_yield.value())
 
   // We never buy less than we serve.
   claim result.top() * usable.bottom() >= usable.top() * result.bottom()

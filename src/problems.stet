@@ -12,11 +12,21 @@ pub data Problem { cause: Cause, places: List<Place> }
 
 // Each cause is listed once, with all the places where it was met.
 pub type Problems { pub readonly all: List<Problem> = [], indexes: Map<Cause, Size> = Map() }
+  claim every cause, index in @indexes { index < @all.size and @all[index].cause == cause }
+
+// Whether every problem still has its index and its cause.
+pub spec fn are_kept(before: [Problem], after: [Problem]) -> Bool {
+  before.size <= after.size
+    and every index, problem in before { identical(after[index].cause, problem.cause) }
+}
 
 pub fn Problems.new() -> Problems { Problems {} }
 
 // Returns the problem's index in `all`.
 pub fn Problems.note(edit self, cause: Cause, places: [Place]) -> Size {
+  claim result < @all.size and @all[result].cause == cause
+  claim are_kept(old @all, @all)
+
   index = @indexes.get_or_insert(cause, @all.size)
   if index == @all.size { @all.push(Problem { cause, places: [] }) }
   @all[index].places.extend(places)

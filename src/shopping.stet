@@ -1,5 +1,5 @@
 // Follows recipes through the recipes that they use, down to what has to be bought.
-import graph
+import ./groups
 import ./inputs { Inputs }
 import ./kitchen { Kitchen }
 import ./problems { Cause, Problems }
@@ -12,15 +12,9 @@ pub type Batch = needs(Quantities) | blocked(Set<Int>)
 pub fn for_each_recipe(known: Kitchen, edit found: Problems) -> List<Batch> {
   direct = known.recipes.map(recipe => inputs.of(known, recipe, edit found))
 
-  // A group is a loop of recipes that all use each other, or else one recipe. Each group comes
-  // after those that it uses.
-  groups = graph.Graph
-    .of(direct, (edges, recipe) => edges.add_all(recipe.recipes_used))
-    .strongly_connected_components()
-    .to_lists()
-
   var finished = Map<Int, Batch>()
-  for group in groups {
+  for group in groups.in_order(direct) {
+    if not groups.can_be_next(direct, group, finished) { panic("the groups are in order") }
     for at, batch in solve_group(known, group, direct, finished, edit found) {
       finished[group[at]] = batch
     }

@@ -1,0 +1,32 @@
+import ./kitchen
+import ./problems { Problems }
+import ./sections { Source }
+
+// Recipes 0 and 1 use each other, 2 uses 1, and 3 uses nothing.
+const recipes = "recipe a\nmakes 2 l\n1 l b\nrecipe b\nmakes 2 l\n1 l a\nrecipe c\nmakes 1 l\n1 l b\nrecipe d\nmakes 1 l"
+
+fn is_accepted(group: [Int], finished: [Int]) -> Bool {
+  known = kitchen.read([Source { name: "f", text: recipes }])
+  var found = Problems()
+  direct = known.recipes.map(recipe => inputs.of(known, recipe, edit found))
+  can_be_next(direct, group, Map.of(finished, recipe => (recipe, true)))
+}
+
+test is_accepted {
+  [0, 1], []    => true
+  [1, 0], [3]   => true
+  [3], []       => true
+  [2], [0, 1]   => true
+  // It's too early, or too late.
+  [2], []       => false
+  [3], [3]      => false
+  // It's part of a loop, or more than a loop.
+  [0], []       => false
+  [0, 1, 2], [] => false
+  [2, 0, 1], [] => false
+  [0, 1, 3], [] => false
+  // It isn't a set of recipes.
+  [], []        => false
+  [3, 3], []    => false
+  [4], []       => false
+}

@@ -1,6 +1,8 @@
 // Words for claims about a whole kitchen, whose recipes go by their indexes. None of this runs.
 import ./inputs
 import ./kitchen { Kitchen, Use }
+import ./rational { Rational }
+import ./worth { Valuation, Values }
 
 pub spec fn lines_of(known: Kitchen, recipe: Int) -> [Use] {
   if 0 <= recipe < known.recipes.size { known.recipes[recipe].lines } else { [] }
@@ -9,6 +11,37 @@ pub spec fn lines_of(known: Kitchen, recipe: Int) -> [Use] {
 pub spec fn uses_recipe(known: Kitchen, user: Int, used: Int) -> Bool {
   opaque
   inputs.names_recipe(known, lines_of(known, user), used)
+}
+
+// What goes into one batch.
+pub spec fn inputs_worth(known: Kitchen, recipe: Int, valuation: Valuation) -> Rational {
+  opaque
+  inputs.lines_worth(known, lines_of(known, recipe), valuation)
+}
+
+// Whether a batch is valued at just what goes into it.
+pub spec fn balances(known: Kitchen, recipe: Int, valuation: Valuation) -> Bool {
+  valuation.batches.at(recipe) == inputs_worth(known, recipe, valuation)
+}
+
+// These values for the batches, with every ingredient free.
+pub spec fn unpriced(values: Values) -> Valuation {
+  Valuation { packs: Values { list: [] }, batches: values }
+}
+
+// Whether a batch is valued at more than the batches that it consumes.
+pub spec fn gains(known: Kitchen, recipe: Int, values: Values) -> Bool {
+  inputs_worth(known, recipe, unpriced(values)).is_less_than(values.at(recipe))
+}
+
+// Whether the recipe is in or above a loop that consumes as much as it makes, or more. If so, the
+// batches can be valued so that none is worth more than it consumes, and this one is worth
+// something.
+pub spec fn is_impossible(known: Kitchen, recipe: Int) -> Bool {
+  opaque
+  any values: Values {
+    values.at(recipe) != rational.zero() and every other: Int { not gains(known, other, values) }
+  }
 }
 
 // Some of the recipes.
@@ -22,4 +55,29 @@ pub spec fn Menu.is_closed(self, known: Kitchen) -> Bool {
       if uses_recipe(known, user, used) { @recipes.has(used) }
     }
   }
+}
+
+pub spec fn Menu.balances(self, known: Kitchen, valuation: Valuation) -> Bool {
+  every recipe in @recipes { balances(known, recipe, valuation) }
+}
+
+// Whether there's no reason to refuse any of its recipes, whatever is wrong with the others.
+pub spec fn Menu.is_sound(self, known: Kitchen) -> Bool {
+  @is_closed(known)
+    and (every recipe in @recipes { inputs.are_complete(known, lines_of(known, recipe)) })
+    and (any values: Values {
+      every recipe in @recipes { gains(known, recipe, values) }
+    })
+    and every at in 0..@recipes.size { @buys_something(known, at) }
+}
+
+// Whether a recipe takes a purchased ingredient, or else a recipe that's earlier on the menu.
+pub spec fn Menu.buys_something(self, known: Kitchen, at: Int) -> Bool {
+  opaque
+
+  require 0 <= at < @recipes.size
+
+  (any bought in 0..known.ingredients.size {
+    inputs.names_ingredient(known, lines_of(known, @recipes[at]), bought)
+  }) or any earlier in 0..at { uses_recipe(known, @recipes[at], @recipes[earlier]) }
 }

@@ -25,7 +25,9 @@ pub fn Problems.new() -> Problems { Problems {} }
 // Returns the problem's index in `all`.
 pub fn Problems.note(edit self, cause: Cause, places: [Place]) -> Size {
   claim result < @all.size and @all[result].cause == cause
-  claim are_kept(old @all, @all)
+  claim are_kept(old @all, @all),
+    @all.size == max((old @all).size, result + 1),
+    result <= (old @all).size
 
   index = @indexes.get_or_insert(cause, @all.size)
   if index == @all.size { @all.push(Problem { cause, places: [] }) }

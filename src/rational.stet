@@ -358,3 +358,12 @@ pub proof fn grows_with(start: Rational, factor: Rational, x: Rational, y: Ratio
     times_keeps_order(y, x, factor)
   }
 }
+
+pub proof fn zero_sum(x: Rational, y: Rational) {
+  claim if x.plus(y) == zero() { x == zero() and y == zero() }
+
+  plus_adds(x, y)
+  plus_adds(y, x)
+  order_is_total(x, zero())
+  order_is_total(y, zero())
+}

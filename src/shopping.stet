@@ -1,34 +1,205 @@
 // Follows recipes through the recipes that they use, down to what has to be bought.
+part proofs/equations, proofs/shopping
+
+import ./fraction { Positive }
 import ./groups
 import ./inputs { Inputs }
 import ./kitchen { Kitchen }
-import ./problems { Cause, Problems }
+import ./menus { Menu, lines_of, uses_recipe }
+import ./problems { Cause, Problem, Problems }
+import ./rational { Rational }
 import ./solver { Equation, Quantities }
+import ./worth { Valuation, Values }
 
 // The packs of each ingredient that one batch needs, or the indexes of the problems in the way.
 pub type Batch = needs(Quantities) | blocked(Set<Int>)
 
+pub spec fn Batch.cost(self, prices: Values) -> Rational {
+  if self is :needs(packs) { prices.of(packs) } else { rational.zero() }
+}
+
+// Whether each line that isn't complete blocks the batch, with a problem that says what it lacks.
+pub spec fn Batch.tells_of_gaps(self, known: Kitchen, recipe: Int, all: [Problem]) -> Bool {
+  opaque
+  every line in lines_of(known, recipe) {
+    inputs.is_complete(known, line)
+      or (self is :blocked(reasons)
+        and any reason in reasons { inputs.is_told_at(known, line, reason, all) })
+  }
+}
+
+// Whether all that blocks a recipe that it uses blocks this one too.
+pub spec fn Batch.inherits_from(self, used: Batch) -> Bool {
+  if used is :blocked(inherited) {
+    self is :blocked(reasons) and every reason in inherited { reasons.has(reason) }
+  }
+}
+
+// Whether its cost is the only one that the recipes which it uses allow, at any prices. So no other
+// recipe can change it.
+pub spec fn Batch.is_forced(self, known: Kitchen, recipe: Int) -> Bool {
+  opaque
+  every menu: Menu, valuation: Valuation {
+    if menu.is_closed(known) and menu.recipes.has(recipe) and menu.balances(known, valuation) {
+      valuation.batches.at(recipe) == @cost(valuation.packs)
+    }
+  }
+}
+
 // Returns a Batch for each of the kitchen's recipes.
 pub fn for_each_recipe(known: Kitchen, edit found: Problems) -> List<Batch> {
-  direct = known.recipes.map(recipe => inputs.of(known, recipe, edit found))
+  claim result.size == known.recipes.size, problems.are_kept(old found.all, found.all)
 
-  var finished = Map<Int, Batch>()
-  for group in groups.in_order(direct) {
-    if not groups.can_be_next(direct, group, finished) { panic("the groups are in order") }
-    for at, batch in solve_group(known, group, direct, finished, edit found) {
-      finished[group[at]] = batch
+  // A gap blocks its recipe, and whatever uses that.
+  claim every recipe, batch in result { batch.tells_of_gaps(known, recipe, found.all) }
+  claim every user, batch in result {
+    every used: Int {
+      if uses_recipe(known, user, used) {
+        0 <= used < result.size and batch.inherits_from(result[used])
+      }
     }
   }
 
-  List.filled_by(direct.size, recipe => {
-    finished.swap_remove(recipe) else panic("every recipe is in a group")
-  })
+  // A batch costs just what goes into it, at any prices, and no other cost would do.
+  claim every valuation: Valuation {
+    if every recipe, batch in result {
+      valuation.batches.at(recipe) == batch.cost(valuation.packs)
+    } {
+      every recipe, batch in result {
+        batch is :blocked(_) or menus.balances(known, recipe, valuation)
+      }
+    }
+  }
+
+  claim every recipe, batch in result { batch is :blocked(_) or batch.is_forced(known, recipe) }
+
+  // What's impossible is refused, and what's sound isn't.
+  claim every recipe, batch in result {
+    batch is :blocked(_) or not menus.is_impossible(known, recipe)
+  }
+
+  claim every menu: Menu {
+    if menu.is_sound(known) {
+      every recipe in menu.recipes { result[recipe] is :needs(_) }
+    }
+  }
+
+  direct = inputs_of_all(known, edit found)
+  var finished = Map<Int, Batch>()
+  proof none_finished(known, finished)
+  for group in groups.in_order(direct) {
+    invariant are_right(known, finished), are_told(known, finished, found.all)
+    invariant tell_of_all(known, direct, found.all), problems.are_kept(old found.all, found.all)
+
+    if not groups.can_be_next(direct, group, finished) { panic("the groups are in order") }
+    spec before = finished
+    spec noted = found.all
+    proof none_is_empty(known, finished)
+    batches = solve_group(known, group, direct, finished, edit found)
+    spec added = batches
+    finish(edit finished, group, batches)
+    proof one_more_group(known, direct, group, added, before, finished)
+    proof one_more_told(known, direct, group, added, before, finished, noted, found.all)
+  }
+
+  spec all = finished
+  batches = in_a_list(finished, direct.size)
+  proof all_finished(known, all, batches)
+  batches
 }
 
-// Whether a recipe has no problem of its own, and none from a finished recipe that it uses.
-spec fn is_clear(recipe: Inputs, finished: Map<Int, Batch>) -> Bool {
+fn inputs_of_all(known: Kitchen, edit found: Problems) -> List<Inputs> {
+  claim stand_for_all(known, result),
+    tell_of_all(known, result, found.all),
+    result.size == known.recipes.size
+  claim problems.are_kept(old found.all, found.all)
+
+  var direct = List<Inputs>()
+  for index, recipe in known.recipes {
+    invariant direct.size == index, problems.are_kept(old found.all, found.all)
+    invariant every at, each in direct { each.stand_for(known, lines_of(known, at)) }
+    invariant tell_of_all(known, direct, found.all)
+
+    spec noted = found.all
+    each = inputs.of(known, recipe, edit found)
+    proof all_still_told(known, direct, noted, found.all)
+    direct.push(each)
+  }
+
+  proof unfold stand_for_all(known, direct)
+  direct
+}
+
+fn finish(edit finished: Map<Int, Batch>, group: [Int], take batches: List<Batch>) {
+  proved require batches.size == group.size
+  proved require every at, member in group {
+    not finished.has(member) and not group[..at].has(member)
+  }
+
+  claim is_joined(old finished, finished, group, old batches)
+
+  for at, batch in take batches {
+    invariant is_joined(old finished, finished, group[..at], (old batches)[..at])
+
+    finished[group[at]] = batch
+  }
+}
+
+fn in_a_list(take finished: Map<Int, Batch>, size: Size) -> List<Batch> {
+  claim result.size == size
+  claim every recipe, batch in result {
+    (old finished).has(recipe) and identical((old finished)[recipe], batch)
+  }
+
+  var batches = List<Batch>()
+  for recipe in 0..size {
+    invariant batches.size == recipe
+    invariant every at, batch in batches {
+      (old finished).has(at) and identical((old finished)[at], batch)
+    }
+
+    invariant every later: Int {
+      later < recipe or identical(finished.get(later), (old finished).get(later))
+    }
+
+    batches.push(finished.swap_remove(recipe) else panic("every recipe is in a group"))
+  }
+
+  batches
+}
+
+// Whether a member has no problem of its own, and each recipe that it uses is in its group or
+// already has a shopping list.
+spec fn is_clear(recipe: Inputs, group: [Int], finished: Map<Int, Batch>) -> Bool {
   recipe.problems.is_empty() and every used in recipe.recipes_used {
-    if finished.get(used) is some(:blocked(inherited)) { inherited.is_empty() }
+    group.has(used) or finished.get(used) is some(:needs(_))
+  }
+}
+
+// Whether a loop's batches can be valued so that each makes more than it consumes.
+spec fn is_possible_loop(known: Kitchen, group: [Int]) -> Bool {
+  any values: Values {
+    every member in group { menus.gains(known, member, values) }
+  }
+}
+
+// Whether they can be valued, not all at nothing, so that each consumes as much as it makes, or
+// more.
+spec fn is_impossible_loop(known: Kitchen, group: [Int]) -> Bool {
+  any values: Values {
+    (every member in group { not menus.gains(known, member, within(group, values)) })
+      and any member in group { values.at(member) != rational.zero() }
+  }
+}
+
+// Whether this problem calls the group impossible, by the names of all its members and no others.
+spec fn rejects(problem: Problem, known: Kitchen, group: [Int]) -> Bool {
+  problem.cause is :impossible_loop(names) and are_names_of(names, known, group)
+}
+
+spec fn are_names_of(names: [Text], known: Kitchen, group: [Int]) -> Bool {
+  names.size == group.size and every member in group {
+    known.recipes.get(member) is some(recipe) and names.has(recipe.name)
   }
 }
 
@@ -40,10 +211,14 @@ fn solve_group(
   finished: Map<Int, Batch>,
   edit found: Problems,
 ) -> List<Batch> {
+  proved require stand_for_all(known, direct), groups.is_next(direct, group, finished)
+  proved require every _, batch in finished { has_a_reason(batch) }
+  claim result.size == group.size, problems.are_kept(old found.all, found.all)
+
   // No member gets a shopping list unless every member is clear.
   claim if any batch in result { batch is :needs(_) } {
     every member in group {
-      direct.get(member) is some(recipe) and is_clear(recipe, finished)
+      direct.get(member) is some(recipe) and is_clear(recipe, group, finished)
     }
   }
 
@@ -55,82 +230,189 @@ fn solve_group(
     }
   }
 
+  // An impossible loop is rejected with its recipes named, and no other loop is called impossible.
+  claim if is_impossible_loop(known, group) {
+    every batch in result {
+      batch is :blocked(reasons) and any reason in reasons {
+        found.all.get(reason) is some(problem) and rejects(problem, known, group)
+      }
+    }
+  }
+
+  claim if is_possible_loop(known, group) {
+    every index in (old found.all).size..found.all.size {
+      found.all[index].cause is not :impossible_loop(_)
+    }
+  }
+
+  claim is_outcome(known, direct, group, finished, result)
+
   var blockers = blockers_of(group, direct, finished)
+  proof all_clear(direct, group, finished, blockers)
 
   // A blocked loop is solved too. What's missing could only add to what it consumes, so if it's
   // impossible already, the chef hears of both at once.
-  match solver.solve(equations_of(group, direct, finished)) {
-    none => blockers.add(note_group(known, group, names => :impossible_loop(names), edit found))
+  solved = solve_members(known, group, direct, finished)
+  match solved {
+    none => blockers.add(note_group(known, group, is_impossible: true, edit found))
     some(solution) if blockers.is_empty() => {
-      if not solution.any(packs => packs.is_empty()) { return solution.map(packs => :needs(packs)) }
-      blockers.add(note_group(known, group, names => :buys_nothing(names), edit found))
+      if not solution.any(packs => packs.is_empty()) {
+        batches: List<Batch> = solution.map(packs => :needs(packs))
+        proof is_solved(known, direct, group, finished, solution, batches)
+        return batches
+      }
+
+      proof buys_nothing(known, direct, group, finished, solution)
+      blockers.add(note_group(known, group, is_impossible: false, edit found))
     }
     some(_) => {}
   }
 
-  List.filled(group.size, :blocked(blockers))
+  spec reasons = blockers
+  batches: List<Batch> = List.filled(group.size, :blocked(blockers))
+  proof is_refused(known, direct, group, finished, reasons, batches)
+  batches
 }
 
 // Returns the members' own problems, and those of the finished recipes that they use.
 fn blockers_of(group: [Int], direct: [Inputs], finished: Map<Int, Batch>) -> Set<Int> {
-  claim if result.is_empty() {
-    every member in group {
-      direct.get(member) is some(recipe) and is_clear(recipe, finished)
-    }
+  claim every member in group {
+    0 <= member < direct.size and has_blockers(result, direct[member], finished)
   }
+
+  claim result.is_empty() or any member in group { has_trouble(direct[member], finished) }
 
   var blockers = Set<Int>()
   for at, member in group {
-    invariant if blockers.is_empty() {
-      every done in group[..at] {
-        direct.get(done) is some(recipe) and is_clear(recipe, finished)
-      }
+    invariant every done in group[..at] {
+      0 <= done < direct.size and has_blockers(blockers, direct[done], finished)
     }
 
-    blockers.extend(direct[member].problems)
-    spec was_empty = blockers.is_empty()
-    for step, used in direct[member].recipes_used {
-      invariant if blockers.is_empty() {
-        was_empty and every done in direct[member].recipes_used[..step] {
-          if finished.get(done) is some(:blocked(reasons)) { reasons.is_empty() }
-        }
-      }
+    invariant blockers.is_empty() or any done in group[..at] { has_trouble(direct[done], finished) }
 
-      if finished.get(used) is some(:blocked(inherited)) { blockers.add_all(inherited) }
-    }
+    add_blockers(edit blockers, direct[member], finished)
   }
 
   blockers
 }
 
+fn add_blockers(edit blockers: Set<Int>, recipe: Inputs, finished: Map<Int, Batch>) {
+  claim has_blockers(blockers, recipe, finished),
+    every reason in old blockers { blockers.has(reason) }
+  claim blockers.is_empty() or not (old blockers).is_empty() or has_trouble(recipe, finished)
+
+  blockers.extend(recipe.problems)
+  for step, used in recipe.recipes_used {
+    invariant every reason in old blockers { blockers.has(reason) }
+    invariant every reason in recipe.problems { blockers.has(reason) }
+    invariant every done in recipe.recipes_used[..step] { has_those_of(blockers, done, finished) }
+    invariant blockers.is_empty() or not (old blockers).is_empty() or has_trouble(recipe, finished)
+
+    if finished.get(used) is some(:blocked(inherited)) { blockers.add_all(inherited) }
+  }
+}
+
+// Returns each member's shopping list, as far as it's known, or none if the loop is impossible.
+fn solve_members(
+  _known: Kitchen,
+  group: [Int],
+  direct: [Inputs],
+  finished: Map<Int, Batch>,
+) -> List<Quantities>? {
+  proved require stand_for_all(_known, direct), groups.is_next(direct, group, finished)
+  claim if result is some(solution) {
+    solution.size == group.size and solves(_known, group, finished, solution)
+  }
+
+  claim if result is none { not is_possible_loop(_known, group) }
+  claim if is_impossible_loop(_known, group) { result is none }
+
+  equations = equations_of(group, direct, finished)
+  solved = solver.solve(equations)
+  proof in_terms_of_lines(_known, direct, group, finished, equations)
+  proof if solved is some(solution) {
+    solution_holds(_known, group, finished, equations, solution)
+    solved_is_not_impossible(_known, group, finished, solution)
+  } else {
+    refusal_holds(_known, direct, group, finished, equations)
+  }
+
+  solved
+}
+
 // The group's members are the unknowns. Any other recipe is replaced by what's bought for it.
 fn equations_of(group: [Int], direct: [Inputs], finished: Map<Int, Batch>) -> List<Equation> {
+  claim result.size == group.size
+  claim every at, equation in result {
+    0 <= group[at] < direct.size and is_equation_for(equation, direct[group[at]], group, finished)
+  }
+
   positions = Map.of_pairs(List.filled_by(group.size, at => (group[at], at)))
-  group.map(member => {
-    var equation = Equation { batches: Map(), purchases: direct[member].packs }
-    for used, batches in direct[member].batches {
-      match finished.get(used) {
-        some(:needs(packs)) => solver.add_scaled(edit equation.purchases, packs, batches)
-        some(:blocked(_)) => {}  // This blocks the group too, so its purchases won't be used.
-        none => {
-          position = positions.get(used) else panic("only the group's own members are unfinished")
-          equation.batches[position] = batches
-        }
+  var equations = List<Equation>()
+  for at, member in group {
+    invariant equations.size == at
+    invariant every done, equation in equations {
+      0 <= group[done] < direct.size
+        and is_equation_for(equation, direct[group[done]], group, finished)
+    }
+
+    equations.push(equation_of(direct[member], proof_only(group), positions, finished))
+  }
+
+  equations
+}
+
+fn equation_of(
+  recipe: Inputs,
+  _group: ProofOnly<[Int]>,
+  positions: Map<Int, Int>,
+  finished: Map<Int, Batch>,
+) -> Equation {
+  proved require every member, at in positions { 0 <= at < _group.size and _group[at] == member }
+  claim is_equation_for(result, recipe, _group, finished)
+
+  var equation = Equation { batches: Map(), purchases: recipe.packs }
+  spec var rest = SpecMap.of(recipe.batches)
+  proof no_batches(equation, recipe, _group, finished)
+  for used, batches in recipe.batches {
+    invariant worth.are_same(rest, _rest),
+      is_equation_but_for(rest, equation, recipe, _group, finished)
+
+    spec before = equation
+    match finished.get(used) {
+      some(:needs(packs)) => {
+        solver.add_scaled(edit equation.purchases, packs, batches)
+        proof one_more_finished(rest, used, before, equation, recipe, _group, finished)
+      }
+      // This blocks the group too, so its purchases won't be used.
+      some(:blocked(_)) => {
+        proof one_more_finished(rest, used, before, equation, recipe, _group, finished)
+      }
+      none => {
+        position = positions.get(used) else panic("only the group's own members are unfinished")
+        solver.add(edit equation.batches, position, batches)
+        proof one_more_member(rest, used, position, before, equation, recipe, _group, finished)
       }
     }
 
-    equation
-  })
+    spec rest = rest.without(used)
+  }
+
+  proof all_batches(rest, equation, recipe, _group, finished)
+  equation
 }
 
 // Notes a problem of the whole group, at each member's heading, and returns its index.
-fn note_group(
-  known: Kitchen,
-  group: [Int],
-  cause_for: fn(List<Text>) -> Cause,
-  edit found: Problems,
-) -> Int {
+fn note_group(known: Kitchen, group: [Int], is_impossible: Bool, edit found: Problems) -> Int {
+  claim problems.are_kept(old found.all, found.all), 0 <= result < found.all.size
+  claim if is_impossible { rejects(found.all[result], known, group) }
+  claim every index in (old found.all).size..found.all.size {
+    (found.all[index].cause is :impossible_loop(_)) == is_impossible
+  }
+
   members = group.sorted()
-  cause = cause_for(members.map(member => known.recipes[member].name))
+  names = members.map(member => known.recipes[member].name)
+  prove are_names_of(names, known, group)
+  cause: Cause = if is_impossible { :impossible_loop(names) } else { :buys_nothing(names) }
   found.note(cause, members.map(member => known.recipes[member].place))
 }

@@ -173,3 +173,56 @@ proof fn scaled_below(
     rational.times_commutes(factor, amount)
   }
 }
+
+// Lower values make the same quantities worth no more.
+pub proof fn no_dearer(quantities: SpecMap<Int, Positive>, low: Values, high: Values) {
+  require low.list.size == high.list.size,
+    every key: Int { not high.at(key).is_less_than(low.at(key)) }
+  claim not high.of_entries(quantities).is_less_than(low.of_entries(quantities))
+
+  no_dearer_below(quantities, low, high, low.list.size)
+  unfold low.of_entries(quantities)
+  unfold high.of_entries(quantities)
+}
+
+proof fn no_dearer_below(quantities: SpecMap<Int, Positive>, low: Values, high: Values, end: Int) {
+  require every key: Int { not high.at(key).is_less_than(low.at(key)) }
+  decreases end
+  claim not sum_below(quantities, high, end).is_less_than(sum_below(quantities, low, end))
+
+  rational.order_is_total(rational.zero(), rational.zero())
+  if end > 0 {
+    last = end - 1
+    no_dearer_below(quantities, low, high, last)
+    (less, more, amount) = (
+      sum_below(quantities, low, last),
+      sum_below(quantities, high, last),
+      amount_of(quantities, last),
+    )
+    extra = amount.times(high.at(last))
+    rational.identities(amount)
+    rational.identities(low.at(last))
+    rational.identities(high.at(last))
+    if quantities.has(last) {
+      rational.grows_with(less, amount, low.at(last), high.at(last))
+    }
+
+    rational.order_is_total(less.plus(extra), less.plus(extra))
+    rational.plus_keeps_order(more, less, extra)
+    rational.plus_commutes(less, extra)
+    rational.plus_commutes(more, extra)
+    rational.at_most_chains(sum_below(quantities, low, end), less.plus(extra), more.plus(extra))
+  }
+}
+
+// Quantities are worth something if any one of them is.
+pub proof fn something(quantities: SpecMap<Int, Positive>, key: Int, values: Values) {
+  require quantities.has(key), values.at(key) != rational.zero()
+  claim values.of_entries(quantities) != rational.zero()
+
+  amount = amount_of(quantities, key)
+  take_out(quantities, key, values)
+  rational.identities(amount)
+  rational.times_cancels(values.at(key), rational.zero(), amount)
+  rational.zero_sum(values.of_entries(quantities.without(key)), amount.times(values.at(key)))
+}

@@ -1,11 +1,17 @@
 // Prices one portion of each recipe.
+part proofs/costing
+
 import ./fraction { Fraction, Positive }
-import ./kitchen { Kitchen, Recipe }
+import ./inputs
+import ./kitchen { Kitchen, Recipe, Use }
+import ./menus { Menu, Route }
 import ./notation { portion }
 import ./problems { Problem, Problems }
+import ./rational { Rational }
 import ./shopping { Batch }
 import ./solver { Quantities }
-import ./units { Amount }
+import ./units { Amount, Sizes }
+import ./worth { Valuation, Values }
 
 // What's bought of one ingredient, before trimming, in the unit that it's priced in.
 pub data Purchase { ingredient: Text, bought: Amount, cost: Fraction }
@@ -23,9 +29,136 @@ pub data RecipeCost { name: Text, outcome: Outcome }
 
 pub data Costing { recipes: List<RecipeCost>, problems: List<Problem> }
 
+// ## Words for the claims
+
+spec fn sum_of_costs(purchases: [Purchase]) -> Rational {
+  last = purchases.last() else return rational.zero()
+  sum_of_costs(purchases[..purchases.size - 1]).plus(last.cost.value())
+}
+
+// What the files say that a pack of each ingredient costs.
+spec fn pack_prices(known: Kitchen) -> Values {
+  Values {
+    list: known.ingredients.map(ingredient => {
+      if ingredient.price is some(price) { price.cost.value() } else { rational.zero() }
+    }),
+  }
+}
+
+// How much of its batch a recipe's cost is for.
+spec fn share_of(recipe: Recipe) -> Rational {
+  if portion_share(recipe) is some(share) { share.value() } else { rational.one() }
+}
+
+spec fn has_unknown_portion(recipe: Recipe) -> Bool {
+  recipe.mentions_portions and portion_share(recipe) is none
+}
+
+spec fn Purchase.is_of(self, known: Kitchen, index: Int, packs: Rational) -> Bool {
+  known.ingredients.get(index) is some(ingredient)
+    and ingredient.price is some(price)
+    and @ingredient == ingredient.name
+    and @bought.unit == price.per.unit
+    and @bought.count.value() == packs.times(price.per.count.value())
+    and @cost.value() == packs.times(price.cost.value())
+}
+
+// Whether it lists and prices that share of each of these packs, and nothing else.
+spec fn Breakdown.is_of(self, known: Kitchen, packs: Quantities, share: Rational) -> Bool {
+  @total.value() == sum_of_costs(@purchases)
+    and @total.value() == share.times(pack_prices(known).of(packs))
+    and @purchases.size == packs.size
+    and every index, count in packs {
+      any purchase in @purchases { purchase.is_of(known, index, count.value().times(share)) }
+    }
+}
+
+// Whether it's a refusal, with a problem that says what this line lacks.
+spec fn Outcome.tells_of(self, known: Kitchen, line: Use, all: [Problem]) -> Bool {
+  self is :refused(reasons)
+    and any reason in reasons { inputs.is_told_at(known, line, reason, all) }
+}
+
+// ## Costing
+
 pub fn of(known: Kitchen) -> Costing {
+  claim result.recipes.size == known.recipes.size
+  claim every dish, cost in result.recipes { cost.name == known.recipes[dish].name }
+
+  // A dish that depends on a missing price or conversion, however deep, gets no cost, and says why.
+  claim every dish, cost in result.recipes {
+    every route: Route, below: Int {
+      if route.leads(known, dish, below) {
+        every line in menus.lines_of(known, below) {
+          inputs.is_complete(known, line) or cost.outcome.tells_of(known, line, result.problems)
+        }
+      }
+    }
+  }
+
+  // Nor does one that's in an impossible loop, or uses one.
+  claim every dish, cost in result.recipes {
+    if menus.is_impossible(known, dish) { cost.outcome is :refused(_) }
+  }
+
+  // A sound dish gets a cost, whatever is wrong with the recipes that it doesn't use.
+  claim every menu: Menu {
+    if menu.is_sound(known) {
+      every dish in menu.recipes {
+        result.recipes[dish].outcome is :costed(_) or has_unknown_portion(known.recipes[dish])
+      }
+    }
+  }
+
+  // A total is the sum of its breakdown.
+  claim every cost in result.recipes {
+    if cost.outcome is :costed(found) { found.total.value() == sum_of_costs(found.purchases) }
+  }
+
+  // The batches behind the costed dishes can each be valued at just what goes into them.
+  claim every prices: Values {
+    any menu: Menu, valuation: Valuation {
+      menu.is_closed(known)
+        and identical(valuation.packs, prices)
+        and menu.balances(known, valuation)
+        and every dish, cost in result.recipes {
+          cost.outcome is :refused(_) or menu.recipes.has(dish)
+        }
+    }
+  }
+
+  // However that's done for the recipes that a dish uses, the dish costs its share of its batch.
+  claim every dish, cost in result.recipes {
+    every menu: Menu, valuation: Valuation {
+      if cost.outcome is :costed(found)
+          and menu.is_closed(known)
+          and menu.recipes.has(dish)
+          and menu.balances(known, valuation)
+          and identical(valuation.packs, pack_prices(known)) {
+        found.total.value() == share_of(known.recipes[dish]).times(valuation.batches.at(dish))
+      }
+    }
+  }
+
+  // Its breakdown is the same share of the one shopping list that's right at any prices.
+  claim every dish, cost in result.recipes {
+    if cost.outcome is :costed(found) {
+      any batch: Batch {
+        batch is :needs(packs)
+          and batch.is_forced(known, dish)
+          and found.is_of(known, packs, share_of(known.recipes[dish]))
+      }
+    }
+  }
+
   var found = Problems(), recipes = List<RecipeCost>()
-  for index, batch in take shopping.for_each_recipe(known, edit found) {
+  batches = shopping.for_each_recipe(known, edit found)
+  spec all = batches
+  spec noted = found.all
+  for index, batch in take batches {
+    invariant recipes.size == index, problems.are_kept(noted, found.all)
+    invariant are_outcomes(known, all, recipes)
+
     recipe = known.recipes[index]
     recipes.push(RecipeCost {
       name: recipe.name,
@@ -33,16 +166,48 @@ pub fn of(known: Kitchen) -> Costing {
     })
   }
 
+  proof tells_of_every_gap(known, all, recipes, noted, found.all)
+  proof can_balance(known, all, recipes)
+  proof has_the_only_cost(known, all, recipes)
   Costing { recipes, problems: found.all }
 }
 
+// Returns how much of a batch is one portion, or none if nothing says.
+fn portion_share(recipe: Recipe) -> Positive? {
+  claim (result is not none) == units.are_linked(recipe.units.given, portion, recipe.makes.unit)
+  claim if result is some(share) {
+    every sizes: Sizes {
+      if sizes.fit(recipe.units.given) {
+        share.value().times(sizes.of(recipe.makes)) == sizes.of_unit(portion)
+      }
+    }
+  }
+
+  prove every sizes: Sizes {
+    rational.one().times(sizes.of_unit(portion)) == sizes.of_unit(portion)
+  } by {
+    rational.identities(sizes.of_unit(portion))
+  }
+
+  recipe.units.ratio(Amount { count: fraction.whole(1), unit: portion }, recipe.makes)
+}
+
 fn outcome_of(known: Kitchen, recipe: Recipe, batch: Batch, edit found: Problems) -> Outcome {
-  portion_share =
-    recipe.units.ratio(Amount { count: fraction.whole(1), unit: portion }, recipe.makes)
+  claim result.is_of(known, recipe, batch), problems.are_kept(old found.all, found.all)
+
+  // A batch's cost is never passed off as a portion's, or a portion's as a batch's.
+  claim if result is :costed(costed) {
+    match costed.basis {
+      :one_portion => portion_share(recipe) is not none
+      :batch(makes) => portion_share(recipe) is none and identical(makes, recipe.makes)
+    }
+  }
+
+  share = portion_share(recipe)
 
   // This doesn't stop other recipes, which may well use this one by some other unit.
   var own_problems = List<Int>()
-  if recipe.mentions_portions and portion_share is none {
+  if recipe.mentions_portions and share is none {
     own_problems.push(found.note(:no_conversion(recipe.name, portion, recipe.makes.unit), [
       recipe.place,
     ]))
@@ -51,8 +216,8 @@ fn outcome_of(known: Kitchen, recipe: Recipe, batch: Batch, edit found: Problems
   match batch {
     :blocked(blockers) => :refused(blockers.union(Set.of(own_problems)).keys().sorted())
     :needs(_) if not own_problems.is_empty() => :refused(own_problems)
-    :needs(packs) => :costed(match portion_share {
-      some(share) => breakdown(known, packs, share, :one_portion)
+    :needs(packs) => :costed(match share {
+      some(part) => breakdown(known, packs, part, :one_portion)
       none => breakdown(known, packs, fraction.whole(1), :batch(recipe.makes))
     })
   }
@@ -60,20 +225,49 @@ fn outcome_of(known: Kitchen, recipe: Recipe, batch: Batch, edit found: Problems
 
 // Prices a share of the batch that needs these packs.
 fn breakdown(known: Kitchen, packs: Quantities, share: Positive, basis: Basis) -> Breakdown {
+  claim result.is_of(known, packs, share.value()), identical(result.basis, basis)
+
   var purchases = List<Purchase>(), total = fraction.whole(0)
+  spec prices = pack_prices(known)
+  spec var rest = SpecMap.of(packs)
+  proof rational.identities(share.value().times(prices.of(packs)))
   for index, packs_in_batch in packs {
-    ingredient = known.ingredients[index]
-    price = ingredient.price else panic("an ingredient with no price blocks its recipes")
-    count = packs_in_batch.times(share)
-    cost = count.times(price.cost)
-    total = total.plus(cost)
-    bought = Amount { count: count.times(price.per.count), unit: price.per.unit }
-    purchases.push(Purchase { ingredient: ingredient.name, bought, cost })
+    invariant worth.are_same(rest, _rest), purchases.size + _rest.size() == packs.size
+    invariant total.value() == sum_of_costs(purchases)
+    invariant total.value().plus(share.value().times(prices.of_entries(rest)))
+      == share.value().times(prices.of(packs))
+    invariant every done, count in packs {
+      rest.has(done) or any purchase in purchases {
+        purchase.is_of(known, done, count.value().times(share.value()))
+      }
+    }
+
+    purchase = purchase_of(known, index, packs_in_batch.times(share))
+    proof worth.move_scaled(total.value(), rest, index, share.value(), prices)
+    proof one_more_cost(purchases, purchase)
+    total = total.plus(purchase.cost)
+    purchases.push(purchase)
+    spec rest = rest.without(index)
   }
 
+  proof worth.nothing(rest, prices)
+  proof rational.identities(share.value())
+  proof rational.identities(total.value())
+  spec unsorted = purchases
   purchases.sort_with((a, b) => {
     if a.cost == b.cost { a.ingredient < b.ingredient } else { b.cost.is_less_than(a.cost) }
   })
 
+  proof same_sum(purchases, unsorted)
   Breakdown { basis, purchases, total }
+}
+
+fn purchase_of(known: Kitchen, index: Int, packs: Positive) -> Purchase {
+  claim result.is_of(known, index, packs.value())
+  claim result.cost.value() == packs.value().times(pack_prices(known).at(index))
+
+  ingredient = known.ingredients[index]
+  price = ingredient.price else panic("an ingredient with no price blocks its recipes")
+  bought = Amount { count: packs.times(price.per.count), unit: price.per.unit }
+  Purchase { ingredient: ingredient.name, bought, cost: packs.times(price.cost) }
 }

@@ -13,6 +13,16 @@ pub spec fn uses_recipe(known: Kitchen, user: Int, used: Int) -> Bool {
   inputs.names_recipe(known, lines_of(known, user), used)
 }
 
+// A dish, a recipe that it uses, one that that uses, and so on.
+pub spec data Route { recipes: [Int] }
+
+pub spec fn Route.leads(self, known: Kitchen, from: Int, to: Int) -> Bool {
+  @recipes.size > 0
+    and @recipes[0] == from
+    and @recipes[@recipes.size - 1] == to
+    and every step in 1..@recipes.size { uses_recipe(known, @recipes[step - 1], @recipes[step]) }
+}
+
 // What goes into one batch.
 pub spec fn inputs_worth(known: Kitchen, recipe: Int, valuation: Valuation) -> Rational {
   opaque

@@ -1,0 +1,169 @@
+// Why what's proved of the shopping lists is true of the costs.
+part of costing
+
+// ## Sums
+
+proof fn one_more_cost(purchases: [Purchase], last: Purchase) {
+  claim sum_of_costs(purchases + [last]) == sum_of_costs(purchases).plus(last.cost.value())
+
+  prove identical((purchases + [last])[..purchases.size], purchases)
+}
+
+proof fn sum_without(purchases: [Purchase], at: Int) {
+  require 0 <= at < purchases.size
+  decreases purchases.size
+  claim sum_of_costs(purchases)
+    == sum_of_costs(purchases.without(at)).plus(purchases[at].cost.value())
+
+  (others, last) = (purchases[..purchases.size - 1], purchases[purchases.size - 1])
+  if at == others.size {
+    prove identical(purchases.without(at), others)
+  } else {
+    sum_without(others, at)
+    prove identical(purchases.without(at), others.without(at) + [last])
+    one_more_cost(others.without(at), last)
+    rational.plus_swaps(
+      sum_of_costs(others.without(at)),
+      purchases[at].cost.value(),
+      last.cost.value(),
+    )
+  }
+}
+
+proof fn same_sum(a: [Purchase], b: [Purchase]) {
+  require is_permutation(a, b)
+  decreases a.size
+  claim sum_of_costs(a) == sum_of_costs(b)
+
+  permutation_size(a, b)
+  if a.last() is some(last) {
+    permutation_count_of(a, b, last)
+    prove any purchase in b { identical(purchase, last) }
+    if b.find_where(purchase => identical(purchase, last)) is some(at) {
+      sum_without(b, at)
+      same_sum(a[..a.size - 1], b.without(at))
+    }
+  }
+}
+
+// ## Outcomes
+
+spec fn Outcome.is_of(self, known: Kitchen, recipe: Recipe, batch: Batch) -> Bool {
+  match batch {
+    :blocked(blockers) => self is :refused(reasons)
+      and every blocker in blockers { reasons.has(blocker) }
+    :needs(packs) => match self {
+      :refused(_) => has_unknown_portion(recipe)
+      :costed(found) =>
+        not has_unknown_portion(recipe) and found.is_of(known, packs, share_of(recipe))
+    }
+  }
+}
+
+spec fn are_outcomes(known: Kitchen, batches: [Batch], costs: [RecipeCost]) -> Bool {
+  costs.size <= batches.size == known.recipes.size and every dish, cost in costs {
+    cost.name == known.recipes[dish].name
+      and cost.outcome.is_of(known, known.recipes[dish], batches[dish])
+  }
+}
+
+spec fn all_inherit(known: Kitchen, batches: [Batch]) -> Bool {
+  every user, batch in batches {
+    every used: Int {
+      if menus.uses_recipe(known, user, used) {
+        0 <= used < batches.size and batch.inherits_from(batches[used])
+      }
+    }
+  }
+}
+
+proof fn inherits_along(known: Kitchen, batches: [Batch], route: Route, step: Int) {
+  require all_inherit(known, batches),
+    0 <= step < route.recipes.size,
+    0 <= route.recipes[0] < batches.size
+  require route.leads(known, route.recipes[0], route.recipes[route.recipes.size - 1])
+  decreases step
+  claim 0 <= route.recipes[step] < batches.size
+    and batches[route.recipes[0]].inherits_from(batches[route.recipes[step]])
+
+  if step > 0 { inherits_along(known, batches, route, step - 1) }
+}
+
+proof fn tells_of_every_gap(
+  known: Kitchen,
+  batches: [Batch],
+  costs: [RecipeCost],
+  noted: [Problem],
+  all: [Problem],
+) {
+  require are_outcomes(known, batches, costs),
+    all_inherit(known, batches),
+    problems.are_kept(noted, all)
+  require every recipe, batch in batches { batch.tells_of_gaps(known, recipe, noted) }
+  claim every dish, cost in costs {
+    every route: Route, below: Int {
+      if route.leads(known, dish, below) {
+        every line in menus.lines_of(known, below) {
+          inputs.is_complete(known, line) or cost.outcome.tells_of(known, line, all)
+        }
+      }
+    }
+  } by {
+    inherits_along(known, batches, route, route.recipes.size - 1)
+    shopping.still_tells(batches[below], known, below, noted, all)
+    unfold batches[below].tells_of_gaps(known, below, all)
+  }
+}
+
+proof fn can_balance(known: Kitchen, batches: [Batch], costs: [RecipeCost]) {
+  require are_outcomes(known, batches, costs), all_inherit(known, batches)
+  require every valuation: Valuation {
+    if every recipe, batch in batches {
+      valuation.batches.at(recipe) == batch.cost(valuation.packs)
+    } {
+      every recipe, batch in batches {
+        batch is :blocked(_) or menus.balances(known, recipe, valuation)
+      }
+    }
+  }
+
+  claim every prices: Values {
+    any menu: Menu, valuation: Valuation {
+      menu.is_closed(known)
+        and identical(valuation.packs, prices)
+        and menu.balances(known, valuation)
+        and every dish, cost in costs { cost.outcome is :refused(_) or menu.recipes.has(dish) }
+    }
+  } by {
+    listed = Menu {
+      recipes: range_list(0, batches.size).filter(recipe => batches.get(recipe) is some(:needs(_))),
+    }
+
+    priced = Valuation {
+      packs: prices,
+      batches: Values { list: batches.map(batch => batch.cost(prices)) },
+    }
+
+    prove every recipe, batch in batches { listed.recipes.has(recipe) == (batch is :needs(_)) }
+    prove every recipe, batch in batches { priced.batches.at(recipe) == batch.cost(prices) }
+    prove listed.is_closed(known), listed.balances(known, priced)
+  }
+}
+
+proof fn has_the_only_cost(known: Kitchen, batches: [Batch], costs: [RecipeCost]) {
+  require are_outcomes(known, batches, costs)
+  require every recipe, batch in batches { batch is :blocked(_) or batch.is_forced(known, recipe) }
+  claim every dish, cost in costs {
+    every menu: Menu, valuation: Valuation {
+      if cost.outcome is :costed(found)
+          and menu.is_closed(known)
+          and menu.recipes.has(dish)
+          and menu.balances(known, valuation)
+          and identical(valuation.packs, pack_prices(known)) {
+        found.total.value() == share_of(known.recipes[dish]).times(valuation.batches.at(dish))
+      }
+    }
+  } by {
+    unfold batches[dish].is_forced(known, dish)
+  }
+}

@@ -1,4 +1,6 @@
 // Words for claims about a whole kitchen, whose recipes go by their indexes. None of this runs.
+part proofs/menus
+
 import ./inputs
 import ./kitchen { Kitchen, Use }
 import ./rational { Rational }
@@ -90,4 +92,65 @@ pub spec fn Menu.buys_something(self, known: Kitchen, at: Int) -> Bool {
   (any bought in 0..known.ingredients.size {
     inputs.names_ingredient(known, lines_of(known, @recipes[at]), bought)
   }) or any earlier in 0..at { uses_recipe(known, @recipes[at], @recipes[earlier]) }
+}
+
+// ## Two plain cases, which show that those words mean what they should
+
+// A recipe of priced and convertible ingredients is sound.
+pub proof fn plain_recipe_is_sound(known: Kitchen, recipe: Size) {
+  spec lines = lines_of(known, recipe)
+
+  require lines.size > 0, inputs.are_complete(known, lines)
+  require every line in lines { known.find(line.name) is some(:ingredient(_)) }
+
+  claim Menu { recipes: [recipe] }.is_sound(known)
+
+  (menu, values) = (Menu { recipes: [recipe] }, only(recipe))
+  prove every used: Int { not uses_recipe(known, recipe, used) } by {
+    unfold uses_recipe(known, recipe, used)
+  }
+
+  consume_nothing(known, lines, values)
+  unfold inputs_worth(known, recipe, unpriced(values))
+  rational.order_is_total(rational.one(), rational.zero())
+  prove every each in menu.recipes { gains(known, each, values) }
+  if known.find(lines[0].name) is some(:ingredient(bought)) {
+    prove inputs.is_complete(known, lines[0]), bought < known.ingredients.size
+    prove inputs.names_ingredient(known, lines_of(known, menu.recipes[0]), bought)
+  }
+
+  unfold menu.buys_something(known, 0)
+  prove menu.buys_something(known, 0)
+}
+
+// A recipe with a line that takes a whole batch of itself, or more, is impossible.
+pub proof fn eating_itself_is_impossible(known: Kitchen, recipe: Size, at: Size) {
+  spec lines = lines_of(known, recipe)
+
+  require at < lines.size, known.find(lines[at].name) is some(:recipe(used)) and used == recipe
+  require known.recipes[recipe].units.ratio(lines[at].amount, known.recipes[recipe].makes)
+      is some(share)
+    and not share.value().is_less_than(rational.one())
+
+  claim is_impossible(known, recipe)
+
+  valuation = unpriced(only(recipe))
+  unfold inputs.line_worth(known, lines[at], valuation)
+  if known.recipes[recipe].units.ratio(lines[at].amount, known.recipes[recipe].makes)
+      is some(share) {
+    rational.identities(share.value())
+  }
+
+  at_least_one_line(known, lines, at, valuation)
+  rational.at_most_chains(
+    rational.one(),
+    inputs.line_worth(known, lines[at], valuation),
+    inputs.lines_worth(known, lines, valuation),
+  )
+  unfold inputs_worth(known, recipe, valuation)
+  prove every other: Int { not gains(known, other, only(recipe)) } by {
+    rational.order_is_total(inputs_worth(known, other, valuation), rational.zero())
+  }
+
+  unfold is_impossible(known, recipe)
 }

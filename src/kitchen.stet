@@ -2,6 +2,7 @@
 import unicode
 import ./fraction
 import ./notation { Detail, Price, Yield, portion }
+import ./rational
 import ./sections { Mistake, Mistakes, Place, Section, Source }
 import ./units { Amount, Conversion, Units }
 
@@ -82,9 +83,51 @@ fn general_units(all_sections: [Section]) -> Units {
   extend_units(Units(), conversions)
 }
 
+// The conversions among these lines, and the amounts and names that they take.
+spec fn conversions_in(details: [(Place, Detail)]) -> [Conversion] {
+  (_, last) = details.last() else return []
+  before = conversions_in(details[..details.size - 1])
+  if last is :conversion(conversion) { before + [conversion] } else { before }
+}
+
+spec fn uses_in(details: [(Place, Detail)]) -> [Use] {
+  (place, last) = details.last() else return []
+  before = uses_in(details[..details.size - 1])
+  if last is :takes(amount, name) { before + [Use { place, amount, name }] } else { before }
+}
+
+// Whether this is the price on the section's price line, or none if it has no such line.
+spec fn is_price_in(details: [(Place, Detail)], price: Price?) -> Bool {
+  (every line in details {
+    if line.1 is :price(given) { price is some(kept) and identical(kept, given) }
+  }) and (price is none or any line in details { line.1 is :price(_) })
+}
+
 fn read_ingredient(name: Str, section: Section, general: Units) -> Ingredient {
+  // No price or conversion is made up, and none is dropped. Nor is a yield.
+  claim if succeeds { is_price_in(section.details, result.price) }
+  claim if succeeds {
+    identical(result.units.given, general.given + conversions_in(section.details))
+  }
+
+  claim if succeeds {
+    every line in section.details {
+      if line.1 is :trim_yield(given) { identical(result.trim_yield, given) }
+    }
+  }
+
+  claim if succeeds {
+    result.trim_yield.value() == rational.one()
+      or any line in section.details { line.1 is :trim_yield(_) }
+  }
+
   var price: Price? = none, trim_yield: Yield? = none, conversions = List<(Place, Conversion)>()
-  for (place, detail) in section.details {
+  for at, (place, detail) in section.details {
+    invariant identical(conversions.map(line => line.1), conversions_in(section.details[..at]))
+    invariant every line in section.details[..at] {
+      if line.1 is :trim_yield(given) { trim_yield is some(kept) and identical(kept, given) }
+    }
+
     match detail {
       :price(given) => set_once(edit price, given, place, "price")
       :trim_yield(given) => set_once(edit trim_yield, given, place, "yield")
@@ -103,9 +146,53 @@ fn read_ingredient(name: Str, section: Section, general: Units) -> Ingredient {
 }
 
 fn read_recipe(name: Str, section: Section, general: Units) -> Recipe {
+  // No line is dropped.
+  claim if succeeds { identical(result.lines, uses_in(section.details)) }
+  claim if succeeds {
+    every line in section.details {
+      if line.1 is :makes(amount) { identical(result.makes, amount) }
+    }
+  }
+
+  // Its conversions are the general ones, its own, and that a batch is the portions that it serves.
+  claim if succeeds {
+    every line in section.details {
+      if line.1 is :serves(count) {
+        result.units.given.last() is some(last)
+          and identical(
+            result.units.given,
+            general.given + conversions_in(section.details) + [last],
+          )
+          and identical(last.left, result.makes)
+          and identical(last.right.count, count)
+          and last.right.unit == portion
+      }
+    }
+  }
+
+  claim if succeeds {
+    identical(result.units.given, general.given + conversions_in(section.details))
+      or any line in section.details { line.1 is :serves(_) }
+  }
+
   var makes: Amount? = none, serves: (Place, Amount)? = none
   var lines = List<Use>(), conversions = List<(Place, Conversion)>()
-  for (place, detail) in section.details {
+  for at, (place, detail) in section.details {
+    invariant identical(lines, uses_in(section.details[..at]))
+    invariant identical(conversions.map(line => line.1), conversions_in(section.details[..at]))
+    invariant every line in section.details[..at] {
+      if line.1 is :makes(amount) { makes is some(kept) and identical(kept, amount) }
+    }
+
+    invariant serves is none or any line in section.details[..at] { line.1 is :serves(_) }
+    invariant every line in section.details[..at] {
+      if line.1 is :serves(count) {
+        serves is some((_, portions))
+          and identical(portions.count, count)
+          and portions.unit == portion
+      }
+    }
+
     match detail {
       :makes(amount) => set_once(edit makes, amount, place, "makes")
       :serves(count) =>
@@ -149,6 +236,10 @@ fn misplaced(place: Place, heading: Str) -> Mistake {
 }
 
 fn extend_units(known: Units, conversions: [(Place, Conversion)]) -> Units {
+  claim if succeeds {
+    identical(result.given, known.given + conversions.map(line => line.1))
+  }
+
   known.extended(conversions.map(((_, conversion)) => conversion)) catch contradiction {
     (place, conversion) = conversions[contradiction.index]
     implied = "{conversion.left.exact_text()} = {contradiction.implied.exact_text()}"

@@ -157,7 +157,7 @@ pub fn of(known: Kitchen) -> Costing {
   spec noted = found.all
   for index, batch in take batches {
     invariant recipes.size == index, problems.are_kept(noted, found.all)
-    invariant are_outcomes(known, all, recipes)
+    invariant are_outcomes(known, all, recipes)  // The lemmas below start from this.
 
     recipe = known.recipes[index]
     recipes.push(RecipeCost {
@@ -244,7 +244,6 @@ fn breakdown(known: Kitchen, packs: Quantities, share: Positive, basis: Basis) -
 
     purchase = purchase_of(known, index, packs_in_batch.times(share))
     proof worth.move_scaled(total.value(), rest, index, share.value(), prices)
-    proof one_more_cost(purchases, purchase)
     total = total.plus(purchase.cost)
     purchases.push(purchase)
     spec rest = rest.without(index)

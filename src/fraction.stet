@@ -42,7 +42,7 @@ pub spec fn Fraction.is_ratio(self, top: Int, bottom: Int) -> Bool {
 
 pub fn whole(n: u64) -> Fraction {
   claim result.top() == n and result.bottom() == 1
-  claim result.value() == rational.of(n, 1) by { unfold result.value() }
+  claim result.value() == rational.of(n, 1)
 
   Fraction { numerator: Nat.from_u64(n), denominator: Nat.from_u64(1) }
 }
@@ -83,16 +83,7 @@ pub fn Fraction.is_zero(self) -> Bool {
 
 pub fn Fraction.is_less_than(self, other: Fraction) -> Bool {
   claim result == (@top() * other.bottom() < other.top() * @bottom())
-  claim result == @value().is_less_than(other.value()) by {
-    rational.order_of_ratios(
-      @value(),
-      @top(),
-      @bottom(),
-      other.value(),
-      other.top(),
-      other.bottom(),
-    )
-  }
+  claim result == @value().is_less_than(other.value())
 
   @numerator.mul(other.denominator).compare(other.numerator.mul(@denominator)) < 0
 }
@@ -119,7 +110,6 @@ pub fn Fraction.over(self, divisor: Positive) -> Fraction {
   claim result.is_ratio(@top() * divisor.bottom(), @bottom() * divisor.top())
   claim result.value().times(divisor.value()) == @value() by { is_product(self, result, divisor) }
   claim result.value() == @value().over(divisor.value()) by {
-    is_product(self, result, divisor)
     rational.is_the_quotient(result.value(), @value(), divisor.value())
   }
 
@@ -130,9 +120,7 @@ pub fn Fraction.over(self, divisor: Positive) -> Fraction {
 pub fn Fraction.rest_of_one(self) -> Positive? {
   claim (result is none) == (@top() >= @bottom())
   claim if result is some(rest) { rest.is_ratio(@bottom() - @top(), @bottom()) }
-  claim (result is not none) == @value().is_less_than(rational.one()) by {
-    rational.order_of_ratios(@value(), @top(), @bottom(), rational.one(), 1, 1)
-  }
+  claim (result is not none) == @value().is_less_than(rational.one())
 
   claim if result is some(rest) { @value().plus(rest.value()) == rational.one() } by {
     if result is some(rest) { is_rest(rest, self) }

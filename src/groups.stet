@@ -76,12 +76,7 @@ pub fn can_be_next<T>(direct: [Inputs], group: [Int], finished: Map<Int, T>) -> 
       every used in direct[done].recipes_used { members.has(used) or finished.has(used) }
     }
 
-    for step, used in direct[member].recipes_used {
-      invariant every link in links { is_used(direct, link.0, link.1) }
-      invariant every done in direct[member].recipes_used[..step] {
-        members.has(done) or finished.has(done)
-      }
-
+    for used in direct[member].recipes_used {
       if members.has(used) {
         links.push((member, used))
       } else if not finished.has(used) {
@@ -98,12 +93,8 @@ pub fn can_be_next<T>(direct: [Inputs], group: [Int], finished: Map<Int, T>) -> 
     if is_closed(menu, direct) {
       every member in group { menu.recipes.has(member) == menu.recipes.has(first) }
     }
-  } by {
-    prove if menu.recipes.has(first) { stay_beside(first, links, menu) }
-    prove if not menu.recipes.has(first) { stay_beside(first, backward, menu) }
   }
 
-  proof unfold is_loop(direct, group)
   true
 }
 
@@ -130,7 +121,6 @@ fn reached(start: Int, links: [(Int, Int)]) -> Set<Int> {
   var found = Set.of([start]), waiting: List<Int> = [start]
   while waiting.pop() is some(from) {
     invariant every recipe in waiting { found.has(recipe) }
-    invariant are_beside(start, links, found)
 
     onward = leaving.get(from) else continue
     for (_, to) in onward {

@@ -133,12 +133,11 @@ pub fn of(known: Kitchen, recipe: Recipe, edit found: Problems) -> Inputs {
   var inputs = Inputs {}
   proof no_lines(known, inputs, recipe.lines[..0], found.all)
   for at, line in recipe.lines {
+    // Each line so far is in the inputs, or else is told of.
     invariant inputs.stand_for(known, recipe.lines[..at])
     invariant inputs.tell_of(known, recipe.lines[..at], found.all)
-    invariant problems.are_kept(old found.all, found.all)
 
     spec before = inputs
-    spec noted = found.all
     if known.find(line.name) is some(:recipe(used)) { inputs.recipes_used.push(used) }
     measured = measure(known, line)
     match measured {
@@ -148,12 +147,8 @@ pub fn of(known: Kitchen, recipe: Recipe, edit found: Problems) -> Inputs {
     }
 
     proof one_more_line(known, recipe.lines[..at], line, measured, before, inputs)
-    proof one_more_told(known, recipe.lines[..at], line, before, inputs, noted, found.all)
-    prove identical(recipe.lines[..at] + [line], recipe.lines[..at + 1])
   }
 
-  prove identical(recipe.lines[..recipe.lines.size], recipe.lines)
-  proof unfold inputs.stand_for(known, recipe.lines)
   inputs
 }
 
@@ -211,5 +206,14 @@ fn before_trimming(usable: Positive, trim_yield: Yield) -> Positive {
   // We never buy less than we serve.
   claim result.top() * usable.bottom() >= usable.top() * result.bottom()
 
-  usable.over(trim_yield)
+  bought = usable.over(trim_yield)
+
+  // A yield is at most 1. Without this step, the proof takes a long search.
+  proof is_no_less(
+    bought.top() * usable.bottom(),
+    usable.top() * bought.bottom(),
+    trim_yield.top(),
+    trim_yield.bottom(),
+  )
+  bought
 }

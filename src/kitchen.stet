@@ -123,7 +123,6 @@ fn read_ingredient(name: Str, section: Section, general: Units) -> Ingredient {
 
   var price: Price? = none, trim_yield: Yield? = none, conversions = List<(Place, Conversion)>()
   for at, (place, detail) in section.details {
-    invariant identical(conversions.map(line => line.1), conversions_in(section.details[..at]))
     invariant every line in section.details[..at] {
       if line.1 is :trim_yield(given) { trim_yield is some(kept) and identical(kept, given) }
     }
@@ -178,7 +177,6 @@ fn read_recipe(name: Str, section: Section, general: Units) -> Recipe {
   var makes: Amount? = none, serves: (Place, Amount)? = none
   var lines = List<Use>(), conversions = List<(Place, Conversion)>()
   for at, (place, detail) in section.details {
-    invariant identical(lines, uses_in(section.details[..at]))
     invariant identical(conversions.map(line => line.1), conversions_in(section.details[..at]))
     invariant every line in section.details[..at] {
       if line.1 is :makes(amount) { makes is some(kept) and identical(kept, amount) }

@@ -106,21 +106,13 @@ pub proof fn plain_recipe_is_sound(known: Kitchen, recipe: Size) {
   claim Menu { recipes: [recipe] }.is_sound(known)
 
   (menu, values) = (Menu { recipes: [recipe] }, only(recipe))
-  prove every used: Int { not uses_recipe(known, recipe, used) } by {
-    unfold uses_recipe(known, recipe, used)
-  }
 
   consume_nothing(known, lines, values)
-  unfold inputs_worth(known, recipe, unpriced(values))
-  rational.order_is_total(rational.one(), rational.zero())
-  prove every each in menu.recipes { gains(known, each, values) }
   if known.find(lines[0].name) is some(:ingredient(bought)) {
     prove inputs.is_complete(known, lines[0]), bought < known.ingredients.size
-    prove inputs.names_ingredient(known, lines_of(known, menu.recipes[0]), bought)
   }
 
   unfold menu.buys_something(known, 0)
-  prove menu.buys_something(known, 0)
 }
 
 // A recipe with a line that takes a whole batch of itself, or more, is impossible.
@@ -135,7 +127,6 @@ pub proof fn eating_itself_is_impossible(known: Kitchen, recipe: Size, at: Size)
   claim is_impossible(known, recipe)
 
   valuation = unpriced(only(recipe))
-  unfold inputs.line_worth(known, lines[at], valuation)
   if known.recipes[recipe].units.ratio(lines[at].amount, known.recipes[recipe].makes)
       is some(share) {
     rational.identities(share.value())
@@ -147,10 +138,7 @@ pub proof fn eating_itself_is_impossible(known: Kitchen, recipe: Size, at: Size)
     inputs.line_worth(known, lines[at], valuation),
     inputs.lines_worth(known, lines, valuation),
   )
-  unfold inputs_worth(known, recipe, valuation)
   prove every other: Int { not gains(known, other, only(recipe)) } by {
     rational.order_is_total(inputs_worth(known, other, valuation), rational.zero())
   }
-
-  unfold is_impossible(known, recipe)
 }

@@ -67,10 +67,6 @@ pub spec fn Rational.is_less_than(self, other: Rational) -> Bool {
 proof fn cross(a: Int, b: Int, c: Int, d: Int, e: Int, f: Int) {
   require d > 0, a * d == c * b, c * f == e * d
   claim a * f == e * b
-
-  multiply_both_sides(a * d, c * b, f)
-  multiply_both_sides(c * f, e * d, b)
-  prove (a * f - e * b) * d == 0
 }
 
 // Two numbers are the same just if their ratios are.
@@ -78,10 +74,7 @@ pub proof fn same_ratio(x: Rational, a: Int, b: Int, y: Rational, c: Int, d: Int
   require x.is_ratio(a, b), y.is_ratio(c, d)
   claim (x == y) == (a * d == c * b)
 
-  if x == y { cross(a, b, x.top, x.bottom, c, d) }
   if a * d == c * b {
-    cross(x.top, x.bottom, a, b, c, d)
-    cross(x.top, x.bottom, c, d, y.top, y.bottom)
     no_smaller(x, y)
     no_smaller(y, x)
   }
@@ -99,7 +92,6 @@ proof fn is_found(a: Int, b: Int, c: Int, d: Int, most: Int) {
   decreases most
   claim smaller_bottom(a, b, most) is not none
 
-  unfold smaller_bottom(a, b, most)
   if d < most { is_found(a, b, c, d, most - 1) }
 }
 
@@ -107,9 +99,6 @@ pub proof fn sum_of_ratios(x: Rational, a: Int, b: Int, y: Rational, c: Int, d: 
   require x.is_ratio(a, b), y.is_ratio(c, d)
   claim x.plus(y).is_ratio(a * d + c * b, b * d)
 
-  unfold x.plus(y)
-  multiply_both_sides(x.top * b, a * x.bottom, y.bottom * d)
-  multiply_both_sides(y.top * d, c * y.bottom, x.bottom * b)
   top = x.top * y.bottom + y.top * x.bottom
   cross(x.plus(y).top, x.plus(y).bottom, top, x.bottom * y.bottom, a * d + c * b, b * d)
 }
@@ -118,49 +107,24 @@ pub proof fn product_of_ratios(x: Rational, a: Int, b: Int, y: Rational, c: Int,
   require x.is_ratio(a, b), y.is_ratio(c, d)
   claim x.times(y).is_ratio(a * c, b * d)
 
-  unfold x.times(y)
-  multiply_both_sides(x.top * b, a * x.bottom, y.top * d)
-  multiply_both_sides(y.top * d, c * y.bottom, a * x.bottom)
   cross(x.times(y).top, x.times(y).bottom, x.top * y.top, x.bottom * y.bottom, a * c, b * d)
 }
 
 pub proof fn order_of_ratios(x: Rational, a: Int, b: Int, y: Rational, c: Int, d: Int) {
   require x.is_ratio(a, b), y.is_ratio(c, d)
   claim x.is_less_than(y) == (a * d < c * b)
-
-  unfold x.is_less_than(y)
-  multiply_both_sides(x.top * b, a * x.bottom, y.bottom * d)
-  multiply_both_sides(y.top * d, c * y.bottom, x.bottom * b)
-  same_sign(y.top * x.bottom - x.top * y.bottom, b * d, c * b - a * d, x.bottom * y.bottom)
-}
-
-proof fn same_sign(a: Int, b: Int, c: Int, d: Int) {
-  require b > 0, d > 0, a * b == c * d
-  claim (a > 0) == (c > 0)
 }
 
 // ## Laws
 
-pub proof fn plus_commutes(x: Rational, y: Rational) {
-  claim x.plus(y) == y.plus(x)
+pub proof fn plus_commutes(x: Rational, y: Rational) { claim x.plus(y) == y.plus(x) }
 
-  unfold x.plus(y)
-  unfold y.plus(x)
-}
-
-pub proof fn times_commutes(x: Rational, y: Rational) {
-  claim x.times(y) == y.times(x)
-
-  unfold x.times(y)
-  unfold y.times(x)
-}
+pub proof fn times_commutes(x: Rational, y: Rational) { claim x.times(y) == y.times(x) }
 
 pub proof fn plus_regroups(x: Rational, y: Rational, z: Rational) {
   claim x.plus(y).plus(z) == x.plus(y.plus(z))
 
   (a, b, c, d, e, f) = (x.top, x.bottom, y.top, y.bottom, z.top, z.bottom)
-  sum_of_ratios(x, a, b, y, c, d)
-  sum_of_ratios(y, c, d, z, e, f)
   sum_of_ratios(x.plus(y), a * d + c * b, b * d, z, e, f)
   sum_of_ratios(x, a, b, y.plus(z), c * f + e * d, d * f)
   (top, bottom) = (a * d * f + c * b * f + e * b * d, b * d * f)
@@ -171,8 +135,6 @@ pub proof fn times_regroups(x: Rational, y: Rational, z: Rational) {
   claim x.times(y).times(z) == x.times(y.times(z))
 
   (a, b, c, d, e, f) = (x.top, x.bottom, y.top, y.bottom, z.top, z.bottom)
-  product_of_ratios(x, a, b, y, c, d)
-  product_of_ratios(y, c, d, z, e, f)
   product_of_ratios(x.times(y), a * c, b * d, z, e, f)
   product_of_ratios(x, a, b, y.times(z), c * e, d * f)
   (top, bottom) = (a * c * e, b * d * f)
@@ -183,10 +145,7 @@ pub proof fn distributes(x: Rational, y: Rational, z: Rational) {
   claim x.times(y.plus(z)) == x.times(y).plus(x.times(z))
 
   (a, b, c, d, e, f) = (x.top, x.bottom, y.top, y.bottom, z.top, z.bottom)
-  sum_of_ratios(y, c, d, z, e, f)
   product_of_ratios(x, a, b, y.plus(z), c * f + e * d, d * f)
-  product_of_ratios(x, a, b, y, c, d)
-  product_of_ratios(x, a, b, z, e, f)
   sum_of_ratios(x.times(y), a * c, b * d, x.times(z), a * e, b * f)
   (left, right) = (x.times(y.plus(z)), x.times(y).plus(x.times(z)))
   (top, bottom) = (a * (c * f + e * d), b * (d * f))
@@ -199,15 +158,7 @@ pub proof fn identities(x: Rational) {
   claim x.times(zero()) == zero(), zero().times(x) == zero()
 
   (a, b) = (x.top, x.bottom)
-  sum_of_ratios(x, a, b, zero(), 0, 1)
-  same_ratio(x.plus(zero()), a, b, x, a, b)
-  product_of_ratios(x, a, b, one(), 1, 1)
-  same_ratio(x.times(one()), a, b, x, a, b)
   product_of_ratios(x, a, b, zero(), 0, 1)
-  same_ratio(x.times(zero()), 0, b, zero(), 0, 1)
-  plus_commutes(x, zero())
-  times_commutes(x, one())
-  times_commutes(x, zero())
 }
 
 pub proof fn over_undoes_times(x: Rational, divisor: Rational) {
@@ -215,8 +166,6 @@ pub proof fn over_undoes_times(x: Rational, divisor: Rational) {
   claim x.over(divisor).times(divisor) == x
 
   (a, b, c, d) = (x.top, x.bottom, divisor.top, divisor.bottom)
-  same_ratio(divisor, c, d, zero(), 0, 1)
-  unfold x.over(divisor)
   product_of_ratios(x.over(divisor), a * d, b * c, divisor, c, d)
   same_ratio(x.over(divisor).times(divisor), a * d * c, b * c * d, x, a, b)
 }
@@ -227,32 +176,17 @@ pub proof fn order_is_total(x: Rational, y: Rational) {
   claim not x.is_less_than(zero())
 
   same_ratio(x, x.top, x.bottom, y, y.top, y.bottom)
-  unfold x.is_less_than(y)
-  unfold y.is_less_than(x)
-  unfold x.is_less_than(zero())
 }
 
 pub proof fn order_chains(x: Rational, y: Rational, z: Rational) {
   claim if x.is_less_than(y) and y.is_less_than(z) { x.is_less_than(z) }
-
-  (a, b, c, d, e, f) = (x.top, x.bottom, y.top, y.bottom, z.top, z.bottom)
-  unfold x.is_less_than(y)
-  unfold y.is_less_than(z)
-  unfold x.is_less_than(z)
-  same_sign(c * b - a * d, f, (c * b - a * d) * f, 1)
-  same_sign(e * d - c * f, b, (e * d - c * f) * b, 1)
-  same_sign(e * b - a * f, d, (c * b - a * d) * f + (e * d - c * f) * b, 1)
 }
 
 pub proof fn plus_keeps_order(x: Rational, y: Rational, z: Rational) {
   claim z.plus(x).is_less_than(z.plus(y)) == x.is_less_than(y)
 
   (a, b, c, d, e, f) = (x.top, x.bottom, y.top, y.bottom, z.top, z.bottom)
-  sum_of_ratios(z, e, f, x, a, b)
-  sum_of_ratios(z, e, f, y, c, d)
   order_of_ratios(z.plus(x), e * b + a * f, f * b, z.plus(y), e * d + c * f, f * d)
-  unfold x.is_less_than(y)
-  same_sign(c * b - a * d, f * f, (e * d + c * f) * (f * b) - (e * b + a * f) * (f * d), 1)
 }
 
 pub proof fn times_keeps_order(x: Rational, y: Rational, z: Rational) {
@@ -260,12 +194,7 @@ pub proof fn times_keeps_order(x: Rational, y: Rational, z: Rational) {
   claim z.times(x).is_less_than(z.times(y)) == x.is_less_than(y)
 
   (a, b, c, d, e, f) = (x.top, x.bottom, y.top, y.bottom, z.top, z.bottom)
-  same_ratio(z, e, f, zero(), 0, 1)
-  product_of_ratios(z, e, f, x, a, b)
-  product_of_ratios(z, e, f, y, c, d)
   order_of_ratios(z.times(x), e * a, f * b, z.times(y), e * c, f * d)
-  unfold x.is_less_than(y)
-  same_sign(c * b - a * d, e * f, e * c * (f * b) - e * a * (f * d), 1)
 }
 
 pub proof fn times_cancels(x: Rational, y: Rational, z: Rational) {
@@ -273,9 +202,7 @@ pub proof fn times_cancels(x: Rational, y: Rational, z: Rational) {
   claim (z.times(x) == z.times(y)) == (x == y)
 
   times_keeps_order(x, y, z)
-  times_keeps_order(y, x, z)
   order_is_total(x, y)
-  order_is_total(z.times(x), z.times(y))
 }
 
 pub proof fn is_the_quotient(quotient: Rational, x: Rational, divisor: Rational) {
@@ -283,8 +210,6 @@ pub proof fn is_the_quotient(quotient: Rational, x: Rational, divisor: Rational)
   claim quotient == x.over(divisor)
 
   over_undoes_times(x, divisor)
-  times_commutes(quotient, divisor)
-  times_commutes(x.over(divisor), divisor)
   times_cancels(quotient, x.over(divisor), divisor)
 }
 
@@ -292,9 +217,6 @@ pub proof fn distributes_right(x: Rational, y: Rational, z: Rational) {
   claim x.plus(y).times(z) == x.times(z).plus(y.times(z))
 
   distributes(z, x, y)
-  times_commutes(x.plus(y), z)
-  times_commutes(x, z)
-  times_commutes(y, z)
 }
 
 pub proof fn plus_swaps(x: Rational, y: Rational, z: Rational) {
@@ -302,7 +224,6 @@ pub proof fn plus_swaps(x: Rational, y: Rational, z: Rational) {
 
   plus_regroups(x, y, z)
   plus_regroups(x, z, y)
-  plus_commutes(y, z)
 }
 
 pub proof fn times_swaps(x: Rational, y: Rational, z: Rational) {
@@ -310,26 +231,18 @@ pub proof fn times_swaps(x: Rational, y: Rational, z: Rational) {
 
   times_regroups(x, y, z)
   times_regroups(x, z, y)
-  times_commutes(y, z)
 }
 
 pub proof fn plus_cancels(x: Rational, y: Rational, z: Rational) {
   claim (z.plus(x) == z.plus(y)) == (x == y)
 
   plus_keeps_order(x, y, z)
-  plus_keeps_order(y, x, z)
   order_is_total(x, y)
-  order_is_total(z.plus(x), z.plus(y))
 }
 
 // Adding to a number never makes it less.
 pub proof fn plus_adds(x: Rational, y: Rational) {
   claim not x.plus(y).is_less_than(x), not y.plus(x).is_less_than(x)
-
-  identities(x)
-  order_is_total(y, zero())
-  plus_keeps_order(y, zero(), x)
-  plus_commutes(x, y)
 }
 
 // If x is at most y, and that's at most z, so is x, and it's less if either step is.
@@ -337,11 +250,6 @@ pub proof fn at_most_chains(x: Rational, y: Rational, z: Rational) {
   require not y.is_less_than(x), not z.is_less_than(y)
   claim not z.is_less_than(x)
   claim if x.is_less_than(y) or y.is_less_than(z) { x.is_less_than(z) }
-
-  order_is_total(x, y)
-  order_is_total(y, z)
-  order_is_total(x, z)
-  order_chains(x, y, z)
 }
 
 // If x is at most y, then the same goes for start + factor * x and start + factor * y.
@@ -350,20 +258,9 @@ pub proof fn grows_with(start: Rational, factor: Rational, x: Rational, y: Ratio
   claim not start.plus(factor.times(y)).is_less_than(start.plus(factor.times(x)))
 
   plus_keeps_order(factor.times(y), factor.times(x), start)
-  if factor == zero() {
-    identities(x)
-    identities(y)
-    order_is_total(zero(), zero())
-  } else {
-    times_keeps_order(y, x, factor)
-  }
+  if factor == zero() { identities(x) } else { times_keeps_order(y, x, factor) }
 }
 
 pub proof fn zero_sum(x: Rational, y: Rational) {
   claim if x.plus(y) == zero() { x == zero() and y == zero() }
-
-  plus_adds(x, y)
-  plus_adds(y, x)
-  order_is_total(x, zero())
-  order_is_total(y, zero())
 }

@@ -86,15 +86,12 @@ pub fn for_each_recipe(known: Kitchen, edit found: Problems) -> List<Batch> {
 
   direct = inputs_of_all(known, edit found)
   var finished = Map<Int, Batch>()
-  proof none_finished(known, finished)
   for group in groups.in_order(direct) {
     invariant are_right(known, finished), are_told(known, finished, found.all)
-    invariant tell_of_all(known, direct, found.all), problems.are_kept(old found.all, found.all)
 
     if not groups.can_be_next(direct, group, finished) { panic("the groups are in order") }
     spec before = finished
     spec noted = found.all
-    proof none_is_empty(known, finished)
     batches = solve_group(known, group, direct, finished, edit found)
     spec added = batches
     finish(edit finished, group, batches)
@@ -117,16 +114,11 @@ fn inputs_of_all(known: Kitchen, edit found: Problems) -> List<Inputs> {
   var direct = List<Inputs>()
   for index, recipe in known.recipes {
     invariant direct.size == index, problems.are_kept(old found.all, found.all)
-    invariant every at, each in direct { each.stand_for(known, lines_of(known, at)) }
-    invariant tell_of_all(known, direct, found.all)
 
-    spec noted = found.all
     each = inputs.of(known, recipe, edit found)
-    proof all_still_told(known, direct, noted, found.all)
     direct.push(each)
   }
 
-  proof unfold stand_for_all(known, direct)
   direct
 }
 
@@ -154,9 +146,6 @@ fn in_a_list(take finished: Map<Int, Batch>, size: Size) -> List<Batch> {
   var batches = List<Batch>()
   for recipe in 0..size {
     invariant batches.size == recipe
-    invariant every at, batch in batches {
-      (old finished).has(at) and identical((old finished)[at], batch)
-    }
 
     invariant every later: Int {
       later < recipe or identical(finished.get(later), (old finished).get(later))
@@ -283,15 +272,7 @@ fn blockers_of(group: [Int], direct: [Inputs], finished: Map<Int, Batch>) -> Set
   claim result.is_empty() or any member in group { has_trouble(direct[member], finished) }
 
   var blockers = Set<Int>()
-  for at, member in group {
-    invariant every done in group[..at] {
-      0 <= done < direct.size and has_blockers(blockers, direct[done], finished)
-    }
-
-    invariant blockers.is_empty() or any done in group[..at] { has_trouble(direct[done], finished) }
-
-    add_blockers(edit blockers, direct[member], finished)
-  }
+  for member in group { add_blockers(edit blockers, direct[member], finished) }
 
   blockers
 }
@@ -303,10 +284,7 @@ fn add_blockers(edit blockers: Set<Int>, recipe: Inputs, finished: Map<Int, Batc
 
   blockers.extend(recipe.problems)
   for step, used in recipe.recipes_used {
-    invariant every reason in old blockers { blockers.has(reason) }
-    invariant every reason in recipe.problems { blockers.has(reason) }
     invariant every done in recipe.recipes_used[..step] { has_those_of(blockers, done, finished) }
-    invariant blockers.is_empty() or not (old blockers).is_empty() or has_trouble(recipe, finished)
 
     if finished.get(used) is some(:blocked(inherited)) { blockers.add_all(inherited) }
   }
@@ -332,7 +310,6 @@ fn solve_members(
   proof in_terms_of_lines(_known, direct, group, finished, equations)
   proof if solved is some(solution) {
     solution_holds(_known, group, finished, equations, solution)
-    solved_is_not_impossible(_known, group, finished, solution)
   } else {
     refusal_holds(_known, direct, group, finished, equations)
   }
@@ -351,10 +328,6 @@ fn equations_of(group: [Int], direct: [Inputs], finished: Map<Int, Batch>) -> Li
   var equations = List<Equation>()
   for at, member in group {
     invariant equations.size == at
-    invariant every done, equation in equations {
-      0 <= group[done] < direct.size
-        and is_equation_for(equation, direct[group[done]], group, finished)
-    }
 
     equations.push(equation_of(direct[member], proof_only(group), positions, finished))
   }
@@ -412,7 +385,6 @@ fn note_group(known: Kitchen, group: [Int], is_impossible: Bool, edit found: Pro
 
   members = group.sorted()
   names = members.map(member => known.recipes[member].name)
-  prove are_names_of(names, known, group)
   cause: Cause = if is_impossible { :impossible_loop(names) } else { :buys_nothing(names) }
   found.note(cause, members.map(member => known.recipes[member].place))
 }

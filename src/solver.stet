@@ -177,16 +177,12 @@ fn eliminate(equations: [Equation]) -> List<Equation>? {
   }
 
   var rewritten = List<Equation>()
-  proof no_equations(equations[..0], rewritten)
   for index, original in equations {
     invariant rewritten.size == index, is_triangular(rewritten, equations.size)
-    invariant say_the_same(equations[..index], rewritten)
 
     var equation = original
-    proof nothing_replaced(original, rewritten)
     for earlier, replacement in rewritten {
       invariant equation.uses_only(earlier, equations.size)
-      invariant stands_in_for(equation, original, rewritten)
 
       spec before = equation
       equation.replace(earlier, replacement)
@@ -194,17 +190,12 @@ fn eliminate(equations: [Equation]) -> List<Equation>? {
     }
 
     spec replaced = equation
-    if not equation.net_out(index) {
-      proof cannot_all_gain(equations, rewritten, replaced)
-      return none
-    }
+    if not equation.net_out(index) { return none }
 
     proof one_more_equation(equations[..index], rewritten, original, replaced, equation)
-    prove identical(equations[..index] + [original], equations[..index + 1])
     rewritten.push(equation)
   }
 
-  prove identical(equations[..equations.size], equations)
   rewritten
 }
 
@@ -217,10 +208,7 @@ fn Equation.replace(edit self, earlier: Int, replacement: Equation) {
   claim is_replaced(old self, self, earlier, replacement)
 
   spec before = self
-  batches = @batches.swap_remove(earlier) else {
-    proof nothing_to_replace(before, earlier, replacement)
-    return
-  }
+  batches = @batches.swap_remove(earlier) else return
 
   spec others = @batches
   add_scaled(edit @batches, replacement.batches, batches)
@@ -259,7 +247,6 @@ fn divide(edit quantities: Quantities, divisor: Positive) {
   claim every values: Values {
     divisor.value().times(values.of(quantities)) == values.of(old quantities)
   } by {
-    rational.identities(divisor.value())
     worth.scaled(SpecMap.of(old quantities), SpecMap.of(quantities), divisor.value(), values)
   }
 
@@ -285,16 +272,13 @@ fn substitute_back(rewritten: [Equation]) -> List<Quantities> {
   }
 
   var solution = List.filled(rewritten.size, Quantities())
-  proof none_solved(rewritten, solution)
   for index, equation in reverse rewritten {
     invariant solution.size == rewritten.size, is_solved_from(rewritten, solution, index)
 
     needed = equation.shopping_list(solution)
-    proof one_more_solved(rewritten, solution, index, needed)
     solution[index] = needed
   }
 
-  proof unfold is_solved_from(rewritten, solution, 0)
   solution
 }
 

@@ -124,8 +124,6 @@ pub fn Units.extended(self, conversions: [Conversion]) -> Units {
     spec before = layer.sizes
     spec known = @given + conversions[..index]
     proof through_top(below, before, conversion.left, left)
-    proof through_top(below, before, conversion.right, right)
-    prove identical(known + [conversion], @given + conversions[..index + 1])
     if left.unit != right.unit {
       spec other = right
       size = Amount { count: right.count.over(left.count), unit: right.unit }
@@ -140,9 +138,7 @@ pub fn Units.extended(self, conversions: [Conversion]) -> Units {
     }
   }
 
-  spec top = layer.sizes
   layers = @layers + [Frozen.of(layer)]
-  prove identical(tables(layers), below + [top])
   Units { layers, given: proof_only(@given + conversions) }
 }
 
@@ -156,7 +152,6 @@ fn Units.in_base_unit(self, amount: Amount) -> Amount {
 
     converted = layer.in_base_unit(converted)
     proof through_top(tables(@layers)[..at], layer.sizes, amount, converted)
-    prove identical(tables(@layers)[..at] + [layer.sizes], tables(@layers)[..at + 1])
   }
 
   converted

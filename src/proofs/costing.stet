@@ -3,12 +3,6 @@ part of costing
 
 // ## Sums
 
-proof fn one_more_cost(purchases: [Purchase], last: Purchase) {
-  claim sum_of_costs(purchases + [last]) == sum_of_costs(purchases).plus(last.cost.value())
-
-  prove identical((purchases + [last])[..purchases.size], purchases)
-}
-
 proof fn sum_without(purchases: [Purchase], at: Int) {
   require 0 <= at < purchases.size
   decreases purchases.size
@@ -16,12 +10,8 @@ proof fn sum_without(purchases: [Purchase], at: Int) {
     == sum_of_costs(purchases.without(at)).plus(purchases[at].cost.value())
 
   (others, last) = (purchases[..purchases.size - 1], purchases[purchases.size - 1])
-  if at == others.size {
-    prove identical(purchases.without(at), others)
-  } else {
+  if at < others.size {
     sum_without(others, at)
-    prove identical(purchases.without(at), others.without(at) + [last])
-    one_more_cost(others.without(at), last)
     rational.plus_swaps(
       sum_of_costs(others.without(at)),
       purchases[at].cost.value(),
@@ -35,10 +25,7 @@ proof fn same_sum(a: [Purchase], b: [Purchase]) {
   decreases a.size
   claim sum_of_costs(a) == sum_of_costs(b)
 
-  permutation_size(a, b)
   if a.last() is some(last) {
-    permutation_count_of(a, b, last)
-    prove any purchase in b { identical(purchase, last) }
     if b.find_where(purchase => identical(purchase, last)) is some(at) {
       sum_without(b, at)
       same_sum(a[..a.size - 1], b.without(at))

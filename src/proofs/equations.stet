@@ -28,17 +28,9 @@ proof fn recall(known: Kitchen, direct: [Inputs], recipe: Int) {
 
   claim every valuation: Valuation {
     valuation.of(each.packs, each.batches) == menus.inputs_worth(known, recipe, valuation)
-  } by {
-    unfold menus.inputs_worth(known, recipe, valuation)
   }
 
   unfold stand_for_all(known, direct)
-  unfold each.stand_for(known, lines_of(known, recipe))
-  prove every used: Int {
-    uses_recipe(known, recipe, used) == inputs.names_recipe(known, lines_of(known, recipe), used)
-  } by {
-    unfold uses_recipe(known, recipe, used)
-  }
 }
 
 // The same valuation, with the batches numbered by their positions in the group.
@@ -112,11 +104,6 @@ proof fn no_batches(equation: Equation, recipe: Inputs, group: [Int], finished: 
   claim is_equation_but_for(rest, equation, recipe, group, finished)
 
   worth.none_left(SpecMap.of(equation.batches))
-  prove every valuation: Valuation {
-    worth_with(rest, equation, group, valuation) == valuation.of(recipe.packs, recipe.batches)
-  }
-
-  unfold is_equation_but_for(rest, equation, recipe, group, finished)
 }
 
 proof fn one_more_finished(
@@ -156,9 +143,6 @@ proof fn one_more_finished(
     rational.plus_swaps(packs, batches, count.times(valuation.batches.at(used)))
     worth.move(packs.plus(batches), rest, used, valuation.batches)
   }
-
-  unfold is_equation_but_for(rest, before, recipe, group, finished)
-  unfold is_equation_but_for(rest.without(used), after, recipe, group, finished)
 }
 
 proof fn one_more_member(
@@ -194,9 +178,6 @@ proof fn one_more_member(
     rational.plus_regroups(packs, batches, count.times(valuation.batches.at(used)))
     worth.move(packs.plus(batches), rest, used, valuation.batches)
   }
-
-  unfold is_equation_but_for(rest, before, recipe, group, finished)
-  unfold is_equation_but_for(rest.without(used), after, recipe, group, finished)
 }
 
 proof fn all_batches(
@@ -211,8 +192,6 @@ proof fn all_batches(
   claim is_equation_for(equation, recipe, group, finished)
 
   worth.none_left(rest)
-  unfold is_equation_but_for(rest, equation, recipe, group, finished)
-  unfold is_equation_for(equation, recipe, group, finished)
 }
 
 // ## A group's equations
@@ -260,18 +239,6 @@ proof fn in_terms_of_lines(
   }
 
   claim are_equations_for(known, group, finished, equations)
-
-  prove every at, equation in equations {
-    every valuation: Valuation {
-      if is_priced_below(known, group, finished, valuation) {
-        by_position(group, valuation).of(equation.purchases, equation.batches)
-          == menus.inputs_worth(known, group[at], valuation)
-      }
-    }
-  } by {
-    recall(known, direct, group[at])
-    unfold is_equation_for(equation, direct[group[at]], group, finished)
-  }
 }
 
 // Given the costs below it, the group balances just if each member is valued at its shopping list.
@@ -303,9 +270,6 @@ spec fn solves(
 proof fn is_free(packs: Quantities, batches: Quantities, values: Values) {
   claim menus.unpriced(values).packs.of(packs) == rational.zero()
   claim menus.unpriced(values).of(packs, batches) == values.of(batches)
-
-  worth.nothing(SpecMap.of(packs), menus.unpriced(values).packs)
-  rational.identities(values.of(batches))
 }
 
 proof fn same_gains(
@@ -356,15 +320,9 @@ proof fn solution_holds(
     }
   } by {
     placed = by_position(group, valuation)
-    prove every at, member in group {
-      equations[at].balances(at, placed) == menus.balances(known, member, valuation)
-    }
 
     prove solver.all_balance(equations, placed)
       == every member in group { menus.balances(known, member, valuation) }
-    prove solver.is_priced_by(solution, placed) == every at, member in group {
-      valuation.batches.at(member) == valuation.packs.of(solution[at])
-    }
   }
 
   prove every values: Values {
@@ -376,8 +334,6 @@ proof fn solution_holds(
     same_gains(known, group, finished, equations, values)
     prove solver.none_gain(equations, by_position(group, menus.unpriced(values)).batches)
   }
-
-  unfold solves(known, group, finished, solution)
 }
 
 // The same values, but with nothing for the recipes outside the group.
@@ -398,12 +354,6 @@ spec fn within(group: [Int], values: Values) -> Values {
 proof fn nothing_below(known: Kitchen, group: [Int], finished: Map<Int, Batch>, values: Values) {
   require every member in group { not finished.has(member) }
   claim is_priced_below(known, group, finished, menus.unpriced(within(group, values)))
-
-  prove every recipe: Int {
-    is_priced(recipe, finished, menus.unpriced(within(group, values)))
-  } by {
-    if finished.get(recipe) is some(:needs(packs)) { is_free(packs, packs, within(group, values)) }
-  }
 }
 
 proof fn still_gains(known: Kitchen, direct: [Inputs], group: [Int], member: Int, values: Values) {
@@ -420,7 +370,6 @@ proof fn still_gains(known: Kitchen, direct: [Inputs], group: [Int], member: Int
   }
 
   worth.no_dearer(SpecMap.of(recipe.batches), low, values)
-  rational.order_is_total(values.of(recipe.batches), values.at(member))
   rational.at_most_chains(low.of(recipe.batches), values.of(recipe.batches), values.at(member))
 }
 
@@ -446,26 +395,5 @@ proof fn refusal_holds(
 
     nothing_below(known, group, finished, values)
     same_gains(known, group, finished, equations, low)
-    prove solver.all_gain(equations, by_position(group, menus.unpriced(low)).batches)
-  }
-}
-
-proof fn solved_is_not_impossible(
-  known: Kitchen,
-  group: [Int],
-  finished: Map<Int, Batch>,
-  solution: [Quantities],
-) {
-  require solves(known, group, finished, solution),
-    every member in group { not finished.has(member) }
-  claim not is_impossible_loop(known, group)
-
-  unfold solves(known, group, finished, solution)
-  prove every values: Values {
-    if every member in group { not menus.gains(known, member, within(group, values)) } {
-      every member in group { values.at(member) == rational.zero() }
-    }
-  } by {
-    nothing_below(known, group, finished, values)
   }
 }

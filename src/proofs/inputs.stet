@@ -10,12 +10,7 @@ proof fn no_lines(known: Kitchen, inputs: Inputs, lines: [Use], all: [Problem]) 
     valuation.of(inputs.packs, inputs.batches) == rational.zero()
   } by {
     worth.nothing(SpecMap.of(inputs.packs), valuation.packs)
-    worth.nothing(SpecMap.of(inputs.batches), valuation.batches)
-    rational.identities(rational.zero())
   }
-
-  unfold inputs.stand_for(known, lines)
-  unfold inputs.tell_of(known, lines, all)
 }
 
 spec fn is_added(before: Quantities, after: Quantities, key: Int, count: Positive) -> Bool {
@@ -44,9 +39,6 @@ proof fn with_one_more(known: Kitchen, lines: [Use], line: Use) {
     lines_worth(known, all, valuation)
       == lines_worth(known, lines, valuation).plus(line_worth(known, line, valuation))
   }
-
-  prove identical(all[lines.size], line), identical(all[..lines.size], lines)
-  prove every at, earlier in lines { identical(all[at], earlier) }
 }
 
 proof fn one_more_line(
@@ -95,38 +87,9 @@ proof fn one_more_line(
   unfold after.stand_for(known, lines + [line])
 }
 
-// Later problems don't change what the earlier ones say.
-pub proof fn still_told(
-  known: Kitchen,
-  lines: [Use],
-  inputs: Inputs,
-  before: [Problem],
-  after: [Problem],
-) {
-  require inputs.tell_of(known, lines, before), problems.are_kept(before, after)
-  claim inputs.tell_of(known, lines, after)
+proof fn is_no_less(bought: Int, served: Int, kept: Int, whole: Int) {
+  require served >= 0, 0 < kept <= whole, bought * kept == served * whole
+  claim bought >= served
 
-  unfold inputs.tell_of(known, lines, before)
-  unfold inputs.tell_of(known, lines, after)
-}
-
-proof fn one_more_told(
-  known: Kitchen,
-  lines: [Use],
-  line: Use,
-  before: Inputs,
-  after: Inputs,
-  noted: [Problem],
-  all: [Problem],
-) {
-  require before.tell_of(known, lines, noted), problems.are_kept(noted, all)
-  require before.problems.is_prefix_of(after.problems)
-  require is_complete(known, line)
-    or (after.problems.last() is some(index) and is_told_at(known, line, index, all))
-  claim after.tell_of(known, lines + [line], all)
-
-  still_told(known, lines, before, noted, all)
-  unfold before.tell_of(known, lines, all)
-  prove every at, index in before.problems { after.problems[at] == index }
-  unfold after.tell_of(known, lines + [line], all)
+  mul_monotonic(kept, whole, served)
 }

@@ -22,12 +22,7 @@ proof fn consume_nothing(known: Kitchen, lines: [Use], values: Values) {
 
   if lines.last() is some(last) {
     consume_nothing(known, lines[..lines.size - 1], values)
-    prove every packs: Rational { packs.times(rational.zero()) == rational.zero() } by {
-      rational.identities(packs)
-    }
-
-    unfold inputs.line_worth(known, last, unpriced(values))
-    rational.identities(rational.zero())
+    prove every packs: Rational { packs.times(rational.zero()) == rational.zero() }
   }
 }
 
@@ -43,7 +38,6 @@ proof fn at_least_one_line(known: Kitchen, lines: [Use], at: Int, valuation: Val
     inputs.line_worth(known, lines[others.size], valuation),
   )
   rational.plus_adds(before, last)
-  rational.plus_adds(last, before)
   if at < others.size {
     at_least_one_line(known, others, at, valuation)
     rational.at_most_chains(

@@ -109,8 +109,6 @@ proof fn all_clear(direct: [Inputs], group: [Int], finished: Map<Int, Batch>, bl
   claim if blockers.is_empty() {
     every member in group { is_clear(direct[member], group, finished) }
   }
-
-  unfold groups.is_loop(direct, group)
 }
 
 proof fn is_solved(
@@ -123,10 +121,6 @@ proof fn is_solved(
 ) {
   require group.size > 0, are_solved(known, direct, group, finished, batches, solution)
   claim is_outcome(known, direct, group, finished, batches)
-
-  prove are_solved(known, direct, group, finished, batches, Solution { lists: solution }.lists)
-
-  unfold is_outcome(known, direct, group, finished, batches)
 }
 
 proof fn buys_nothing(
@@ -139,8 +133,6 @@ proof fn buys_nothing(
   require is_solution(known, direct, group, finished, solution),
     any packs in solution { packs.is_empty() }
   claim has_cause(known, direct, group, finished)
-
-  prove is_solution(known, direct, group, finished, Solution { lists: solution }.lists)
 }
 
 proof fn is_refused(
@@ -155,8 +147,6 @@ proof fn is_refused(
     batches.size == group.size,
     are_blocked(known, direct, group, finished, batches, reasons)
   claim is_outcome(known, direct, group, finished, batches)
-
-  unfold is_outcome(known, direct, group, finished, batches)
 }
 
 // ## What's true of the finished recipes
@@ -235,30 +225,11 @@ spec fn are_right(known: Kitchen, finished: Map<Int, Batch>) -> Bool {
     and every recipe, batch in finished { is_right(batch, known, recipe) }
 }
 
-proof fn none_finished(known: Kitchen, finished: Map<Int, Batch>) {
-  require finished.is_empty()
-  claim are_right(known, finished)
-
-  unfold all_inherit(known, finished)
-  unfold all_balance(known, finished)
-}
-
-proof fn none_is_empty(known: Kitchen, finished: Map<Int, Batch>) {
-  require all_inherit(known, finished)
-  claim every _, batch in finished { has_a_reason(batch) }
-
-  unfold all_inherit(known, finished)
-}
-
 // ## Gaps are told of
 
 proof fn all_still_told(known: Kitchen, direct: [Inputs], noted: [Problem], all: [Problem]) {
   require tell_of_all(known, direct, noted), problems.are_kept(noted, all)
   claim tell_of_all(known, direct, all)
-
-  prove every recipe, each in direct { each.tell_of(known, lines_of(known, recipe), all) } by {
-    inputs.still_told(known, lines_of(known, recipe), each, noted, all)
-  }
 }
 
 pub proof fn still_tells(
@@ -270,9 +241,6 @@ pub proof fn still_tells(
 ) {
   require batch.tells_of_gaps(known, recipe, noted), problems.are_kept(noted, all)
   claim batch.tells_of_gaps(known, recipe, all)
-
-  unfold batch.tells_of_gaps(known, recipe, noted)
-  unfold batch.tells_of_gaps(known, recipe, all)
 }
 
 proof fn one_more_told(
@@ -298,10 +266,8 @@ proof fn one_more_told(
   }
 
   prove every at, batch in batches { batch.tells_of_gaps(known, group[at], all) } by {
-    unfold is_outcome(known, direct, group, before, batches)
     prove 0 <= group[at] < direct.size
     unfold direct[group[at]].tell_of(known, lines_of(known, group[at]), all)
-    unfold batch.tells_of_gaps(known, group[at], all)
   }
 }
 
@@ -328,11 +294,7 @@ proof fn same_uses(known: Kitchen, direct: [Inputs]) {
     every used: Int {
       recipe.recipes_used.has(used) == uses_recipe(known, user, used)
     }
-  } by {
-    recall(known, direct, user)
   }
-
-  unfold stand_for_all(known, direct)
 }
 
 proof fn comes_next(known: Kitchen, direct: [Inputs], group: [Int], finished: Map<Int, Batch>) {
@@ -340,11 +302,6 @@ proof fn comes_next(known: Kitchen, direct: [Inputs], group: [Int], finished: Ma
   claim is_next(known, group, finished)
 
   same_uses(known, direct)
-  prove every menu: Menu {
-    if menu.is_closed(known) { groups.is_closed(menu, direct) }
-  }
-
-  unfold groups.is_loop(direct, group)
 }
 
 // Whether each recipe that the group uses is in it, or has a shopping list.
@@ -377,10 +334,6 @@ proof fn is_forced(
       valuation.batches.at(group[at]) == batch.cost(valuation.packs)
     }
   } by {
-    prove every member in group {
-      menu.recipes.has(member) and menus.balances(known, member, valuation)
-    }
-
     prove every used, done in finished {
       if menu.recipes.has(used) and done is :needs(_) { is_priced(used, finished, valuation) }
     } by {
@@ -388,7 +341,6 @@ proof fn is_forced(
     }
 
     prove is_priced_below(known, group, finished, valuation)
-    unfold solves(known, group, finished, solution)
   }
 
   unfold batch.is_forced(known, group[at])
@@ -413,16 +365,8 @@ proof fn is_possible(
   } by {
     prove every used, done in finished {
       if done is :needs(_) { is_priced(used, finished, menus.unpriced(values)) }
-    } by {
-      unfold menus.is_impossible(known, used)
-      if done is :needs(packs) { is_free(packs, packs, values) }
     }
-
-    prove is_priced_below(known, group, finished, menus.unpriced(values))
-    unfold solves(known, group, finished, solution)
   }
-
-  unfold menus.is_impossible(known, member)
 }
 
 // The cost of each finished recipe and each member, with every ingredient at 1 a pack.
@@ -561,18 +505,12 @@ proof fn all_cost_something(
   claim every packs in solution { ones(known).of(packs) != rational.zero() }
 
   valuation = at_ones(known, group, finished, solution)
-  unfold solves(known, group, finished, solution)
-  prove are_priced(finished, valuation) by { unfold all_inherit(known, finished) }
-  prove every at, member in group { group.find(member) == at }
+  prove are_priced(finished, valuation)
   prove every at, member in group {
     valuation.batches.at(member) == valuation.packs.of(solution[at])
   }
 
-  prove is_priced_below(known, group, finished, valuation)
-  prove every member in group { menus.balances(known, member, valuation) }
   cost_something(known, direct, group, menu, valuation, menu.recipes.size)
-  prove every member in group { valuation.batches.at(member) != rational.zero() }
-  prove every at, packs in solution { ones(known).of(packs) == valuation.batches.at(group[at]) }
 }
 
 proof fn after_solved(
@@ -692,7 +630,6 @@ proof fn one_more_group(
     is_joined(before, after, group, batches)
   claim are_right(known, after)
 
-  unfold is_outcome(known, direct, group, before, batches)
   if batches[0] is :blocked(reasons) {
     after_blocked(known, direct, group, batches, reasons, before, after)
   } else {

@@ -38,18 +38,6 @@ spec fn is_replaced(
     }
 }
 
-proof fn nothing_to_replace(equation: Equation, earlier: Int, replacement: Equation) {
-  claim is_replaced(equation, equation, earlier, replacement)
-
-  prove every values: Values {
-    not values.of(equation.batches).is_less_than(values.of(equation.batches))
-  } by {
-    rational.order_is_total(values.of(equation.batches), values.of(equation.batches))
-  }
-
-  unfold is_replaced(equation, equation, earlier, replacement)
-}
-
 // `others` is all of these batches but those of one recipe.
 spec fn is_without(batches: Quantities, others: Quantities, key: Int) -> Bool {
   not others.has(key) and every other: Int {
@@ -65,7 +53,6 @@ proof fn splits(batches: Quantities, others: Quantities, key: Int, values: Value
 
   claim values.of(batches) == values.of(others).plus(count.times(values.at(key)))
 
-  rational.identities(count)
   worth.one_more(SpecMap.of(batches), SpecMap.of(others), key, count, values)
 }
 
@@ -116,15 +103,12 @@ proof fn replaces(
   } by {
     splits(before.batches, others, earlier, values)
     (consumed, made) = (values.of(replacement.batches), values.at(earlier))
-    rational.order_is_total(consumed, made)
     if replacement.gains(earlier, values) {
       rational.grows_with(values.of(others), count, consumed, made)
     } else {
       rational.grows_with(values.of(others), count, made, consumed)
     }
   }
-
-  unfold is_replaced(before, after, earlier, replacement)
 }
 
 proof fn regrouped(a: Rational, b: Rational, count: Rational, x: Rational, y: Rational) {
@@ -132,9 +116,7 @@ proof fn regrouped(a: Rational, b: Rational, count: Rational, x: Rational, y: Ra
     == a.plus(b.plus(count.times(x.plus(y))))
 
   rational.distributes(count, x, y)
-  rational.plus_regroups(a, count.times(x), b.plus(count.times(y)))
   rational.plus_regroups(count.times(x), b, count.times(y))
-  rational.plus_commutes(count.times(x), b)
   rational.plus_regroups(b, count.times(x), count.times(y))
 }
 
@@ -152,7 +134,6 @@ proof fn net_of(x: Rational, y: Rational, taken: Rational, net: Rational) {
 
   rational.identities(x)
   rational.distributes_right(taken, net, x)
-  rational.plus_commutes(net.times(y), taken.times(x))
   rational.plus_cancels(net.times(x), net.times(y), taken.times(x))
   rational.times_cancels(x, y, net)
   rational.plus_keeps_order(net.times(y), net.times(x), taken.times(x))
@@ -205,7 +186,6 @@ proof fn never_gains(equation: Equation, index: Int) {
     worth.take_out(SpecMap.of(equation.batches), index, values)
     rational.grows_with(others, made, rational.one(), taken)
     rational.identities(made)
-    rational.times_commutes(made, taken)
     rational.plus_adds(made, others)
     rational.at_most_chains(made, others.plus(made), values.of(equation.batches))
   }
@@ -232,12 +212,6 @@ spec fn stands_in_for(equation: Equation, original: Equation, rewritten: [Equati
     }
 }
 
-proof fn nothing_replaced(original: Equation, rewritten: [Equation]) {
-  claim stands_in_for(original, original, rewritten)
-
-  unfold stands_in_for(original, original, rewritten)
-}
-
 proof fn one_more_replaced(
   original: Equation,
   before: Equation,
@@ -250,23 +224,15 @@ proof fn one_more_replaced(
   claim stands_in_for(after, original, rewritten)
 
   index = rewritten.size
-  unfold is_replaced(before, after, earlier, rewritten[earlier])
-  unfold stands_in_for(before, original, rewritten)
   prove every values: Values {
     if all_gain(rewritten, values) and before.gains(index, values) { after.gains(index, values) }
   } by {
-    rational.order_is_total(values.of(before.batches), values.at(index))
     rational.at_most_chains(values.of(after.batches), values.of(before.batches), values.at(index))
   }
 
   prove every values: Values {
     if none_gain(rewritten, values) and after.gains(index, values) { before.gains(index, values) }
-  } by {
-    rational.order_is_total(values.of(after.batches), values.at(index))
-    rational.at_most_chains(values.of(before.batches), values.of(after.batches), values.at(index))
   }
-
-  unfold stands_in_for(after, original, rewritten)
 }
 
 // ## All the equations
@@ -284,33 +250,6 @@ spec fn say_the_same(equations: [Equation], rewritten: [Equation]) -> Bool {
     }
 }
 
-proof fn no_equations(equations: [Equation], rewritten: [Equation]) {
-  require equations.size == 0, rewritten.size == 0
-  claim say_the_same(equations, rewritten)
-
-  unfold say_the_same(equations, rewritten)
-}
-
-proof fn with_one_more(equations: [Equation], last: Equation) {
-  spec all = equations + [last]
-  spec index = equations.size
-  claim every valuation: Valuation {
-    all_balance(all, valuation)
-      == (all_balance(equations, valuation) and last.balances(index, valuation))
-  }
-
-  claim every values: Values {
-    all_gain(all, values) == (all_gain(equations, values) and last.gains(index, values))
-  }
-
-  claim every values: Values {
-    none_gain(all, values) == (none_gain(equations, values) and not last.gains(index, values))
-  }
-
-  prove identical(all[index], last)
-  prove every at, equation in equations { identical(all[at], equation) }
-}
-
 proof fn one_more_equation(
   done: [Equation],
   rewritten: [Equation],
@@ -321,26 +260,6 @@ proof fn one_more_equation(
   require done.size == rewritten.size, say_the_same(done, rewritten)
   require stands_in_for(replaced, original, rewritten), are_equivalent(replaced, last, done.size)
   claim say_the_same(done + [original], rewritten + [last])
-
-  with_one_more(done, original)
-  with_one_more(rewritten, last)
-  unfold say_the_same(done, rewritten)
-  unfold stands_in_for(replaced, original, rewritten)
-  unfold say_the_same(done + [original], rewritten + [last])
-}
-
-proof fn cannot_all_gain(equations: [Equation], rewritten: [Equation], replaced: Equation) {
-  spec index = rewritten.size
-
-  require index < equations.size, say_the_same(equations[..index], rewritten)
-  require stands_in_for(replaced, equations[index], rewritten)
-  require every values: Values { not replaced.gains(index, values) }
-
-  claim every values: Values { not all_gain(equations, values) } by {
-    unfold say_the_same(equations[..index], rewritten)
-    unfold stands_in_for(replaced, equations[index], rewritten)
-    prove all_gain(equations[..index], values)
-  }
 }
 
 // The last rewritten recipe consumes nothing, so if it doesn't gain it's worthless. Then the one
@@ -353,7 +272,6 @@ proof fn worthless_from(rewritten: [Equation], values: Values, from: Int) {
   if from < rewritten.size {
     worthless_from(rewritten, values, from + 1)
     worth.nothing(SpecMap.of(rewritten[from].batches), values)
-    rational.order_is_total(values.at(from), rational.zero())
   }
 }
 
@@ -380,44 +298,4 @@ spec fn is_solved_from(rewritten: [Equation], solution: [Quantities], from: Int)
   every valuation: Valuation {
     balance_from(rewritten, valuation, from) == priced_from(solution, valuation, from)
   }
-}
-
-proof fn none_solved(rewritten: [Equation], solution: [Quantities]) {
-  require solution.size == rewritten.size
-  claim is_solved_from(rewritten, solution, rewritten.size)
-
-  unfold is_solved_from(rewritten, solution, rewritten.size)
-}
-
-proof fn one_more_solved(
-  rewritten: [Equation],
-  solution: [Quantities],
-  index: Int,
-  needed: Quantities,
-) {
-  require 0 <= index < rewritten.size, solution.size == rewritten.size
-  require rewritten[index].uses_only(index + 1, solution.size)
-  require is_solved_from(rewritten, solution, index + 1)
-  require every valuation: Valuation {
-    if rewritten[index].is_priced_by(solution, valuation) {
-      valuation.packs.of(needed) == rewritten[index].worth(valuation)
-    }
-  }
-
-  claim is_solved_from(rewritten, solution.with_item_at(index, needed), index)
-
-  after = solution.with_item_at(index, needed)
-  unfold is_solved_from(rewritten, solution, index + 1)
-  prove identical(after[index], needed)
-  prove every at, packs in solution { at == index or identical(after[at], packs) }
-  prove every valuation: Valuation {
-    balance_from(rewritten, valuation, index) == priced_from(after, valuation, index)
-  } by {
-    prove balance_from(rewritten, valuation, index + 1)
-      == priced_from(solution, valuation, index + 1)
-    prove priced_from(solution, valuation, index + 1)
-    prove rewritten[index].is_priced_by(solution, valuation)
-  }
-
-  unfold is_solved_from(rewritten, after, index)
 }

@@ -99,21 +99,9 @@ spec fn stands_for(stack: [Map<Text, Amount>], given: [Conversion]) -> Bool {
 proof fn on_top(below: [Map<Text, Amount>], top: Map<Text, Amount>, unit: Text) {
   claim base(below + [top], unit) == base_in(top, base(below, unit))
   claim factor(below + [top], unit) == factor(below, unit).times(factor_in(top, base(below, unit)))
-
-  prove identical((below + [top])[..below.size], below)
 }
 
-proof fn no_layers() {
-  claim stands_for([], [])
-
-  prove every sizes: Sizes { is_true_of([], sizes) } by {
-    prove every unit: Text {
-      sizes.of_unit(unit) == rational.one().times(sizes.of_unit(unit))
-    } by {
-      rational.identities(sizes.of_unit(unit))
-    }
-  }
-}
+proof fn no_layers() { claim stands_for([], []) }
 
 proof fn empty_layer(below: [Map<Text, Amount>], top: Map<Text, Amount>, given: [Conversion]) {
   require top.is_empty(), stands_for(below, given)
@@ -123,12 +111,8 @@ proof fn empty_layer(below: [Map<Text, Amount>], top: Map<Text, Amount>, given: 
     base(below + [top], unit) == base(below, unit)
       and factor(below + [top], unit) == factor(below, unit)
   } by {
-    on_top(below, top, unit)
     rational.identities(factor(below, unit))
   }
-
-  unfold stands_for(below, given)
-  unfold stands_for(below + [top], given)
 }
 
 proof fn through_top(
@@ -144,7 +128,6 @@ proof fn through_top(
 
   claim is_in_base(below + [top], amount, converted)
 
-  on_top(below, top, amount.unit)
   rational.times_regroups(amount.count.value(), factor(below, amount.unit), factor_in(top, unit))
 }
 
@@ -173,9 +156,6 @@ proof fn fewer(given: [Conversion], conversion: Conversion) {
         and island.units.has(conversion.left.unit) == island.units.has(conversion.right.unit)
     }
   }
-
-  prove identical((given + [conversion])[given.size], conversion)
-  prove every at, earlier in given { identical((given + [conversion])[at], earlier) }
 }
 
 proof fn repeats(
@@ -189,10 +169,6 @@ proof fn repeats(
   require is_in_base(stack, conversion.left, left), is_in_base(stack, conversion.right, right)
   require left.unit == right.unit, left.count.value() == right.count.value()
   claim stands_for(stack, given + [conversion])
-
-  fewer(given, conversion)
-  unfold stands_for(stack, given)
-  unfold stands_for(stack, given + [conversion])
 }
 
 proof fn contradicts(
@@ -209,13 +185,9 @@ proof fn contradicts(
   require left.unit == right.unit, left.count.value() != right.count.value()
   claim every sizes: Sizes { not sizes.fit(all) } by {
     fewer(given, conversion)
-    unfold stands_for(stack, given)
-    prove sizes.fit(all[..given.size + 1])
     same_size(stack, sizes, conversion.left, left)
     same_size(stack, sizes, conversion.right, right)
     size = sizes.of_unit(left.unit)
-    rational.times_commutes(size, left.count.value())
-    rational.times_commutes(size, right.count.value())
     rational.times_cancels(left.count.value(), right.count.value(), size)
   }
 }
@@ -258,10 +230,8 @@ proof fn joins(
   claim is_flat(after), stands_for(now, given + [conversion])
 
   on_top(below, before, conversion.right.unit)
-  prove not before.has(size.unit)
   moves(below, before, after, left.unit, size)
   fewer(given, conversion)
-  unfold stands_for(was, given)
   rational.times_commutes(size.count.value(), left.count.value())
 
   prove every each in given + [conversion] { has_conversion(now, each) } by {
@@ -281,12 +251,7 @@ proof fn joins(
 
   prove every island: Island {
     if island.is_cut_off(given + [conversion]) { stays_on(now, island) }
-  } by {
-    prove stays_on(was, island)
-    prove island.units.has(left.unit) == island.units.has(size.unit)
   }
-
-  unfold stands_for(now, given + [conversion])
 }
 
 proof fn moves(
@@ -309,8 +274,6 @@ proof fn moves(
         and factor(below + [after], unit) == factor(below + [before], unit)
     }
   } by {
-    on_top(below, before, unit)
-    on_top(below, after, unit)
     rational.times_regroups(
       factor(below, unit),
       factor_in(before, base(below, unit)),
@@ -372,9 +335,7 @@ proof fn is_right(
   claim every sizes: Sizes {
     if sizes.fit(given) { times.times(sizes.of(measure)) == sizes.of(amount) }
   } by {
-    unfold stands_for(stack, given)
     same_size(stack, sizes, amount, top)
-    same_size(stack, sizes, measure, bottom)
     rational.times_regroups(times, bottom.count.value(), sizes.of_unit(top.unit))
   }
 }
@@ -417,12 +378,8 @@ proof fn sizes_from(stack: [Map<Text, Amount>], given: [Conversion]) {
   require stands_for(stack, given)
   claim any sizes: Sizes { sizes.fit(given) }
 
-  unfold stands_for(stack, given)
   sizes = Sizes { units: units_in(given), sizes: units_in(given).map(unit => factor(stack, unit)) }
   prove every unit in units_in(given) { sizes.of_unit(unit) == factor(stack, unit) } by {
     factor_is_positive(stack, unit)
-    unfold sizes.of_unit(unit)
   }
-
-  prove sizes.fit(given)
 }

@@ -6,7 +6,6 @@ pub proof fn nothing(quantities: SpecMap<Int, Positive>, values: Values) {
   claim values.of_entries(quantities) == rational.zero()
 
   nothing_below(quantities, values, values.list.size)
-  unfold values.of_entries(quantities)
 }
 
 proof fn nothing_below(quantities: SpecMap<Int, Positive>, values: Values, end: Int) {
@@ -18,7 +17,6 @@ proof fn nothing_below(quantities: SpecMap<Int, Positive>, values: Values, end: 
     nothing_below(quantities, values, end - 1)
     rational.identities(amount_of(quantities, end - 1))
     rational.identities(values.at(end - 1))
-    rational.identities(rational.zero())
   }
 }
 
@@ -45,8 +43,6 @@ pub proof fn one_more(
   claim values.of_entries(larger) == values.of_entries(smaller).plus(more.times(values.at(key)))
 
   one_more_below(larger, smaller, key, more, values, values.list.size)
-  unfold values.of_entries(larger)
-  unfold values.of_entries(smaller)
   rational.identities(more)
   rational.identities(values.of_entries(smaller))
 }
@@ -77,7 +73,6 @@ proof fn one_more_below(
       rational.distributes_right(had, more, values.at(last))
       rational.plus_regroups(below, had.times(values.at(last)), extra)
     } else {
-      prove amount_of(larger, last) == had
       rational.plus_swaps(below, extra, had.times(values.at(last)))
     }
   }
@@ -95,7 +90,6 @@ pub proof fn take_out(all: SpecMap<Int, Positive>, key: Int, values: Values) {
   claim values.of_entries(all)
     == values.of_entries(all.without(key)).plus(amount_of(all, key).times(values.at(key)))
 
-  rational.identities(amount_of(all, key))
   one_more(all, all.without(key), key, amount_of(all, key), values)
 }
 
@@ -116,7 +110,6 @@ pub proof fn move_scaled(
   rational.distributes(factor, others, amount.times(values.at(key)))
   rational.times_regroups(factor, amount, values.at(key))
   rational.times_commutes(factor, amount)
-  rational.plus_swaps(total, moved, factor.times(others))
   rational.plus_regroups(total, factor.times(others), moved)
 }
 
@@ -126,7 +119,6 @@ pub proof fn move(total: Rational, rest: SpecMap<Int, Positive>, key: Int, value
     == total.plus(values.of_entries(rest))
 
   take_out(rest, key, values)
-  rational.plus_swaps(total, moved, values.of_entries(rest.without(key)))
   rational.plus_regroups(total, values.of_entries(rest.without(key)), moved)
 }
 
@@ -134,7 +126,6 @@ pub proof fn none_left(rest: SpecMap<Int, Positive>) {
   require every key: Int { not rest.has(key) }
   claim every values: Values, total: Rational { total.plus(values.of_entries(rest)) == total } by {
     nothing(rest, values)
-    rational.identities(total)
   }
 }
 
@@ -148,8 +139,6 @@ pub proof fn scaled(
   claim factor.times(values.of_entries(share)) == values.of_entries(whole)
 
   scaled_below(whole, share, factor, values, values.list.size)
-  unfold values.of_entries(whole)
-  unfold values.of_entries(share)
 }
 
 proof fn scaled_below(
@@ -170,7 +159,6 @@ proof fn scaled_below(
     amount = amount_of(share, last)
     rational.distributes(factor, sum_below(share, values, last), amount.times(values.at(last)))
     rational.times_regroups(factor, amount, values.at(last))
-    rational.times_commutes(factor, amount)
   }
 }
 
@@ -181,8 +169,6 @@ pub proof fn no_dearer(quantities: SpecMap<Int, Positive>, low: Values, high: Va
   claim not high.of_entries(quantities).is_less_than(low.of_entries(quantities))
 
   no_dearer_below(quantities, low, high, low.list.size)
-  unfold low.of_entries(quantities)
-  unfold high.of_entries(quantities)
 }
 
 proof fn no_dearer_below(quantities: SpecMap<Int, Positive>, low: Values, high: Values, end: Int) {
@@ -190,7 +176,6 @@ proof fn no_dearer_below(quantities: SpecMap<Int, Positive>, low: Values, high: 
   decreases end
   claim not sum_below(quantities, high, end).is_less_than(sum_below(quantities, low, end))
 
-  rational.order_is_total(rational.zero(), rational.zero())
   if end > 0 {
     last = end - 1
     no_dearer_below(quantities, low, high, last)
@@ -200,17 +185,13 @@ proof fn no_dearer_below(quantities: SpecMap<Int, Positive>, low: Values, high: 
       amount_of(quantities, last),
     )
     extra = amount.times(high.at(last))
-    rational.identities(amount)
     rational.identities(low.at(last))
     rational.identities(high.at(last))
     if quantities.has(last) {
       rational.grows_with(less, amount, low.at(last), high.at(last))
     }
 
-    rational.order_is_total(less.plus(extra), less.plus(extra))
     rational.plus_keeps_order(more, less, extra)
-    rational.plus_commutes(less, extra)
-    rational.plus_commutes(more, extra)
     rational.at_most_chains(sum_below(quantities, low, end), less.plus(extra), more.plus(extra))
   }
 }

@@ -54,6 +54,15 @@ spec fn has_unknown_portion(recipe: Recipe) -> Bool {
   recipe.mentions_portions and portion_share(recipe) is none
 }
 
+spec fn Basis.suits(self, recipe: Recipe) -> Bool {
+  match self {
+    :one_portion => portion_share(recipe) is not none
+    :batch(makes) => portion_share(recipe) is none
+      and not recipe.mentions_portions
+      and identical(makes, recipe.makes)
+  }
+}
+
 spec fn Purchase.is_of(self, known: Kitchen, index: Int, packs: Rational) -> Bool {
   known.ingredients.get(index) is some(ingredient)
     and ingredient.price is some(price)
@@ -108,6 +117,11 @@ pub fn of(known: Kitchen) -> Costing {
         result.recipes[dish].outcome is :costed(_) or has_unknown_portion(known.recipes[dish])
       }
     }
+  }
+
+  // A batch's cost is never passed off as a portion's, or a portion's as a batch's.
+  claim every dish, cost in result.recipes {
+    if cost.outcome is :costed(found) { found.basis.suits(known.recipes[dish]) }
   }
 
   // A total is the sum of its breakdown.
@@ -194,14 +208,6 @@ fn portion_share(recipe: Recipe) -> Positive? {
 
 fn outcome_of(known: Kitchen, recipe: Recipe, batch: Batch, edit found: Problems) -> Outcome {
   claim result.is_of(known, recipe, batch), problems.are_kept(old found.all, found.all)
-
-  // A batch's cost is never passed off as a portion's, or a portion's as a batch's.
-  claim if result is :costed(costed) {
-    match costed.basis {
-      :one_portion => portion_share(recipe) is not none
-      :batch(makes) => portion_share(recipe) is none and identical(makes, recipe.makes)
-    }
-  }
 
   share = portion_share(recipe)
 

@@ -208,12 +208,7 @@ fn before_trimming(usable: Positive, trim_yield: Yield) -> Positive {
 
   bought = usable.over(trim_yield)
 
-  // A yield is at most 1. Without this step, the proof takes a long search.
-  proof is_no_less(
-    bought.top() * usable.bottom(),
-    usable.top() * bought.bottom(),
-    trim_yield.top(),
-    trim_yield.bottom(),
-  )
+  // Without this step, the proof takes a long search.
+  proof is_no_less(bought, usable, trim_yield.top(), trim_yield.bottom())
   bought
 }

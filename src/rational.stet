@@ -117,8 +117,6 @@ pub proof fn order_of_ratios(x: Rational, a: Int, b: Int, y: Rational, c: Int, d
 
 // ## Laws
 
-pub proof fn plus_commutes(x: Rational, y: Rational) { claim x.plus(y) == y.plus(x) }
-
 pub proof fn times_commutes(x: Rational, y: Rational) { claim x.times(y) == y.times(x) }
 
 pub proof fn plus_regroups(x: Rational, y: Rational, z: Rational) {
@@ -178,10 +176,6 @@ pub proof fn order_is_total(x: Rational, y: Rational) {
   same_ratio(x, x.top, x.bottom, y, y.top, y.bottom)
 }
 
-pub proof fn order_chains(x: Rational, y: Rational, z: Rational) {
-  claim if x.is_less_than(y) and y.is_less_than(z) { x.is_less_than(z) }
-}
-
 pub proof fn plus_keeps_order(x: Rational, y: Rational, z: Rational) {
   claim z.plus(x).is_less_than(z.plus(y)) == x.is_less_than(y)
 
@@ -224,13 +218,6 @@ pub proof fn plus_swaps(x: Rational, y: Rational, z: Rational) {
 
   plus_regroups(x, y, z)
   plus_regroups(x, z, y)
-}
-
-pub proof fn times_swaps(x: Rational, y: Rational, z: Rational) {
-  claim x.times(y).times(z) == x.times(z).times(y)
-
-  times_regroups(x, y, z)
-  times_regroups(x, z, y)
 }
 
 pub proof fn plus_cancels(x: Rational, y: Rational, z: Rational) {

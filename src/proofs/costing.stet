@@ -41,8 +41,7 @@ spec fn Outcome.is_of(self, known: Kitchen, recipe: Recipe, batch: Batch) -> Boo
       and every blocker in blockers { reasons.has(blocker) }
     :needs(packs) => match self {
       :refused(_) => has_unknown_portion(recipe)
-      :costed(found) =>
-        not has_unknown_portion(recipe) and found.is_of(known, packs, share_of(recipe))
+      :costed(found) => found.basis.suits(recipe) and found.is_of(known, packs, share_of(recipe))
     }
   }
 }

@@ -87,9 +87,13 @@ proof fn one_more_line(
   unfold after.stand_for(known, lines + [line])
 }
 
-proof fn is_no_less(bought: Int, served: Int, kept: Int, whole: Int) {
-  require served >= 0, 0 < kept <= whole, bought * kept == served * whole
-  claim bought >= served
+proof fn is_no_less(bought: Positive, served: Positive, kept: Int, whole: Int) {
+  require 0 < kept <= whole, bought.is_ratio(served.top() * whole, served.bottom() * kept)
+  claim bought.top() * served.bottom() >= served.top() * bought.bottom()
 
-  mul_monotonic(kept, whole, served)
+  (more, less) = (bought.top() * served.bottom(), served.top() * bought.bottom())
+  prove more * kept == less * whole
+  mul_nonnegative(served.top(), bought.bottom())
+  mul_monotonic(kept, whole, less)
+  if more < less { mul_monotonic(more + 1, less, kept) }
 }

@@ -65,26 +65,52 @@ Files are UTF-8 text, with three kinds of heading. Each line belongs to the head
 NOTES.md has the finer points.
 
 ## What's proved and what's tested
-**Proved**
-- Adding, multiplying and dividing fractions is exact, as is telling which is less. Rounding gives
-  the nearest value, with ties going up. That fractions end up in lowest terms, which `==` relies on,
-  is only tested, as are reading numbers and writing out their digits.
-- The trim formula buys an amount that leaves just what's needed, and never less than what's served.
-  That it's applied to every line is only tested.
-- A recipe has a problem noted for its lines exactly when one of them lacks a definition, a price or
-  a conversion. Looking up names and converting units are only tested.
-- A recipe or a loop gets no shopping list if it has such a problem, or uses a recipe that has
-  already been refused. Finding which recipes use which, taking them in the right order and carrying
-  a refusal into the report are only tested.
+The proofs start once the files have been split into sections of parsed lines, and end at the exact
+costs that the report is given. They cover every run that gets that far. That the program never
+panics is only tested.
+
+**Proved of every dish** (`costing.of`)
+- If it depends on a missing definition, price or conversion, however deep, it gets no cost, and one
+  of its problems says what's missing.
+- Each batch behind it costs just what its lines add up to, even in a loop. Every line counts, and an
+  ingredient's is divided by its yield. No other costs would satisfy the recipes that the dish uses,
+  so no other recipe can change its cost.
+- Its cost is a portion's share of its batch, or the whole batch if it has no portions. Its breakdown
+  has that share of each ingredient that's bought, at its price, and adds up to the total.
+- It gets no cost if it's in an impossible loop, or uses one.
+- It does get a cost, whatever is wrong elsewhere, if its portion converts and the recipes that it
+  uses lack nothing, each lead to something that's bought, and are possible.
+
+Recipes are *possible* if their batches can be given values by which each is worth more than the
+batches that it consumes. They're *impossible* if there are values, not all zero, by which none is.
+That every loop is one or the other is a known theorem, which isn't proved here.
+
+**Proved of the parts**
+- As a loop is solved, an impossible one gets a problem that names all its recipes, and a possible
+  one isn't called impossible. That this problem reaches the report is only tested.
+- Two units convert exactly when a chain of the conversions that apply links them, and the result is
+  right for any sizes of the units that fit those conversions. Conversions are refused as
+  contradictory exactly when no sizes fit them all.
+- An ingredient or a recipe keeps the price, yield, `makes`, `serves`, conversions and lines under its
+  heading. No price, yield, conversion or line is made up.
+- Trimming what's bought leaves just what's needed, and it's never less than what's served.
+- Adding, multiplying, dividing and comparing fractions is exact, in lowest terms or not. Rounding
+  gives the nearest value, with ties going up.
 
 **Checked on every run**
-- Each solution is put back into its equations: what's bought for a batch is exactly what's bought
-  for all that goes into it. Setting up the equations is only tested.
+- A library finds the loops and their order. A proved check confirms each before it's solved, and the
+  program panics if one is wrong.
+- The library's greatest common divisor really divides both numbers.
+- Each solution is put back into its equations, though it's proved to satisfy them.
 
 **Only tested**
-- Which loops are impossible, a portion's cost and its breakdown, that unaffected dishes keep their
-  costs, the notation and the report. The solver is compared with Cramer's rule, and the whole
-  program with an independent model on 1,500 random kitchens (test/reference.py).
+- Reading: the notation and its numbers, splitting files into sections, gathering those and the
+  general conversions into a kitchen, looking up names, and noticing that a recipe mentions portions.
+- Writing: the report's digits, order and layout, lowest terms, the places of problems, that a dish
+  lists no problem but those that stop it, and the exit codes.
+
+test/reference.py compares the exact and the rounded report with an independent model on 1,500 random
+kitchens, and the solver's tests compare it with Cramer's rule.
 
 5,000 nested recipes take under a second, and so does a loop of 40 stocks that all use each other.
 Exact fractions grow long in larger tangles: 100 such stocks take about 20 seconds.

@@ -58,3 +58,20 @@ test "a portion that can't be converted is reported beside other problems" {
   expect costing_of("recipe sauce\nmakes 1 l\n1 portion = 50 g\n1 g salt").recipes[0].outcome
     == :refused([0, 1])
 }
+
+test "a portion that's sized through another unit is reported too, if it can't be converted" {
+  found = costing_of("""
+    units
+      1 serving = 1 portion
+    recipe sauce
+      makes 1 l
+      1 serving = 50 g
+      3 kg beef
+    recipe stock
+      makes 1 l
+      3 kg beef
+    """)
+  expect found.problems.map(problem => problem.cause) == [:no_conversion("sauce", "portion", "l")]
+  expect found.recipes[0].outcome == :refused([0])
+  expect found.recipes[1].outcome is :costed(stock) and stock.basis is :batch(_)
+}

@@ -174,6 +174,15 @@ fn read_recipe(name: Str, section: Section, general: Units) -> Recipe {
       or any line in section.details { line.1 is :serves(_) }
   }
 
+  // It mentions portions if it makes them, or a conversion of its own bears on their size, by
+  // however long a chain.
+  claim if succeeds {
+    result.mentions_portions
+      == (result.makes.unit == portion or any own in result.units.given[general.given.size..] {
+        units.are_linked(result.units.given, own.left.unit, portion)
+      })
+  }
+
   var makes: Amount? = none, serves: (Place, Amount)? = none
   var lines = List<Use>(), conversions = List<(Place, Conversion)>()
   for at, (place, detail) in section.details {

@@ -18,6 +18,10 @@ GRAMS = {"g": F(1), "kg": F(1000), "lb": F("453.59237")}
 MILLILITRES = {"ml": F(1), "l": F(1000), "ladle": F(200)}
 UNITS = "units\n1 kg = 1000 g\n1 lb = 0.45359237 kg\n5 ladle = 1 l\n1000 ml = 1 l"
 
+# Other ways to say "1 portion", which the general conversions give.
+OTHER_PORTIONS = ["1 serving", "1/2 platter"]
+UNITS += "\n1 serving = 1 portion\n1 platter = 2 serving"
+
 # The lines that can give a recipe its size. "portion" stands for one such as `1 portion = 250 g`.
 WAYS = ["makes", "serves", "makes, serves", "makes, portion", "serves, portion"]
 
@@ -59,7 +63,8 @@ def give_size(rng, recipe):
 
     if "portion" in recipe.way:
         unit = rng.choice([*GRAMS, *MILLILITRES])
-        sides = ["1 portion", f"{recipe.size / recipe.portions / recipe.sizes.get(unit, 1)} {unit}"]
+        one = rng.choice(["1 portion", *OTHER_PORTIONS])
+        sides = [one, f"{recipe.size / recipe.portions / recipe.sizes.get(unit, 1)} {unit}"]
         recipe.text.append(" = ".join(rng.sample(sides, 2)))
         if unit not in recipe.sizes and recipe.way == "makes, portion":
             recipe.has_unknown_portion = True

@@ -38,7 +38,8 @@
   can't override a general one.
 - `portions` is the same unit as `portion`. No other plural is guessed.
 - If a recipe's portion can't be converted to what it makes, that recipe gets no cost, but those that
-  use it by another unit still do.
+  use it by another unit still do. A portion may be sized by any unit that converts to it, as by
+  `1 serving = 200 g` in a recipe and `1 serving = 1 portion` under `units`.
 - A line that begins with `#` is a comment. Later in a line, `#` needs a space on both sides, so
   `flour #2` is a name. Indentation means nothing, and control characters other than tabs are refused.
 - Files with no recipe at all give exit code 2.

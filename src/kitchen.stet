@@ -219,15 +219,18 @@ fn read_recipe(name: Str, section: Section, general: Units) -> Recipe {
     conversions.push((place, Conversion { left: batch, right: portions }))
   }
 
-  Recipe {
-    name,
-    place: section.place,
-    makes: batch,
-    lines,
-    units: extend_units(general, conversions),
-    mentions_portions: batch.unit == portion
-      or conversions.any(((_, given)) => given.left.unit == portion or given.right.unit == portion),
-  }
+  known = extend_units(general, conversions)
+  own = conversions.map(line => line.1)
+  mentions_portions = batch.unit == portion or leads_to_portions(known, own)
+  Recipe { name, place: section.place, makes: batch, lines, units: known, mentions_portions }
+}
+
+// A conversion links its two sides, so it's enough to try one of them.
+fn leads_to_portions(known: Units, conversions: [Conversion]) -> Bool {
+  claim result == any own in conversions { units.are_linked(known.given, own.left.unit, portion) }
+
+  one_portion = Amount { count: fraction.whole(1), unit: portion }
+  conversions.any(own => known.ratio(own.left, one_portion) is not none)
 }
 
 fn set_once<T>(edit slot: T?, take value: T, place: Place, keyword: Str) {

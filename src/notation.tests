@@ -58,6 +58,11 @@ test "conversions and what a recipe takes" {
   expect parse_line("0 g salt") fails :zero_amount
 }
 
+test "a unit is the same however its accent was typed, but keeps its case" {
+  expect parse_line(each("makes 2 Cuill\u{e8}re", "makes 2 Cuille\u{300}re"))
+    == :detail(:makes(amount(2, 1, "Cuill\u{e8}re")))
+}
+
 test "a control character can't hide a line or reach the terminal" {
   expect parse_line(each("# note\r1 kg beef", "recipe \u{1b}[2J")) fails :control_character
 }

@@ -37,6 +37,7 @@
 - Conversions chain, work both ways, and have to agree exactly. An ingredient's or a recipe's own
   can't override a general one.
 - `portions` is the same unit as `portion`. No other plural is guessed.
+- In a name or a unit, it makes no difference whether an accented letter is one character or two.
 - If a recipe's portion can't be converted to what it makes, that recipe gets no cost, but those that
   use it by another unit still do. A portion may be sized by any unit that converts to it, as by
   `1 serving = 200 g` in a recipe and `1 serving = 1 portion` under `units`.

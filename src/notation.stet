@@ -86,7 +86,12 @@ fn parse_amount(words: [Str]) -> Amount {
     fail LineError.bad_amount
   }
 
-  Amount { count: parse_count(number), unit: if unit == "portions" { portion } else { unit } }
+  Amount { count: parse_count(number), unit: parse_unit(unit) }
+}
+
+// An accented letter can be typed as one character or two, which look the same.
+fn parse_unit(word: Str) -> Text {
+  if word == "portions" { portion } else { unicode.nfc(word) }
 }
 
 // Reads "18.50 per 10 kg", or "1.85 per kg".

@@ -153,6 +153,13 @@ fn read_recipe(name: Str, section: Section, general: Units) -> Recipe {
     }
   }
 
+  // No size is made up. Without a makes line, a batch is the portions that it serves.
+  claim if succeeds {
+    any line in section.details {
+      line.1 is :makes(_) or (line.1 is :serves(_) and result.makes.unit == portion)
+    }
+  }
+
   // Its conversions are the general ones, its own, and that a batch is the portions that it serves.
   claim if succeeds {
     every line in section.details {
@@ -191,6 +198,7 @@ fn read_recipe(name: Str, section: Section, general: Units) -> Recipe {
       if line.1 is :makes(amount) { makes is some(kept) and identical(kept, amount) }
     }
 
+    invariant makes is none or any line in section.details[..at] { line.1 is :makes(_) }
     invariant serves is none or any line in section.details[..at] { line.1 is :serves(_) }
     invariant every line in section.details[..at] {
       if line.1 is :serves(count) {

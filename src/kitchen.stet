@@ -31,12 +31,36 @@ pub type Kitchen {
 
 pub fn Kitchen.find(self, name: Str) -> Item? { @items_by_name.get(unicode.name_key(name)) }
 
+spec fn Kitchen.is_named(self, item: Item, key: Text) -> Bool {
+  match item {
+    :ingredient(at) => @ingredients.get(at) is some(found) and unicode.name_key(found.name) == key
+    :recipe(at) => @recipes.get(at) is some(found) and unicode.name_key(found.name) == key
+  }
+}
+
+// Whether each thing is found by its own name, and no name leads to anything else.
+spec fn Kitchen.finds_by_name(self) -> Bool {
+  (every index, ingredient in @ingredients {
+    @find(ingredient.name) is some(:ingredient(at)) and at == index
+  })
+    and (every index, recipe in @recipes {
+      @find(recipe.name) is some(:recipe(at)) and at == index
+    })
+    and every name: Text {
+      if @find(name) is some(item) { @is_named(item, unicode.name_key(name)) }
+    }
+}
+
 // The order of the files, and of the sections in them, makes no difference to any cost.
 pub fn read(sources: [Source]) -> Kitchen {
+  claim if succeeds { result.finds_by_name() }
+
   all_sections = sections.split(sources)
   general = general_units(all_sections) catch mistake { fail Mistakes { all: [mistake] } }
   var kitchen = Kitchen {}, mistakes = List<Mistake>()
   for section in all_sections {
+    invariant kitchen.finds_by_name()
+
     kitchen.add(section, general) catch mistake { mistakes.push(mistake) }
   }
 
@@ -45,6 +69,8 @@ pub fn read(sources: [Source]) -> Kitchen {
 }
 
 fn Kitchen.add(edit self, section: Section, general: Units) {
+  claim if (old self).finds_by_name() { @finds_by_name() }
+
   match section.heading {
     :units => {}
     :ingredient(name) => {
@@ -70,11 +96,28 @@ fn Kitchen.check_name_is_free(self, name: Str, place: Place) {
   fail Mistake { place, message: "{name} is already defined at {earlier.label()}" }
 }
 
+// The conversions under every units heading.
+spec fn general_in(all_sections: [Section]) -> [Conversion] {
+  last = all_sections.last() else return []
+  before = general_in(all_sections[..all_sections.size - 1])
+  if last.heading is :units { before + conversions_in(last.details) } else { before }
+}
+
 fn general_units(all_sections: [Section]) -> Units {
+  // One ingredient's density is never taken to hold for the others.
+  claim if succeeds { identical(result.given, general_in(all_sections)) }
+
   var conversions = List<(Place, Conversion)>()
-  for section in all_sections {
+  for index, section in all_sections {
+    invariant identical(conversions.map(line => line.1), general_in(all_sections[..index]))
+
     if section.heading is not :units { continue }
-    for (place, detail) in section.details {
+    for at, (place, detail) in section.details {
+      invariant identical(
+        conversions.map(line => line.1),
+        general_in(all_sections[..index]) + conversions_in(section.details[..at]),
+      )
+
       :conversion(conversion) = detail else fail misplaced(place, "units")
       conversions.push((place, conversion))
     }
@@ -104,6 +147,8 @@ spec fn is_price_in(details: [(Place, Detail)], price: Price?) -> Bool {
 }
 
 fn read_ingredient(name: Str, section: Section, general: Units) -> Ingredient {
+  claim if succeeds { result.name == name }
+
   // No price or conversion is made up, and none is dropped. Nor is a yield.
   claim if succeeds { is_price_in(section.details, result.price) }
   claim if succeeds {
@@ -145,6 +190,8 @@ fn read_ingredient(name: Str, section: Section, general: Units) -> Ingredient {
 }
 
 fn read_recipe(name: Str, section: Section, general: Units) -> Recipe {
+  claim if succeeds { result.name == name }
+
   // No line is dropped.
   claim if succeeds { identical(result.lines, uses_in(section.details)) }
   claim if succeeds {

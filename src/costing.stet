@@ -88,6 +88,17 @@ spec fn Outcome.tells_of(self, known: Kitchen, line: Use, all: [Problem]) -> Boo
     and any reason in reasons { inputs.is_told_at(known, line, reason, all) }
 }
 
+// Whether it's a refusal, with a problem that says that this recipe's portion doesn't convert.
+spec fn Outcome.tells_of_portion(self, recipe: Recipe, all: [Problem]) -> Bool {
+  self is :refused(reasons) and any reason in reasons {
+    0 <= reason < all.size
+      and all[reason].cause is :no_conversion(name, from, to)
+      and name == recipe.name
+      and from == portion
+      and to == recipe.makes.unit
+  }
+}
+
 // ## Costing
 
 pub fn of(known: Kitchen) -> Costing {
@@ -105,7 +116,14 @@ pub fn of(known: Kitchen) -> Costing {
     }
   }
 
-  // Nor does one that's in an impossible loop, or uses one.
+  // So does one whose own portion can't be converted to what it makes.
+  claim every dish, cost in result.recipes {
+    if has_unknown_portion(known.recipes[dish]) {
+      cost.outcome.tells_of_portion(known.recipes[dish], result.problems)
+    }
+  }
+
+  // One that's in an impossible loop, or uses one, gets no cost.
   claim every dish, cost in result.recipes {
     if menus.is_impossible(known, dish) { cost.outcome is :refused(_) }
   }
@@ -172,6 +190,11 @@ pub fn of(known: Kitchen) -> Costing {
   for index, batch in take batches {
     invariant recipes.size == index, problems.are_kept(noted, found.all)
     invariant are_outcomes(known, all, recipes)  // The lemmas below start from this.
+    invariant every dish, cost in recipes {
+      if has_unknown_portion(known.recipes[dish]) {
+        cost.outcome.tells_of_portion(known.recipes[dish], found.all)
+      }
+    }
 
     recipe = known.recipes[index]
     recipes.push(RecipeCost {
@@ -208,6 +231,7 @@ fn portion_share(recipe: Recipe) -> Positive? {
 
 fn outcome_of(known: Kitchen, recipe: Recipe, batch: Batch, edit found: Problems) -> Outcome {
   claim result.is_of(known, recipe, batch), problems.are_kept(old found.all, found.all)
+  claim if has_unknown_portion(recipe) { result.tells_of_portion(recipe, found.all) }
 
   share = portion_share(recipe)
 

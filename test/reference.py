@@ -28,6 +28,19 @@ WAYS = ["makes", "serves", "makes, serves", "makes, portion", "serves, portion"]
 Line = namedtuple("Line", "item unit share")
 
 
+def written(rng, number):
+    """Writes a number in one of the ways that are exact for it."""
+    whole, part = divmod(number, 1)
+    ways = [str(number), f"{number.numerator * 3}/{number.denominator * 3}", f"{whole} {part}"]
+    if not part:
+        ways.pop()
+    places = rng.randint(1, 9)
+    decimals = part * 10**places
+    if decimals.denominator == 1:
+        ways.append(f"{whole}.{decimals.numerator:0{places}}")
+    return rng.choice(ways)
+
+
 class Item:
     """An ingredient or a recipe. `sizes` has its units that convert, in one common measure."""
 
@@ -54,12 +67,12 @@ def give_size(rng, recipe):
     recipe.portions = None if recipe.way == "makes" else F(rng.randint(2, 24), 2)
     recipe.has_unknown_portion = False
     if "makes" in recipe.way:
-        recipe.text.append(f"makes {recipe.count} {recipe.unit}")
+        recipe.text.append(f"makes {written(rng, recipe.count)} {recipe.unit}")
     else:
         recipe.count, recipe.unit = recipe.portions, "portion"
     if "serves" in recipe.way:
         spellings = ["serves {}"] + ["makes {} portions"] * ("makes" not in recipe.way)
-        recipe.text.append(rng.choice(spellings).format(recipe.portions))
+        recipe.text.append(rng.choice(spellings).format(written(rng, recipe.portions)))
 
     if "portion" in recipe.way:
         unit = rng.choice([*GRAMS, *MILLILITRES])
@@ -87,7 +100,10 @@ def add_line(rng, recipe, item):
     share = rng.choice([F(1, 10), F(1, 7), F(1, 3), F(1, 2), F(1, 2), F(1), F(2)])
     count = share * item.size / item.sizes.get(unit, 1)
     spelled = rng.choice(["portion", "portions"]) if unit == "portion" else unit
-    recipe.text.append(f"{count} {spelled} {item.name}")
+    name = rng.choice([item.name, item.name.upper(), item.name.replace(" ", " \t")])
+    name = item.name if item is UNDEFINED else name  # A problem quotes it as it's written.
+    comment = rng.choice(["", " # 2 kg food 0 = 1 l"])
+    recipe.text.append(f"{written(rng, count)} {spelled} {name}{comment}")
     recipe.lines.append(Line(item, unit, share if unit in item.sizes else None))
 
 
@@ -97,9 +113,11 @@ def random_kitchen(rng):
         scale = rng.choice([100, 100, 10_000, 10_000_000])
         item.price = F(rng.randint(0, 5000), scale) if rng.random() < 0.95 else None
         item.usable = F(rng.choice([100, rng.randint(1, 100)]), 100)
-        item.text.append(f"yield {item.usable * 100}%")
+        usable = rng.choice([f"{written(rng, item.usable * 100)}%", written(rng, item.usable)])
+        item.text.append(f"yield {usable}")
         if item.price is not None:
-            item.text.append(f"price {item.price} per {item.count} {item.unit}")
+            price, count = written(rng, item.price), written(rng, item.count)
+            item.text.append(f"price {price} per {count} {item.unit}")
 
     recipes = [Item(rng, f"dish {n}", True) for n in range(rng.randint(1, 7))]
     for recipe in recipes:

@@ -5,10 +5,23 @@
   the usable amount, so `2 each onion` at a yield of 80% buys 2.5 onions. If a chef means two onions
   as they were bought, the dish looks a little too dear, which is the safer mistake.
 - **Should a line that can't be read stop every dish?** We assume so. A line that was skipped could be
-  an ingredient or a yield of any dish. The same goes for files that contradict themselves. A missing
-  price, a missing conversion or an impossible loop stops only the recipes that depend on it.
+  an ingredient or a yield of any dish. The same goes for files that contradict themselves, and for a
+  recipe that doesn't say how much it makes, even if the mistake is inside one recipe. We could stop
+  only that recipe and its users. A missing price, a missing conversion or an impossible loop already
+  stops only the recipes that depend on it.
 - **Is a stock that reuses itself costed in its steady state?** We assume so: the previous batch cost
   the same as this one. The very first batch, which has no previous one, isn't costed.
+- **Does `serves` count the part of a stock that's kept back?** We assume that it divides the whole
+  batch. If a chef makes 4 l, keeps 1 l and writes `serves 12` for the other 3 l, a portion looks a
+  third too dear. `1 portion = 250 ml` gives the right cost.
+- **Should a line that looks like an ingredient, but reads as something else, be refused?** In a
+  recipe, `2 eggs = 100 g` is a conversion for that recipe, and `ingredient 2 kg beef` is a new
+  heading. Neither adds to the cost, and nothing warns of it, so the dish can look too cheap. We could
+  refuse a unit that's also an ingredient's name, and a name that begins with an amount, but that
+  would also refuse `1 egg = 1 portion` and `ingredient 00 pizza flour`.
+- **Does a portion's size under `units` oblige every recipe?** We assume not. With `1 portion = 200 g`
+  there, a soup that only says `makes 2 l` is costed by the batch, and no conversion is reported
+  missing. Reporting it would also refuse every stock in a kitchen that says `1 serving = 1 portion`.
 
 ## Rules that must always hold
 1. A dish never looks cheaper than it is. If it depends on a missing price or conversion, however
@@ -19,7 +32,8 @@
    that uses it.
 5. A loop that consumes as much as it makes, or more, is rejected with its recipes named, and no
    other loop is called impossible.
-6. A problem in one recipe never changes or hides the cost of a dish that doesn't use it.
+6. Once the files are accepted, a problem in one recipe never changes or hides the cost of a dish
+   that doesn't use it.
 7. A portion's exact cost is the sum of the exact costs in its breakdown.
 
 ## Other rules

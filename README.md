@@ -37,6 +37,8 @@ and the others still get theirs. `tmp/main examples/*.txt` ends like this:
 | 2 | The command or a file is wrong, so nothing was costed. |
 | 3 | The report couldn't be written. |
 
+If its reader stops early, as `| head` does, the command ends quietly by SIGPIPE, like other tools.
+
 ## The notation
 Files are UTF-8 text, with three kinds of heading. Each line belongs to the heading above it.
 
@@ -59,7 +61,8 @@ Files are UTF-8 text, with three kinds of heading. Each line belongs to the head
 - A recipe needs `makes`, `serves` or both. It can have conversions of its own, and other recipes can
   use it by the `portion` if it has portions.
 - Numbers are written as `12`, `0.75`, `3/4` or `1 3/4`, with no currency sign or separators.
-- A unit is any one word. No conversion is built in, and examples/units.txt is a start.
+- A unit is one word that doesn't begin with a digit. No conversion is built in, and
+  examples/units.txt is a start.
 - Names ignore case. Units don't, so `T` and `t` can be different spoons.
 
 NOTES.md has the finer points.
@@ -71,7 +74,7 @@ panics is only tested.
 
 **Proved of every dish** (`costing.of`)
 - If it depends on a missing definition, price or conversion, however deep, it gets no cost, and one
-  of its problems says what's missing.
+  of its problems says what's missing. The same goes if its own portion can't be converted.
 - Each batch behind it costs just what its lines add up to, even in a loop. Every line counts, and an
   ingredient's is divided by its yield. No other costs would satisfy the recipes that the dish uses,
   so no other recipe can change its cost.
@@ -92,7 +95,11 @@ That every loop is one or the other is a known theorem, which isn't proved here.
   right for any sizes of the units that fit those conversions. Conversions are refused as
   contradictory exactly when no sizes fit them all.
 - An ingredient or a recipe keeps the price, yield, `makes`, `serves`, conversions and lines under its
-  heading. No price, yield, conversion or line is made up.
+  heading. No price, yield, batch size, conversion or line is made up, and the general conversions
+  are just those under `units`.
+- Each ingredient and recipe in the kitchen is found by its name, and no name finds anything else.
+- A recipe counts as giving a portion's size exactly when it makes portions, or a chain links one of
+  its own conversions to them.
 - Trimming what's bought leaves just what's needed, and it's never less than what's served.
 - Adding, multiplying, dividing and comparing fractions is exact, in lowest terms or not. Rounding
   gives the nearest value, with ties going up.
@@ -104,13 +111,14 @@ That every loop is one or the other is a known theorem, which isn't proved here.
 - Each solution is put back into its equations, though it's proved to satisfy them.
 
 **Only tested**
-- Reading: the notation and its numbers, splitting files into sections, gathering those and the
-  general conversions into a kitchen, looking up names, and noticing that a recipe mentions portions.
+- Reading: the notation and its numbers, splitting files into sections, that each section reaches the
+  kitchen with the general conversions, and that files with no mistake are accepted.
 - Writing: the report's digits, order and layout, lowest terms, the places of problems, that a dish
   lists no problem but those that stop it, and the exit codes.
 
 test/reference.py compares the exact and the rounded report with an independent model on 1,500 random
 kitchens, and the solver's tests compare it with Cramer's rule.
 
-5,000 nested recipes take under a second, and so does a loop of 40 stocks that all use each other.
-Exact fractions grow long in larger tangles: 100 such stocks take about 20 seconds.
+5,000 nested recipes take about a second, and so does a loop of 40 stocks that all use each other.
+Exact fractions grow long in larger tangles: 100 such stocks take about 20 seconds. A loop of 200
+stocks with few links can take 5 seconds too, depending on the order of their lines.

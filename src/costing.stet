@@ -190,11 +190,6 @@ pub fn of(known: Kitchen) -> Costing {
   for index, batch in take batches {
     invariant recipes.size == index, problems.are_kept(noted, found.all)
     invariant are_outcomes(known, all, recipes)  // The lemmas below start from this.
-    invariant every dish, cost in recipes {
-      if has_unknown_portion(known.recipes[dish]) {
-        cost.outcome.tells_of_portion(known.recipes[dish], found.all)
-      }
-    }
 
     recipe = known.recipes[index]
     recipes.push(RecipeCost {

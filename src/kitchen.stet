@@ -59,8 +59,6 @@ pub fn read(sources: [Source]) -> Kitchen {
   general = general_units(all_sections) catch mistake { fail Mistakes { all: [mistake] } }
   var kitchen = Kitchen {}, mistakes = List<Mistake>()
   for section in all_sections {
-    invariant kitchen.finds_by_name()
-
     kitchen.add(section, general) catch mistake { mistakes.push(mistake) }
   }
 

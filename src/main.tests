@@ -73,3 +73,76 @@ test "a damaged file is refused or costed, with no panic" (position: u16, new_by
   costs = costing.of(known)
   expect report.text(costs, :rounded).contains("NO COST") == not costs.problems.is_empty()
 }
+
+const pantry = """
+  units
+    1 kg = 1000 g
+    1 l = 1000 ml
+    1 cup = 250 ml
+  ingredient egg
+    price 3.60 per 12 each
+  ingredient flour
+    price 1.20 per kg
+  ingredient beef
+    price 14 per kg
+    yield 80%
+  ingredient onion
+    price 1 per kg
+
+  """
+
+// Runs the command on these recipes, and then the pantry with more lines at its end.
+fn run_on(recipes: Str, more_pantry: Str = "") -> CommandResult {
+  write_file("r.txt", recipes)
+  write_file("p.txt", pantry + more_pantry)
+  run_command("r.txt p.txt")
+}
+
+fn stopped_by(mistakes: [Str]) -> CommandResult {
+  CommandResult { exit_code: 2, stderr: "{mistakes.join("\n")}\nplatecost: nothing was costed\n" }
+}
+
+test "a recipe's line that begins with a heading's word stops the run" with scenarios {
+  with_tool(() => {
+    stew = "recipe stew\nserves 4\n500 g onion"
+    expect run_on("{stew}\ningredient 2 kg beef\nrecipe bread\nserves 4\n1 kg flour")
+      == stopped_by([
+        "r.txt:4: 2 kg beef has no price. If this is a recipe's line, leave out \"ingredient\", as in: 2 each egg",
+      ])
+
+    expect run_on("{stew}\nrecipe 2 l stock\nrecipe stock\nmakes 4 l\n1 kg beef") == stopped_by([
+      "r.txt:4: 2 l stock has no makes or serves line. If this is a recipe's line, leave out \"recipe\", as in: 2 each egg",
+    ])
+  })
+}
+
+test "a name may begin with a digit, and a general unit may be like a name" with scenarios {
+  with_tool(() => {
+    recipes = """
+      recipe dough
+        makes 1 kg
+        1 cup = 200 g
+        1 portion = 1 cup
+        1 kg 00 pizza flour
+      recipe 12 oz ribeye
+        serves 1
+        340 g beef
+      """
+    more_pantry = """
+      ingredient 00 pizza flour
+        price 2 per kg
+      ingredient cups
+        price 5 per 100 each
+      ingredient saffron
+      """
+    report = """
+      dough: 0.40 per portion
+        00 pizza flour  0.2  kg  0.4000
+
+      12 oz ribeye: 5.95 per portion
+        beef  0.425  kg  5.9500
+
+      """
+    expect run_on(recipes, more_pantry) == CommandResult { stdout: report }
+  })
+}

@@ -75,3 +75,64 @@ test "a portion that's sized through another unit is reported too, if it can't b
   expect found.recipes[0].outcome == :refused([0])
   expect found.recipes[1].outcome is :costed(stock) and stock.basis is :batch(_)
 }
+
+// ## A line that's written wrongly
+
+const larder = """
+  ingredient egg
+    price 3 per 12 each
+  ingredient Radish
+    price 1 per 10 each
+  ingredient crêpes
+    price 4 per 8 each
+  recipe meatballs
+    makes 20 each
+    600 g beef
+  """
+
+table Food | name_in_larder: Str {
+  egg      | "egg"
+  radish   | "Radish"
+  crepe    | "crêpes"
+  meatball | "meatballs"
+}
+
+table Count | text: Str {
+  whole     | "2"
+  decimal   | "0.5"
+  fraction  | "3/4"
+  mixed     | "1 1/2"
+}
+
+table HeadingWord  | text: Str {
+  ingredient       | "ingredient"
+  recipe           | "recipe"
+  capitalized      | "Ingredient"
+  indented_capital | "\tRECIPE"
+}
+
+data Helping { count: Count, food: Food }
+
+fn Helping.line(self) -> Text { "{@count.text} each {@food.name_in_larder}" }
+
+// Returns a dish's cost, or none if it or the whole run is refused.
+fn cost_of_dish(lines: [Text]) -> Fraction? {
+  text = "recipe dish\nserves 4\n1 kg beef\n{lines.join("\n")}\n{pantry}\n{larder}"
+  known = kitchen.read([Source { name: "f", text }]) catch _ { return none }
+  if of(known).recipes[0].outcome is :costed(found) { found.total } else { none }
+}
+
+fn expect_no_cheaper(above: [Helping], meant: Helping, written: Str, below: [Helping]) {
+  (before, after) = (above.map(each => each.line()), below.map(each => each.line()))
+  true_cost = cost_of_dish(before + [meant.line()] + after) else panic("the dish is sound")
+  if cost_of_dish(before + [written] + after) is some(cost) { expect cost == true_cost }
+}
+
+test "a heading's word before any line doesn't make a dish cheaper" (
+  above: List<Helping>,
+  meant: Helping,
+  below: List<Helping>,
+  word: HeadingWord,
+) {
+  expect_no_cheaper(above, meant, "{word.text} {meant.line()}", below)
+}

@@ -15,10 +15,9 @@
   batch. If a chef makes 4 l, keeps 1 l and writes `serves 12` for the other 3 l, a portion looks a
   third too dear. `1 portion = 250 ml` gives the right cost.
 - **Should a line that looks like an ingredient, but reads as something else, be refused?** In a
-  recipe, `2 eggs = 100 g` is a conversion for that recipe, and `ingredient 2 kg beef` is a new
-  heading. Neither adds to the cost, and nothing warns of it, so the dish can look too cheap. We could
-  refuse a unit that's also an ingredient's name, and a name that begins with an amount, but that
-  would also refuse `1 egg = 1 portion` and `ingredient 00 pizza flour`.
+  recipe, `2 eggs = 100 g` is a conversion for that recipe. It adds nothing to the cost, and nothing
+  warns of it, so the dish can look too cheap. We could refuse a unit that's also an ingredient's
+  name, but that would also refuse `1 egg = 1 portion`.
 - **Does a portion's size under `units` oblige every recipe?** We assume not. With `1 portion = 200 g`
   there, a soup that only says `makes 2 l` is costed by the batch, and no conversion is reported
   missing. Reporting it would also refuse every stock in a kitchen that says `1 serving = 1 portion`.
@@ -45,7 +44,9 @@
 - A price may be 0, as for tap water. An amount may not, and a yield is above 0% and at most 100%.
 - A yield can be written as `85%`, `0.85` or `17/20`. Only ingredients have one: a recipe's losses are
   already in what it makes.
-- An ingredient without a price is only reported if a recipe uses it.
+- An ingredient without a price is only reported if a recipe uses it, or its name begins with a digit.
+- A heading whose name begins with a digit counts as having its price or size even if that line can't
+  be read, as with `serves one`. Only that line is then the mistake.
 - A name is defined once, as an ingredient or as a recipe. A second definition, or a second price,
   yield, makes or serves line, is a mistake and never an override.
 - Conversions chain, work both ways, and have to agree exactly. An ingredient's or a recipe's own

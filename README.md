@@ -67,6 +67,16 @@ Files are UTF-8 text, with three kinds of heading. Each line belongs to the head
 
 NOTES.md has the finer points.
 
+### Lines that read as something else
+`ingredient 2 kg beef` reads as a heading, which would leave the beef out of the recipe above. So a
+heading whose name begins with a digit stops the whole run, if it's an ingredient with no price, or a
+recipe with no `makes` or `serves` line. Write a recipe's line as `2 kg beef`.
+`ingredient 00 pizza flour` with a price is fine, as is `recipe 12 oz ribeye` with a size.
+
+This doesn't catch a line with its name first, such as `ingredient beef 2 kg` or `recipe stock 2 l`,
+or one that happens to have a price or a size below it. Those are taken as headings, and the recipe
+above is costed without them.
+
 ## What's proved and what's tested
 The proofs start once the files have been split into sections of parsed lines, and end at the exact
 costs that the report is given. They cover every run that gets that far. That the program never

@@ -125,7 +125,8 @@ fn cost_of_dish(lines: [Text]) -> Fraction? {
 fn expect_no_cheaper(above: [Helping], meant: Helping, written: Str, below: [Helping]) {
   (before, after) = (above.map(each => each.line()), below.map(each => each.line()))
   true_cost = cost_of_dish(before + [meant.line()] + after) else panic("the dish is sound")
-  if cost_of_dish(before + [written] + after) is some(cost) { expect cost == true_cost }
+  cost = cost_of_dish(before + [written] + after)
+  expect cost is none or cost == true_cost
 }
 
 test "a heading's word before any line doesn't make a dish cheaper" (

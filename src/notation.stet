@@ -59,6 +59,9 @@ pub fn parse_line(text: Str) -> Line {
   }
 }
 
+// The first word in lower case, which says what kind of line was meant, even if it can't be read.
+pub fn keyword_of(text: Str) -> Text { (words_before_comment(text).first() else "").lower_ascii() }
+
 // After other words, a # begins a comment only if it stands alone, so "flour #2" is one name.
 fn words_before_comment(text: Str) -> List<Str> {
   var words = unicode.words(text)
@@ -72,7 +75,7 @@ fn parse_name(words: [Str]) -> Text {
   words.join(" ")
 }
 
-fn starts_with_digit(word: Str) -> Bool { word.get(0) is some(byte) and byte.is_digit() }
+pub fn starts_with_digit(word: Str) -> Bool { word.get(0) is some(byte) and byte.is_digit() }
 
 fn parse_count(words: [Str]) -> Positive {
   number = numbers.parse(words) else fail LineError.bad_number

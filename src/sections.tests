@@ -26,3 +26,20 @@ test "every bad line is reported" {
 test "a section doesn't go on into the next file" {
   expect places_of_mistakes([source("a", "recipe tea"), source("b", "1 g leaves")]) == "b:1"
 }
+
+test "a heading whose name begins with a digit needs its price or its size" {
+  heading = each("ingredient 2 kg beef", "recipe 2 l stock")
+  below = each("", "1 g salt", "yield 80%", "1 each = 2 g", "recipe tea\nserves 1")
+  expect places_of_mistakes([source("a", "{heading}\n{below}")]) == "a:1"
+  expect places_of_mistakes([source("a", "{heading}\na pinch of salt")]) == "a:1 a:2"
+  expect places_of_mistakes([source("a", heading), source("b", "serves one")]) == "a:1 b:1"
+}
+
+test "a price or a size shows that a heading was meant, even if it can't be read" {
+  expect places_of_mistakes([source("a", "ingredient 00 flour\nprice 2 per kg")]) == ""
+  expect places_of_mistakes([source("a", "recipe 12 oz ribeye\n{each("serves 1", "makes 1 kg")}")])
+    == ""
+  expect places_of_mistakes([source("a", "ingredient 00 flour\nprice 2")]) == "a:2"
+  expect places_of_mistakes([source("a", "recipe 12 oz ribeye\n{each("Serves one", "makes 1")}")])
+    == "a:2"
+}

@@ -102,6 +102,10 @@ fn stopped_by(mistakes: [Str]) -> CommandResult {
   CommandResult { exit_code: 2, stderr: "{mistakes.join("\n")}\nplatecost: nothing was costed\n" }
 }
 
+fn partly_costed(report: Str, refused: Str) -> CommandResult {
+  CommandResult { exit_code: 1, stdout: report, stderr: "platecost: no cost for {refused}\n" }
+}
+
 test "a recipe's line that begins with a heading's word stops the run" with scenarios {
   with_tool(() => {
     stew = "recipe stew\nserves 4\n500 g onion"
@@ -144,5 +148,102 @@ test "a name may begin with a digit, and a general unit may be like a name" with
 
       """
     expect run_on(recipes, more_pantry) == CommandResult { stdout: report }
+  })
+}
+
+test "a recipe with no size stops only itself and those that use it" with scenarios {
+  with_tool(() => {
+    recipes = """
+      recipe stock
+        1 kg beef
+        1 g saffron
+      recipe sauce
+        makes 1 l
+        2 ladle stock
+      recipe pie
+        serves 2
+        100 ml sauce
+        200 g flour
+      recipe bread
+        serves 4
+        1 kg flour
+      """
+    report = """
+      stock: NO COST, see problem 1
+
+      sauce: NO COST, see problem 1
+
+      pie: NO COST, see problem 1
+
+      bread: 0.30 per portion
+        flour  0.25  kg  0.3000
+
+      Problems
+        1. stock needs a makes line or a serves line (r.txt:1)
+
+      """
+    expect run_on(recipes) == partly_costed(report, "3 of 4 recipes")
+  })
+}
+
+test "each mistake under a recipe is a problem of its own" with scenarios {
+  with_tool(() => {
+    recipes = """
+      recipe omelette
+        serves one
+        2 egg
+      recipe custard
+        serves 4
+        6 egg
+      recipe bread
+        serves 4
+        1 kg flour
+      recipe stew
+        serves 4
+        1 kg = 900 g
+        1 kg beef
+      recipe soup
+        serves 4
+        serves 6
+        1 kg onion
+      recipe rings
+        serves 2
+        300 g onion
+        yield 90%
+      """
+    report = """
+      omelette: NO COST, see problems 1, 2
+
+      custard: NO COST, see problem 3
+
+      bread: 0.30 per portion
+        flour  0.25  kg  0.3000
+
+      stew: NO COST, see problem 4
+
+      soup: NO COST, see problem 5
+
+      rings: NO COST, see problem 6
+
+      Problems
+        1. expected a number of portions, as in: serves 8 (r.txt:2)
+        2. expected a number, a unit and a name, as in: 2 each egg (r.txt:3)
+        3. expected a number, a unit and a name, as in: 2 each egg (r.txt:6)
+        4. this contradicts other lines, by which 1 kg = 1000 g (r.txt:12)
+        5. this is a second serves line (r.txt:16)
+        6. this line doesn't belong under a recipe (r.txt:21)
+
+      """
+    expect run_on(recipes) == partly_costed(report, "5 of 6 recipes")
+  })
+}
+
+const draft = "recipe bread\nserves 4\n1 kg flour\nrecipe stew\nserves 4\na pinch of salt"
+const unknown_line = "expected units, ingredient, recipe, price, yield, makes, serves or a number"
+
+test "a mistake under an ingredient still stops the run" with scenarios {
+  with_tool(() => {
+    expect run_on(draft, "yeild 80%")
+      == stopped_by(["r.txt:6: {unknown_line}", "p.txt:14: {unknown_line}"])
   })
 }

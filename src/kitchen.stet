@@ -69,6 +69,9 @@ pub fn read(sources: [Source]) -> Kitchen {
 fn Kitchen.add(edit self, section: Section, general: Units) {
   claim if (old self).finds_by_name() { @finds_by_name() }
 
+  // Nothing under a recipe's heading stops the run.
+  claim if section.heading is :recipe(name) and (old self).find(name) is none { succeeds }
+
   match section.heading {
     :units => {}
     :ingredient(name) => {

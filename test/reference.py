@@ -14,6 +14,7 @@ from decimal import ROUND_HALF_UP, Decimal, getcontext
 from fractions import Fraction as F
 
 KITCHENS = 1500
+KITCHENS_WITH_MISTAKES = 750
 GRAMS = {"g": F(1), "kg": F(1000), "lb": F("453.59237")}
 MILLILITRES = {"ml": F(1), "l": F(1000), "ladle": F(200)}
 UNITS = "units\n1 kg = 1000 g\n1 lb = 0.45359237 kg\n5 ladle = 1 l\n1000 ml = 1 l"
@@ -26,6 +27,22 @@ UNITS += "\n1 serving = 1 portion\n1 platter = 2 serving"
 WAYS = ["makes", "serves", "makes, serves", "makes, portion", "serves, portion"]
 
 Line = namedtuple("Line", "item unit share")
+
+# Lines that are mistakes under any recipe, and what's said of them.
+UNREADABLE = {
+    "a pinch of salt": "expected units, ingredient, recipe, price, yield, makes, serves or a number",
+    "2 eggs": "expected a number, a unit and a name, as in: 2 each egg",
+    "0 g food 1": "an amount has to be more than 0",
+    "serves one": "expected a number of portions, as in: serves 8",
+    "1 each =": "expected a number and a one-word unit, as in: 2.5 kg",
+    "# note\a": "this line has a control character",
+}
+WRONG = {
+    "yield 90%": "this line doesn't belong under a recipe",
+    "price 1 per kg": "this line doesn't belong under a recipe",
+    "1 kg = 900 g": "this contradicts other lines, by which 1 kg = 1000 g",
+    "1 ladle = 1 l": "this contradicts other lines, by which 1 ladle = 1/5 l",
+}
 
 
 def written(rng, number):
@@ -47,6 +64,7 @@ class Item:
     def __init__(self, rng, name, is_recipe):
         self.name = name
         self.text = [f"{'recipe' if is_recipe else 'ingredient'} {name}"]
+        self.mistakes = {}  # What's said of each line that has one, by its index in the text.
         self.sizes = dict(GRAMS)
         if rng.random() < (0.6 if is_recipe else 0.9):
             density = F(rng.randint(5, 15), 10)
@@ -131,6 +149,27 @@ def random_kitchen(rng):
     return ingredients, recipes
 
 
+def add_mistakes(rng, recipe):
+    """Spoils a recipe in one or more ways. None of its other lines count after that."""
+    heading, *lines = recipe.text
+    sizes = [line for line in lines if line.startswith(("makes", "serves"))]
+    way = rng.choice(["no size", "second size", "lines", "lines"])
+    said = [(line, None) for line in lines if way != "no size" or line not in sizes]
+    if way == "second size":
+        for line in rng.choices(sizes, k=rng.randint(1, 2)):
+            said.append((line, f"this is a second {line.split()[0]} line"))
+    added = rng.choices([*UNREADABLE.items(), *WRONG.items()], k=rng.randint(way == "lines", 3))
+    for mistake in added:
+        said.insert(rng.randint(0, len(said)), mistake)
+
+    lacks_size = way == "no size" and not any(line in UNREADABLE for line, _ in added)
+    lack = f"{recipe.name} needs a makes line or a serves line" if lacks_size else None
+    said.insert(0, (heading, lack))
+    recipe.text = [line for line, _ in said]
+    recipe.mistakes = {index: message for index, (_, message) in enumerate(said) if message}
+    recipe.lines, recipe.has_unknown_portion = [], False
+
+
 def reached_from(recipe, recipes):
     reached = {recipe}
     for _ in recipes:
@@ -166,12 +205,16 @@ def expected_problems(dish, below, recipes):
     if dish.has_unknown_portion:
         problems.add((f"no conversion from portion to {dish.unit} for", dish.name))
     for recipe in below:
+        for index, message in recipe.mistakes.items():
+            problems.add(("mistake", f"{message} ({recipe.file}:{recipe.first_line + index})"))
+        if recipe.mistakes:
+            continue
         for item, unit, share in recipe.lines:
             if item is UNDEFINED:
                 problems.add(("no price or recipe for", item.name))
             elif item not in recipes and item.price is None:
                 problems.add(("no price for", item.name))
-            elif share is None:
+            elif share is None and not item.mistakes:
                 problems.add((f"no conversion from {unit} to {item.unit} for", item.name))
         loop = [r for r in reached_from(recipe, recipes) if recipe in reached_from(r, recipes)]
         names = [member.name for member in loop]
@@ -219,6 +262,11 @@ def write_files(rng, items):
     for name, part in [("a", sections[:cut]), ("b", sections[cut:])]:
         with open(name, "w") as file:
             file.write("\n".join(text for _, text in part))
+        line = 1
+        for item, text in part:
+            if item:
+                item.file, item.first_line = name, line
+            line += text.count("\n") + 1
     return [item for item, _ in sections]
 
 
@@ -230,13 +278,19 @@ def run(is_exact):
     report, _, listed = done.stdout.partition("\nProblems\n")
     problems = {}
     for line in listed.splitlines():
-        number, kind = re.match(r'  (\d+)\. (.*?) "', line).groups()
-        problems[number] = (kind, *sorted(re.findall(r'"(.*?)"', line)))
+        number, text = re.fullmatch(r"  (\d+)\. (.*)", line).groups()
+        if text.startswith(("no ", "impossible loop")):
+            problems[number] = (text.partition(' "')[0], *sorted(re.findall(r'"(.*?)"', text)))
+        else:
+            problems[number] = ("mistake", text)
     return done.returncode, [text.splitlines() for text in report.split("\n\n")], problems
 
 
-def compare(rng, seen):
+def compare(rng, seen, has_mistakes):
     ingredients, recipes = random_kitchen(rng)
+    if has_mistakes:
+        for recipe in rng.sample(recipes, rng.randint(1, min(2, len(recipes)))):
+            add_mistakes(rng, recipe)
     in_files = [item for item in write_files(rng, ingredients + recipes) if item in recipes]
     reports = {is_exact: run(is_exact) for is_exact in (True, False)}
     all_wanted = set()
@@ -246,6 +300,7 @@ def compare(rng, seen):
         all_wanted |= wanted
         purchases = None if wanted else expected_purchases(recipe, below, ingredients)
         count_outcome(seen, recipe, below, wanted, purchases)
+        seen["costed beside a mistake"] += has_mistakes and not wanted
         for is_exact, (_, paragraphs, problems) in reports.items():
             heading, *rows = paragraphs[position]
             if wanted:
@@ -264,6 +319,7 @@ def count_outcome(seen, recipe, below, problems, purchases):
     if problems:
         seen.update(re.sub(" from .*|,.*", "", problem[0]) for problem in problems)
         seen["unknown portion"] += recipe.has_unknown_portion
+        seen["uses a mistake"] += any(r.mistakes for r in below if r is not recipe)
         return
 
     is_mutual = any(recipe in reached_from(r, below) for r in below if r is not recipe)
@@ -278,12 +334,12 @@ def count_outcome(seen, recipe, below, problems, purchases):
 
 getcontext().prec = 200
 seen = Counter()
-for seed in range(KITCHENS):
+for seed in range(KITCHENS + KITCHENS_WITH_MISTAKES):
     try:
-        compare(random.Random(seed), seen)
+        compare(random.Random(seed), seen, has_mistakes=seed >= KITCHENS)
     except Exception:
         print(f"kitchen {seed} differs from the model")
         raise
 
 print(dict(seen))
-assert len(seen) == 17 and min(seen.values()) >= 50, "the kitchens should reach every outcome"
+assert len(seen) == 20 and min(seen.values()) >= 50, "the kitchens should reach every outcome"

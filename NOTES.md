@@ -4,11 +4,6 @@
 - **Does a trim yield apply to things that are counted?** We assume that every amount in a recipe is
   the usable amount, so `2 each onion` at a yield of 80% buys 2.5 onions. If a chef means two onions
   as they were bought, the dish looks a little too dear, which is the safer mistake.
-- **Should a line that can't be read stop every dish?** We assume so. A line that was skipped could be
-  an ingredient or a yield of any dish. The same goes for files that contradict themselves, and for a
-  recipe that doesn't say how much it makes, even if the mistake is inside one recipe. We could stop
-  only that recipe and its users. A missing price, a missing conversion or an impossible loop already
-  stops only the recipes that depend on it.
 - **Is a stock that reuses itself costed in its steady state?** We assume so: the previous batch cost
   the same as this one. The very first batch, which has no previous one, isn't costed.
 - **Does `serves` count the part of a stock that's kept back?** We assume that it divides the whole
@@ -24,20 +19,24 @@
 
 ## Rules that must always hold
 1. A dish never looks cheaper than it is. If it depends on a missing price or conversion, however
-   deep in its recipes, it gets no cost, and I'm told what's missing.
+   deep in its recipes, it gets no cost, and I'm told what's missing. If a recipe behind it has a
+   mistake, it gets no cost, and I'm told where.
 2. Every cost is exact. A number is rounded only as it's printed, and never used again.
 3. I buy enough: what's left after trimming is just what the recipes call for.
 4. A batch costs just what goes into it, even if that includes some of itself or of another stock
    that uses it.
 5. A loop that consumes as much as it makes, or more, is rejected with its recipes named, and no
    other loop is called impossible.
-6. Once the files are accepted, a problem in one recipe never changes or hides the cost of a dish
-   that doesn't use it.
+6. A problem in one recipe never changes or hides the cost of a dish that doesn't use it.
 7. A portion's exact cost is the sum of the exact costs in its breakdown.
 
 ## Other rules
 - An impossible loop is named by all the recipes that use each other, even if fewer would be
   impossible by themselves. Prices play no part in it, so a loop of free ingredients can be impossible.
+- A recipe's mistakes are all listed, in the order of their lines, with a missing size at its heading.
+  Each conversion is judged by the accepted ones above it, and `serves` by them all.
+- A heading that can't be read, such as `recipie soup` or `recipe` alone, is a line of the section
+  above it, and so are the lines below it.
 - A loop with a missing conversion is called impossible only if its other lines already make it so.
 - A recipe that no purchased ingredient goes into, such as an empty one, gets no cost, and nor does
   what uses it.

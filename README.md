@@ -30,6 +30,19 @@ and the others still get theirs. `tmp/main examples/*.txt` ends like this:
       2. no price or recipe for "saffron" (examples/trouble.txt:14)
       3. impossible loop, which consumes as much as it makes, or more: "glaze", "jus" (examples/trouble.txt:2, examples/trouble.txt:6)
 
+A mistake under a recipe's heading stops only that recipe and those that use it, however deep. That
+covers a line that can't be read or doesn't belong there, a second `makes` or `serves`, a conversion
+that contradicts others, and a missing size. Each mistake is a problem of its own:
+
+      1. stew needs a makes line or a serves line (r.txt:1)
+
+A recipe with a mistake lists only its mistakes. Its other lines aren't followed, and no missing
+conversion to it is reported. One with a line that can't be read isn't also said to lack a size.
+
+The whole run stops for a file that can't be read, a name that's defined twice, a heading that may be
+a recipe's line (see below), or a mistake under `units`, under an ingredient or above the first
+heading. It then also lists the recipes' lines that can't be read.
+
 | Exit code | Meaning |
 |-|-|
 | 0 | Every recipe was costed. |

@@ -3,7 +3,7 @@ part proofs/costing
 
 import ./fraction { Fraction, Positive }
 import ./inputs
-import ./kitchen { Kitchen, Recipe, Use }
+import ./kitchen { Kitchen, Method, Recipe, Use }
 import ./menus { Menu, Route }
 import ./notation { portion }
 import ./problems { Problem, Problems }
@@ -47,19 +47,20 @@ spec fn pack_prices(known: Kitchen) -> Values {
 
 // How much of its batch a recipe's cost is for.
 spec fn share_of(recipe: Recipe) -> Rational {
-  if portion_share(recipe) is some(share) { share.value() } else { rational.one() }
+  :method(method) = recipe.body else return rational.one()
+  if portion_share(method) is some(share) { share.value() } else { rational.one() }
 }
 
 spec fn has_unknown_portion(recipe: Recipe) -> Bool {
-  recipe.mentions_portions and portion_share(recipe) is none
+  recipe.body is :method(method) and method.mentions_portions and portion_share(method) is none
 }
 
 spec fn Basis.suits(self, recipe: Recipe) -> Bool {
-  match self {
-    :one_portion => portion_share(recipe) is not none
-    :batch(makes) => portion_share(recipe) is none
-      and not recipe.mentions_portions
-      and identical(makes, recipe.makes)
+  recipe.body is :method(method) and match self {
+    :one_portion => portion_share(method) is not none
+    :batch(makes) => portion_share(method) is none
+      and not method.mentions_portions
+      and identical(makes, method.makes)
   }
 }
 
@@ -95,7 +96,8 @@ spec fn Outcome.tells_of_portion(self, recipe: Recipe, all: [Problem]) -> Bool {
       and all[reason].cause is :no_conversion(name, from, to)
       and name == recipe.name
       and from == portion
-      and to == recipe.makes.unit
+      and recipe.body is :method(method)
+      and to == method.makes.unit
   }
 }
 
@@ -205,12 +207,12 @@ pub fn of(known: Kitchen) -> Costing {
 }
 
 // Returns how much of a batch is one portion, or none if nothing says.
-fn portion_share(recipe: Recipe) -> Positive? {
-  claim (result is not none) == units.are_linked(recipe.units.given, portion, recipe.makes.unit)
+fn portion_share(method: Method) -> Positive? {
+  claim (result is not none) == units.are_linked(method.units.given, portion, method.makes.unit)
   claim if result is some(share) {
     every sizes: Sizes {
-      if sizes.fit(recipe.units.given) {
-        share.value().times(sizes.of(recipe.makes)) == sizes.of_unit(portion)
+      if sizes.fit(method.units.given) {
+        share.value().times(sizes.of(method.makes)) == sizes.of_unit(portion)
       }
     }
   }
@@ -221,19 +223,24 @@ fn portion_share(recipe: Recipe) -> Positive? {
     rational.identities(sizes.of_unit(portion))
   }
 
-  recipe.units.ratio(Amount { count: fraction.whole(1), unit: portion }, recipe.makes)
+  method.units.ratio(Amount { count: fraction.whole(1), unit: portion }, method.makes)
 }
 
 fn outcome_of(known: Kitchen, recipe: Recipe, batch: Batch, edit found: Problems) -> Outcome {
   claim result.is_of(known, recipe, batch), problems.are_kept(old found.all, found.all)
   claim if has_unknown_portion(recipe) { result.tells_of_portion(recipe, found.all) }
 
-  share = portion_share(recipe)
+  :method(method) = recipe.body else {
+    :blocked(mistakes) = batch else panic("a mistake blocks its recipe")
+    return :refused(mistakes.keys().sorted())
+  }
+
+  share = portion_share(method)
 
   // This doesn't stop other recipes, which may well use this one by some other unit.
   var own_problems = List<Int>()
-  if recipe.mentions_portions and share is none {
-    own_problems.push(found.note(:no_conversion(recipe.name, portion, recipe.makes.unit), [
+  if method.mentions_portions and share is none {
+    own_problems.push(found.note(:no_conversion(recipe.name, portion, method.makes.unit), [
       recipe.place,
     ]))
   }
@@ -243,7 +250,7 @@ fn outcome_of(known: Kitchen, recipe: Recipe, batch: Batch, edit found: Problems
     :needs(_) if not own_problems.is_empty() => :refused(own_problems)
     :needs(packs) => :costed(match share {
       some(part) => breakdown(known, packs, part, :one_portion)
-      none => breakdown(known, packs, fraction.whole(1), :batch(recipe.makes))
+      none => breakdown(known, packs, fraction.whole(1), :batch(method.makes))
     })
   }
 }

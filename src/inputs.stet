@@ -7,6 +7,7 @@ import ./kitchen { Kitchen, Recipe, Use }
 import ./notation { Yield }
 import ./problems { Cause, Problem, Problems }
 import ./rational { Rational }
+import ./sections { Mistake, Mistakes }
 import ./solver { Quantities }
 import ./worth { Valuation }
 
@@ -17,11 +18,13 @@ pub data Inputs {
   batches: Quantities = Map(),
   // Every recipe that a line names, even if its amount couldn't be converted.
   recipes_used: List<Int> = [],
-  // The indexes of the problems that kept lines out of `packs` and `batches`.
+  // The indexes of the recipe's mistakes, or of the problems that kept lines out of `packs` and
+  // `batches`.
   problems: List<Int> = [],
 }
 
 // Whether the files say all that's needed to cost this line, given the cost of any recipe it names.
+// If that recipe has a mistake, the fault is there and not in the line.
 pub spec fn is_complete(known: Kitchen, line: Use) -> Bool {
   match known.find(line.name) {
     none => false
@@ -29,7 +32,9 @@ pub spec fn is_complete(known: Kitchen, line: Use) -> Bool {
       and ingredient.price is some(price)
       and ingredient.units.ratio(line.amount, price.per) is not none
     some(:recipe(index)) => known.recipes.get(index) is some(recipe)
-      and recipe.units.ratio(line.amount, recipe.makes) is not none
+      and if recipe.body is :method(method) {
+        method.units.ratio(line.amount, method.makes) is not none
+      }
   }
 }
 
@@ -47,15 +52,17 @@ pub spec fn explains(known: Kitchen, line: Use, cause: Cause) -> Bool {
           and to == price.per.unit
       }
     some(:recipe(index)) => known.recipes.get(index) is some(recipe)
+      and recipe.body is :method(method)
       and cause is :no_conversion(name, from, to)
       and name == recipe.name
       and from == line.amount.unit
-      and to == recipe.makes.unit
+      and to == method.makes.unit
   }
 }
 
 // What a line adds to its batch: the packs that leave its amount once they're trimmed, or its share
-// of another recipe's batch. A line that isn't complete adds nothing.
+// of another recipe's batch. A line that isn't complete, or names a recipe with a mistake, adds
+// nothing.
 pub spec fn line_worth(known: Kitchen, line: Use, valuation: Valuation) -> Rational {
   opaque
   match known.find(line.name) {
@@ -68,7 +75,8 @@ pub spec fn line_worth(known: Kitchen, line: Use, valuation: Valuation) -> Ratio
     }
     some(:recipe(index)) => {
       recipe = known.recipes.get(index) else return rational.zero()
-      share = recipe.units.ratio(line.amount, recipe.makes) else return rational.zero()
+      :method(method) = recipe.body else return rational.zero()
+      share = method.units.ratio(line.amount, method.makes) else return rational.zero()
       share.value().times(valuation.batches.at(index))
     }
   }
@@ -77,6 +85,10 @@ pub spec fn line_worth(known: Kitchen, line: Use, valuation: Valuation) -> Ratio
 pub spec fn lines_worth(known: Kitchen, lines: [Use], valuation: Valuation) -> Rational {
   line = lines.last() else return rational.zero()
   lines_worth(known, lines[..lines.size - 1], valuation).plus(line_worth(known, line, valuation))
+}
+
+pub spec fn has_mistakes(known: Kitchen, recipe: Int) -> Bool {
+  known.recipes.get(recipe) is some(found) and found.body is :mistaken(_)
 }
 
 pub spec fn are_complete(known: Kitchen, lines: [Use]) -> Bool {
@@ -125,17 +137,49 @@ pub spec fn Inputs.tell_of(self, known: Kitchen, lines: [Use], all: [Problem]) -
   }
 }
 
+// Whether these inputs are the recipe's lines, or else nothing but some problems.
+pub spec fn Inputs.are_of(self, known: Kitchen, recipe: Recipe) -> Bool {
+  match recipe.body {
+    :method(method) => @stand_for(known, method.lines)
+    :mistaken(_) => not @problems.is_empty()
+      and @packs.is_empty()
+      and @batches.is_empty()
+      and @recipes_used.is_empty()
+  }
+}
+
+// Whether the problem at this index is the mistake.
+pub spec fn is_mistake_at(mistake: Mistake, index: Int, all: [Problem]) -> Bool {
+  0 <= index < all.size and all[index].cause is :mistake(told) and told == mistake
+}
+
 pub fn of(known: Kitchen, recipe: Recipe, edit found: Problems) -> Inputs {
-  claim result.problems.is_empty() == every line in recipe.lines { is_complete(known, line) }
-  claim result.stand_for(known, recipe.lines), result.tell_of(known, recipe.lines, found.all)
+  claim result.are_of(known, recipe), result.tell_of(known, recipe.lines(), found.all)
+  claim problems.are_kept(old found.all, found.all)
+
+  match recipe.body {
+    :method(method) => of_lines(known, method.lines, edit found)
+    :mistaken(mistakes) => of_mistakes(mistakes, edit found)
+  }
+}
+
+fn of_mistakes(mistakes: Mistakes, edit found: Problems) -> Inputs {
+  var indexes = List<Int>()
+  for mistake in mistakes.all { indexes.push(found.note(:mistake(mistake), [mistake.place])) }
+  Inputs { problems: indexes }
+}
+
+fn of_lines(known: Kitchen, lines: [Use], edit found: Problems) -> Inputs {
+  claim result.problems.is_empty() == every line in lines { is_complete(known, line) }
+  claim result.stand_for(known, lines), result.tell_of(known, lines, found.all)
   claim problems.are_kept(old found.all, found.all)
 
   var inputs = Inputs {}
-  proof no_lines(known, inputs, recipe.lines[..0], found.all)
-  for at, line in recipe.lines {
+  proof no_lines(known, inputs, lines[..0], found.all)
+  for at, line in lines {
     // Each line so far is in the inputs, or else is told of.
-    invariant inputs.stand_for(known, recipe.lines[..at])
-    invariant inputs.tell_of(known, recipe.lines[..at], found.all)
+    invariant inputs.stand_for(known, lines[..at])
+    invariant inputs.tell_of(known, lines[..at], found.all)
 
     spec before = inputs
     if known.find(line.name) is some(:recipe(used)) { inputs.recipes_used.push(used) }
@@ -144,9 +188,10 @@ pub fn of(known: Kitchen, recipe: Recipe, edit found: Problems) -> Inputs {
       :packs(ingredient, count) => solver.add(edit inputs.packs, ingredient, count)
       :batches(used, count) => solver.add(edit inputs.batches, used, count)
       :unknown(cause) => inputs.problems.push(found.note(cause, [line.place]))
+      :of_mistaken_recipe => {}  // It's in `recipes_used`, so its mistakes will block this one too.
     }
 
-    proof one_more_line(known, recipe.lines[..at], line, measured, before, inputs)
+    proof one_more_line(known, lines[..at], line, measured, before, inputs)
   }
 
   inputs
@@ -156,6 +201,7 @@ type Measure =
   | packs(ingredient: Int, count: Positive)
   | batches(recipe: Int, count: Positive)
   | unknown(Cause)
+  | of_mistaken_recipe
 
 spec fn Measure.is_of(self, known: Kitchen, line: Use) -> Bool {
   match self {
@@ -170,6 +216,9 @@ spec fn Measure.is_of(self, known: Kitchen, line: Use) -> Bool {
         line_worth(known, line, valuation) == count.value().times(valuation.batches.at(index))
       }
     :unknown(cause) => explains(known, line, cause)
+      and every valuation: Valuation { line_worth(known, line, valuation) == rational.zero() }
+    :of_mistaken_recipe => known.find(line.name) is some(:recipe(named))
+      and has_mistakes(known, named)
       and every valuation: Valuation { line_worth(known, line, valuation) == rational.zero() }
   }
 }
@@ -189,8 +238,9 @@ fn measure(known: Kitchen, line: Use) -> Measure {
     }
     :recipe(index) => {
       recipe = known.recipes[index]
-      count = recipe.units.ratio(line.amount, recipe.makes)
-        else return :unknown(:no_conversion(recipe.name, line.amount.unit, recipe.makes.unit))
+      :method(method) = recipe.body else return :of_mistaken_recipe
+      count = method.units.ratio(line.amount, method.makes)
+        else return :unknown(:no_conversion(recipe.name, line.amount.unit, method.makes.unit))
       :batches(index, count)
     }
   }

@@ -1,4 +1,5 @@
-// All that the files say, checked for contradictions. Something may still be missing from it.
+// All that the files say, checked for contradictions. Something may still be missing from it, and a
+// recipe may have mistakes in place of its method.
 import unicode
 import ./fraction
 import ./notation { Detail, Price, Yield, portion }
@@ -11,13 +12,19 @@ pub data Ingredient { name: Text, place: Place, price: Price?, trim_yield: Yield
 // A line of a recipe. Its name is as it was written, and may not be defined anywhere.
 pub data Use { place: Place, amount: Amount, name: Text }
 
-pub data Recipe {
-  name: Text,
-  place: Place,
-  makes: Amount,
-  lines: List<Use>,
-  units: Units,
-  mentions_portions: Bool,
+pub data Method { makes: Amount, lines: List<Use>, units: Units, mentions_portions: Bool }
+
+// Nothing else is kept of a recipe with a mistake, so that no part of it can be costed.
+pub type Body = method(Method) | mistaken(Mistakes)
+
+pub data Recipe { name: Text, place: Place, body: Body }
+
+pub fn Recipe.lines(self) -> [Use] {
+  if @body is :method(method) { method.lines } else { [] }
+}
+
+pub fn Recipe.mistakes(self) -> [Mistake] {
+  if @body is :mistaken(mistakes) { mistakes.all } else { [] }
 }
 
 // An index in a Kitchen's ingredients or its recipes.
@@ -56,13 +63,26 @@ pub fn read(sources: [Source]) -> Kitchen {
   claim if succeeds { result.finds_by_name() }
 
   all_sections = sections.split(sources)
-  general = general_units(all_sections) catch mistake { fail Mistakes { all: [mistake] } }
-  var kitchen = Kitchen {}, mistakes = List<Mistake>()
-  for section in all_sections {
-    kitchen.add(section, general) catch mistake { mistakes.push(mistake) }
+  general = general_units(all_sections) catch mistake {
+    fail Mistakes { all: [mistake] + sections.unreadable_lines(all_sections) }
   }
 
-  if not mistakes.is_empty() { fail Mistakes { all: mistakes } }
+  var kitchen = Kitchen {}, mistakes = List<Mistake>(), is_stopped = false
+  for section in all_sections {
+    kitchen.add(section, general) catch mistake {
+      mistakes.push(mistake)
+      mistakes.append(section.unreadable_lines())
+      is_stopped = true
+      continue
+    }
+
+    // These don't stop the run, but are listed if something else does.
+    if section.heading is :recipe(_) {
+      mistakes.extend(kitchen.recipes[kitchen.recipes.size - 1].mistakes())
+    }
+  }
+
+  if is_stopped { fail Mistakes { all: mistakes } }
   kitchen
 }
 
@@ -81,7 +101,11 @@ fn Kitchen.add(edit self, section: Section, general: Units) {
     }
     :recipe(name) => {
       @check_name_is_free(name, section.place)
-      @recipes.push(read_recipe(name, section, general))
+      body: Body = (:method(read_method(name, section, general))) catch mistakes {
+        :mistaken(mistakes)
+      }
+
+      @recipes.push(Recipe { name, place: section.place, body })
       @items_by_name[unicode.name_key(name)] = :recipe(@recipes.size - 1)
     }
   }
@@ -190,9 +214,8 @@ fn read_ingredient(name: Str, section: Section, general: Units) -> Ingredient {
   }
 }
 
-fn read_recipe(name: Str, section: Section, general: Units) -> Recipe {
-  claim if succeeds { result.name == name }
-
+// Fails with all of the recipe's mistakes, in the order of their lines.
+fn read_method(name: Str, section: Section, general: Units) -> Method {
   // No line is dropped.
   claim if succeeds { identical(result.lines, uses_in(section.details)) }
   claim if succeeds {
@@ -240,6 +263,7 @@ fn read_recipe(name: Str, section: Section, general: Units) -> Recipe {
 
   var makes: Amount? = none, serves: (Place, Amount)? = none
   var lines = List<Use>(), conversions = List<(Place, Conversion)>()
+  var mistakes = section.unreadable_lines()
   for at, (place, detail) in section.details {
     invariant identical(conversions.map(line => line.1), conversions_in(section.details[..at]))
     invariant every line in section.details[..at] {
@@ -256,29 +280,59 @@ fn read_recipe(name: Str, section: Section, general: Units) -> Recipe {
       }
     }
 
-    match detail {
-      :makes(amount) => set_once(edit makes, amount, place, "makes")
-      :serves(count) =>
-        set_once(edit serves, (place, Amount { count, unit: portion }), place, "serves")
-      :takes(amount, used) => lines.push(Use { place, amount, name: used })
-      :conversion(conversion) => conversions.push((place, conversion))
-      :price(_) | :trim_yield(_) => fail misplaced(place, "a recipe")
+    {
+      match detail {
+        :makes(amount) => set_once(edit makes, amount, place, "makes")
+        :serves(count) =>
+          set_once(edit serves, (place, Amount { count, unit: portion }), place, "serves")
+        :takes(amount, used) => lines.push(Use { place, amount, name: used })
+        :conversion(conversion) => conversions.push((place, conversion))
+        :price(_) | :trim_yield(_) => fail misplaced(place, "a recipe")
+      }
+    } catch mistake {
+      mistakes.push(mistake)
     }
   }
 
-  batch = makes else serves.map(((_, portions)) => portions) else fail Mistake {
-    place: section.place,
-    message: "{name} needs a makes line or a serves line",
+  batch = makes else serves.map(((_, portions)) => portions) else {
+    // A line that can't be read may have been its size.
+    if section.unreadable.is_empty() {
+      message = "{name} needs a makes line or a serves line"
+      mistakes.push(Mistake { place: section.place, message })
+    }
+
+    fail in_order(mistakes + contradictions(general, conversions))
   }
 
   if serves is some((place, portions)) {
     conversions.push((place, Conversion { left: batch, right: portions }))
   }
 
-  known = extend_units(general, conversions)
+  known = extend_units(general, conversions) catch _ {
+    fail in_order(mistakes + contradictions(general, conversions))
+  }
+
+  if not mistakes.is_empty() { fail in_order(mistakes) }
   own = conversions.map(line => line.1)
   mentions_portions = batch.unit == portion or leads_to_portions(known, own)
-  Recipe { name, place: section.place, makes: batch, lines, units: known, mentions_portions }
+  Method { makes: batch, lines, units: known, mentions_portions }
+}
+
+fn in_order(mistakes: [Mistake]) -> Mistakes {
+  Mistakes { all: mistakes.sorted_by(mistake => mistake.place.line) }
+}
+
+// Each conversion is judged by those before it that were accepted.
+fn contradictions(general: Units, conversions: [(Place, Conversion)]) -> List<Mistake> {
+  var known = general, found = List<Mistake>()
+  for line in conversions {
+    known = extend_units(known, [line]) catch mistake {
+      found.push(mistake)
+      continue
+    }
+  }
+
+  found
 }
 
 // A conversion links its two sides, so it's enough to try one of them.

@@ -2,12 +2,23 @@ import ./helpers { ratio }
 
 fn read_text(text: Str) -> Kitchen { read([Source { name: "f", text }]) }
 
-fn mistakes_in(text: Str) -> Text {
-  _ = read_text(text) catch mistakes {
-    return mistakes.all.map(mistake => "{mistake.place.line}: {mistake.message}").join("\n")
-  }
+fn listed(mistakes: [Mistake]) -> Text {
+  mistakes.map(mistake => "{mistake.place.line}: {mistake.message}").join("\n")
+}
 
+// Returns what's said if the whole run stops.
+fn mistakes_in(text: Str) -> Text {
+  _ = read_text(text) catch mistakes { return listed(mistakes.all) }
   ""
+}
+
+fn mistakes_in_recipes(text: Str) -> Text {
+  listed(read_text(text).recipes.flat_map(recipe => copy recipe.mistakes()))
+}
+
+fn first_method(text: Str) -> Method {
+  :method(method) = read_text(text).recipes[0].body else panic("expected no mistakes")
+  method
 }
 
 fn one(unit: Str) -> Amount { Amount { count: ratio(1), unit } }
@@ -27,8 +38,8 @@ test "general conversions apply everywhere, and an ingredient's own only to it" 
 }
 
 test "serves says how many portions a batch is" {
-  expect read_text("recipe soup\nserves 8").recipes[0].makes.exact_text() == "8 portion"
-  soup = read_text("recipe soup\nserves 8\nmakes 2 l").recipes[0]
+  expect first_method("recipe soup\nserves 8").makes.exact_text() == "8 portion"
+  soup = first_method("recipe soup\nserves 8\nmakes 2 l")
   expect soup.units.ratio(one(portion), soup.makes) == ratio(1, 8)
 }
 
@@ -39,19 +50,19 @@ test "nothing may be said twice" {
   expect mistakes_in("ingredient a\nprice 1 per g\nprice 2 per g")
     == "3: this is a second price line"
   expect mistakes_in("ingredient a\nyield 1\nyield 1") == "3: this is a second yield line"
-  expect mistakes_in("recipe a\nmakes 1 l\nmakes 2 l\nrecipe b\nserves 1\nserves 2")
+  expect mistakes_in_recipes("recipe a\nmakes 1 l\nmakes 2 l\nrecipe b\nserves 1\nserves 2")
     == "3: this is a second makes line\n6: this is a second serves line"
 }
 
 test "a line under the wrong heading isn't ignored" {
   expect mistakes_in("units\n1 g salt") == "2: this line doesn't belong under units"
   expect mistakes_in("ingredient a\n1 g salt") == "2: this line doesn't belong under an ingredient"
-  expect mistakes_in("recipe a\nserves 1\nyield 80%")
+  expect mistakes_in_recipes("recipe a\nserves 1\nyield 80%")
     == "3: this line doesn't belong under a recipe"
 }
 
 test "a recipe has to say how much it makes" {
-  expect mistakes_in("recipe a\n1 g salt") == "1: a needs a makes line or a serves line"
+  expect mistakes_in_recipes("recipe a\n1 g salt") == "1: a needs a makes line or a serves line"
 }
 
 test "conversions that disagree are refused" {
@@ -59,6 +70,33 @@ test "conversions that disagree are refused" {
     == "4: this contradicts other lines, by which 1 kg = 500/227 lb"
   expect mistakes_in("units\n1 case = 12 each\ningredient egg\n1 case = 180 each")
     == "4: this contradicts other lines, by which 1 case = 12 each"
-  expect mistakes_in("recipe a\nmakes 2 l\nserves 6\n1 portion = 1/4 l")
+  expect mistakes_in_recipes("recipe a\nmakes 2 l\nserves 6\n1 portion = 1/4 l")
     == "3: this contradicts other lines, by which 2 l = 8 portion"
+}
+
+test "all of a recipe's mistakes are listed, in the order of their lines" {
+  recipe = "recipe a\n1 cup = 2 g\n1 cup = 3 g\nyield 1\n2 cup = 4 g\n1 cup = 5 g"
+  others = """
+    3: this contradicts other lines, by which 1 cup = 2 g
+    4: this line doesn't belong under a recipe
+    6: this contradicts other lines, by which 1 cup = 2 g
+    """
+  expect mistakes_in_recipes(recipe) == "1: a needs a makes line or a serves line\n{others}"
+  expect mistakes_in_recipes("{recipe}\nserves 1") == others
+  expect mistakes_in_recipes("{recipe}\n0 g salt") == "{others}\n7: an amount has to be more than 0"
+}
+
+test "a recipe with a mistake still takes its name" {
+  expect mistakes_in("recipe a\nrecipe A\nserves 1")
+    == "1: a needs a makes line or a serves line\n2: A is already defined at f:1"
+}
+
+test "a run that stops also lists the recipes' lines that can't be read" {
+  (draft, unreadable) = ("recipe a\n0 g salt", "2: an amount has to be more than 0")
+  expect mistakes_in("{draft}\nrecipe a\n0 g salt")
+    == "{unreadable}\n3: a is already defined at f:1\n4: an amount has to be more than 0"
+  expect mistakes_in("{draft}\ningredient b\nserves 1")
+    == "{unreadable}\n4: this line doesn't belong under an ingredient"
+  expect mistakes_in("{draft}\nunits\nserves 1")
+    == "4: this line doesn't belong under units\n{unreadable}"
 }

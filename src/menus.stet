@@ -7,7 +7,7 @@ import ./rational { Rational }
 import ./worth { Valuation, Values }
 
 pub spec fn lines_of(known: Kitchen, recipe: Int) -> [Use] {
-  if 0 <= recipe < known.recipes.size { known.recipes[recipe].lines } else { [] }
+  if 0 <= recipe < known.recipes.size { known.recipes[recipe].lines() } else { [] }
 }
 
 pub spec fn uses_recipe(known: Kitchen, user: Int, used: Int) -> Bool {
@@ -120,15 +120,15 @@ pub proof fn eating_itself_is_impossible(known: Kitchen, recipe: Size, at: Size)
   spec lines = lines_of(known, recipe)
 
   require at < lines.size, known.find(lines[at].name) is some(:recipe(used)) and used == recipe
-  require known.recipes[recipe].units.ratio(lines[at].amount, known.recipes[recipe].makes)
-      is some(share)
+  require known.recipes[recipe].body is :method(method)
+    and method.units.ratio(lines[at].amount, method.makes) is some(share)
     and not share.value().is_less_than(rational.one())
 
   claim is_impossible(known, recipe)
 
   valuation = unpriced(only(recipe))
-  if known.recipes[recipe].units.ratio(lines[at].amount, known.recipes[recipe].makes)
-      is some(share) {
+  if known.recipes[recipe].body is :method(method)
+      and method.units.ratio(lines[at].amount, method.makes) is some(share) {
     rational.identities(share.value())
   }
 

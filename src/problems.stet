@@ -1,7 +1,8 @@
 // The reasons why a recipe can't be costed.
-import ./sections { Place }
+import ./sections { Mistake, Place }
 
 pub type Cause =
+  | mistake(Mistake)  // It has its place, so two mistakes are never one problem.
   | undefined(name: Text)
   | no_price(name: Text)
   | no_conversion(name: Text, from: Text, to: Text)

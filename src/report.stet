@@ -71,6 +71,7 @@ fn problems_text(all: [Problem]) -> Text {
 
 fn cause_text(cause: Cause) -> Text {
   match cause {
+    :mistake(mistake) => mistake.message
     :undefined(name) => "no price or recipe for {quoted(name)}"
     :no_price(name) => "no price for {quoted(name)}"
     :no_conversion(name, from, to) => "no conversion from {from} to {to} for {quoted(name)}"

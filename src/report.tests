@@ -76,3 +76,29 @@ test "each problem is listed once, with its places" {
 
     """
 }
+
+test "a recipe with a mistake lists nothing else, and its users keep their own problems" {
+  file = """
+    recipe a
+      makes 1 l
+      1 g salt
+      5 l b
+    recipe b
+      makes 1 l
+      1 portion = 5 g
+      5 l a
+      1 l b
+      1 g pepper
+      yield 50%
+    """
+  expect report_of(file, :rounded) == """
+    a: NO COST, see problems 1, 2
+
+    b: NO COST, see problem 2
+
+    Problems
+      1. no price or recipe for "salt" (f:3)
+      2. this line doesn't belong under a recipe (f:11)
+
+    """
+}

@@ -11,31 +11,43 @@ pub data Section {
   place: Place,
   heading: Heading,
   details: List<(Place, Detail)> = [],
-  // The first words of its lines that can't be read.
-  unreadable_keywords: List<Text> = [],
+  unreadable: List<UnreadableLine> = [],
+}
+
+pub data UnreadableLine { keyword: Text, mistake: Mistake }
+
+pub fn Section.unreadable_lines(self) -> List<Mistake> { @unreadable.map(line => line.mistake) }
+
+pub fn unreadable_lines(sections: [Section]) -> List<Mistake> {
+  sections.flat_map(section => section.unreadable_lines())
 }
 
 // Something in a file that can't be read, or that contradicts something else.
 pub data Mistake { place: Place, message: Text }
 
-pub data Mistakes { all: List<Mistake> }
+pub data Mistakes { all: List<Mistake> } where not all.is_empty()
 
 const byte_order_mark = "\u{feff}"
 
-// Fails with every line that can't be read, and every heading that may be a recipe's line. None is
-// skipped, since any of them could add to a cost.
+// No line is skipped, since any of them could add to a cost. One that can't be read stays with its
+// recipe. This fails if there's one anywhere else, or a heading that may be a recipe's line, and
+// then lists the recipes' too.
 pub fn split(sources: [Source]) -> List<Section> {
-  var sections = List<Section>(), mistakes = List<Mistake>()
+  var sections = List<Section>(), mistakes = List<Mistake>(), are_all_in_recipes = true
   for source in sources {
     first_section = sections.size
     for index, text in source.text.trim_prefix(byte_order_mark).lines() {
       place = Place { file: source.name, line: index + 1 }
       line = notation.parse_line(text) catch error {
-        mistakes.push(Mistake { place, message: error.message })
+        mistake = Mistake { place, message: error.message }
+        mistakes.push(mistake)
         if sections.size > first_section {
-          sections[sections.size - 1].unreadable_keywords.push(notation.keyword_of(text))
+          edit section = sections[sections.size - 1]
+          section.unreadable.push(UnreadableLine { keyword: notation.keyword_of(text), mistake })
+          if section.heading is :recipe(_) { continue }
         }
 
+        are_all_in_recipes = false
         continue
       }
 
@@ -44,16 +56,17 @@ pub fn split(sources: [Source]) -> List<Section> {
         :heading(heading) => sections.push(Section { place, heading })
         :detail(detail) if sections.size > first_section =>
           sections[sections.size - 1].details.push((place, detail))
-        :detail(_) => mistakes.push(Mistake {
-          place,
-          message: "expected a heading above this line: units, ingredient or recipe",
-        })
+        :detail(_) => {
+          message = "expected a heading above this line: units, ingredient or recipe"
+          mistakes.push(Mistake { place, message })
+          are_all_in_recipes = false
+        }
       }
     }
   }
 
-  all = sections.filter_map(section => section.doubt_of_heading()) + mistakes
-  if not all.is_empty() { fail Mistakes { all } }
+  doubts = sections.filter_map(section => section.doubt_of_heading())
+  if not doubts.is_empty() or not are_all_in_recipes { fail Mistakes { all: doubts + mistakes } }
   sections
 }
 
@@ -70,12 +83,12 @@ fn Section.doubt_of_heading(self) -> Mistake? {
 }
 
 fn Section.has_price_line(self) -> Bool {
-  @details.any(line => line.1 is :price(_)) or @unreadable_keywords.has("price")
+  @details.any(line => line.1 is :price(_)) or @unreadable.any(line => line.keyword == "price")
 }
 
 fn Section.has_size_line(self) -> Bool {
   @details.any(line => line.1 is :makes(_) | :serves(_))
-    or @unreadable_keywords.any(keyword => keyword is "makes" | "serves")
+    or @unreadable.any(line => line.keyword is "makes" | "serves")
 }
 
 fn may_be_a_line(place: Place, lack: Str, keyword: Str) -> Mistake {

@@ -40,6 +40,11 @@ test "a price or a size shows that a heading was meant, even if it can't be read
   expect places_of_mistakes([source("a", "recipe 12 oz ribeye\n{each("serves 1", "makes 1 kg")}")])
     == ""
   expect places_of_mistakes([source("a", "ingredient 00 flour\nprice 2")]) == "a:2"
-  expect places_of_mistakes([source("a", "recipe 12 oz ribeye\n{each("Serves one", "makes 1")}")])
-    == "a:2"
+  found = split([source("a", "recipe 12 oz ribeye\n{each("Serves one", "makes 1")}")])
+  expect unreadable_lines(found).map(mistake => mistake.place.line) == [2]
+}
+
+test "a line that can't be read stops the run, unless it's under a recipe" {
+  expect places_of_mistakes([source("a", "recipe tea\nsugar")]) == ""
+  expect places_of_mistakes([source("a", "{each("", "units", "ingredient tea")}\nsugar")]) == "a:2"
 }

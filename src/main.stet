@@ -8,7 +8,7 @@ import system
 import ./costing
 import ./kitchen
 import ./report
-import ./sections { Mistakes, Source }
+import ./sections { Mistake, Source }
 
 type Files = List<cli.File> where it.size > 0
 
@@ -34,15 +34,27 @@ fn read_source(file: cli.File) -> Source {
   Source { name: printf.replace_control_chars(file.text()), text: io.read_text(file.path()) }
 }
 
-fn print_mistakes(mistakes: Mistakes) {
-  for mistake in mistakes.all { io.print_error("{mistake.place.label()}: {mistake.message}") }
+// Fails for the first file that can't be read, after listing the others' lines that can't be.
+fn read_sources(files: [cli.File]) -> List<Source> {
+  var sources = List<Source>(), errors = List<io.Error>()
+  for file in files {
+    sources.push(read_source(file)) catch e { errors.push(e) }
+  }
+
+  error = errors.first() else return sources
+  print_mistakes(sections.unreadable_lines(sections.split(sources)) catch found { found.all })
+  fail error
+}
+
+fn print_mistakes(mistakes: [Mistake]) {
+  for mistake in mistakes { io.print_error("{mistake.place.label()}: {mistake.message}") }
 }
 
 fn main() -> u8 {
   options = cli.read<Options>("platecost") catch e { return cli.report(e) }
-  sources = options.files.map(file => read_source(file)) catch e { return stop(:bad_input, "{e}") }
+  sources = read_sources(options.files) catch e { return stop(:bad_input, "{e}") }
   known = kitchen.read(sources) catch mistakes {
-    print_mistakes(mistakes)
+    print_mistakes(mistakes.all)
     return stop(:bad_input, "nothing was costed")
   }
 

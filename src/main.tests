@@ -247,3 +247,14 @@ test "a mistake under an ingredient still stops the run" with scenarios {
       == stopped_by(["r.txt:6: {unknown_line}", "p.txt:14: {unknown_line}"])
   })
 }
+
+test "a file that can't be read stops the run, which lists the recipes' bad lines too"
+    with scenarios {
+  with_tool(() => {
+    write_file("r.txt", draft)
+    expect run_command("x r.txt y") == CommandResult {
+      exit_code: 2,
+      stderr: "r.txt:6: {unknown_line}\nplatecost: \"x\": no such file or folder\n",
+    }
+  })
+}

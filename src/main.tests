@@ -258,3 +258,61 @@ test "a file that can't be read stops the run, which lists the recipes' bad line
     }
   })
 }
+
+test "an ingredient that's written with its weight is a mistake in its recipe" with scenarios {
+  with_tool(() => {
+    recipes = """
+      recipe pasta
+        serves 2
+        200 g flour
+        2 eggs = 100 g
+      recipe bread
+        serves 4
+        1 kg flour
+      recipe lasagne
+        serves 1
+        1 portion pasta
+        100 g beef
+      """
+    report = """
+      pasta: NO COST, see problem 1
+
+      bread: 0.30 per portion
+        flour  0.25  kg  0.3000
+
+      lasagne: NO COST, see problem 1
+
+      Problems
+        1. "eggs" is a name, not a unit, so write it as in: 2 each egg (r.txt:4)
+
+      """
+    expect run_on(recipes) == partly_costed(report, "2 of 3 recipes")
+  })
+}
+
+test "so is another recipe, but a recipe's own name may be its unit" with scenarios {
+  with_tool(() => {
+    recipes = """
+      recipe beef plate
+        serves 1
+        50 g onion
+        90 g = 3 Meatball
+      recipe meatballs
+        makes 600 g
+        1 meatball = 30 g
+        1 portion = 4 meatball
+        800 g beef
+      """
+    report = """
+      beef plate: NO COST, see problem 1
+
+      meatballs: 2.80 per portion
+        beef  0.2  kg  2.8000
+
+      Problems
+        1. "Meatball" is a name, not a unit, so write it as in: 2 each egg (r.txt:4)
+
+      """
+    expect run_on(recipes) == partly_costed(report, "1 of 2 recipes")
+  })
+}

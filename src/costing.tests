@@ -1,3 +1,4 @@
+import unicode
 import ./helpers { ratio }
 import ./sections { Source }
 
@@ -85,16 +86,19 @@ const larder = """
     price 1 per 10 each
   ingredient crêpes
     price 4 per 8 each
+  ingredient peaches
+    price 2 per 3 each
   recipe meatballs
     makes 20 each
     600 g beef
   """
 
-table Food | name_in_larder: Str {
-  egg      | "egg"
-  radish   | "Radish"
-  crepe    | "crêpes"
-  meatball | "meatballs"
+table Food | name_in_larder: Str | one: Str       | many: Str {
+  egg      | "egg"               | "egg"          | "eggs"
+  radish   | "Radish"            | "radish"       | "radishes"
+  crepe    | "crêpes"            | "cre\u{302}pe" | "crêpes"
+  meatball | "meatballs"         | "meatball"     | "meatballs"
+  peach    | "peaches"           | "peach"        | "peaches"
 }
 
 table Count | text: Str {
@@ -136,4 +140,18 @@ test "a heading's word before any line doesn't make a dish cheaper" (
   word: HeadingWord,
 ) {
   expect_no_cheaper(above, meant, "{word.text} {meant.line()}", below)
+}
+
+test "writing any line with its weight doesn't make a dish cheaper" (
+  above: List<Helping>,
+  meant: Helping,
+  below: List<Helping>,
+  is_plural: Bool,
+  is_in_capitals: Bool,
+  is_weight_first: Bool,
+) {
+  word = if is_plural { meant.food.many } else { meant.food.one }
+  amount = "{meant.count.text} {if is_in_capitals { unicode.upper(word) } else { word }}"
+  written = if is_weight_first { "100 g = {amount}" } else { "{amount} = 100 g" }
+  expect_no_cheaper(above, meant, written, below)
 }

@@ -9,10 +9,6 @@
 - **Does `serves` count the part of a stock that's kept back?** We assume that it divides the whole
   batch. If a chef makes 4 l, keeps 1 l and writes `serves 12` for the other 3 l, a portion looks a
   third too dear. `1 portion = 250 ml` gives the right cost.
-- **Should a line that looks like an ingredient, but reads as something else, be refused?** In a
-  recipe, `2 eggs = 100 g` is a conversion for that recipe. It adds nothing to the cost, and nothing
-  warns of it, so the dish can look too cheap. We could refuse a unit that's also an ingredient's
-  name, but that would also refuse `1 egg = 1 portion`.
 - **Does a portion's size under `units` oblige every recipe?** We assume not. With `1 portion = 200 g`
   there, a soup that only says `makes 2 l` is costed by the batch, and no conversion is reported
   missing. Reporting it would also refuse every stock in a kitchen that says `1 serving = 1 portion`.
@@ -35,6 +31,9 @@
   impossible by themselves. Prices play no part in it, so a loop of free ingredients can be impossible.
 - A recipe's mistakes are all listed, in the order of their lines, with a missing size at its heading.
   Each conversion is judged by the accepted ones above it, and `serves` by them all.
+- A conversion that's refused for having a name as a unit isn't also called a contradiction. A unit
+  that's like its own recipe's name is still refused if it's like another name too. Being under
+  `units` only clears the same spelling: `cup` there doesn't clear `Cup` or `cups`.
 - A heading that can't be read, such as `recipie soup` or `recipe` alone, is a line of the section
   above it, and so are the lines below it.
 - A loop with a missing conversion is called impossible only if its other lines already make it so.

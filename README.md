@@ -81,6 +81,15 @@ Files are UTF-8 text, with three kinds of heading. Each line belongs to the head
 NOTES.md has the finer points.
 
 ### Lines that read as something else
+`2 eggs = 100 g` reads as a conversion, which would leave the eggs out. So a conversion under a recipe
+is a mistake in that recipe, if either unit matches the name of an ingredient or of another recipe, in
+any file. They match if, ignoring case, they're equal or one is the other plus `s` or `es`. `portion`,
+and any unit that appears under `units`, never match. Write `2 each egg` or `100 g egg`.
+
+This doesn't catch `2 yolks = 36 g` where nothing is named yolk, even if there's an `egg yolk`. Nor
+does it catch other plurals, such as `loaves` for `loaf`, or `2 egg = 100 g` if `egg` appears under
+`units`. Those are taken as conversions, and add nothing to the cost.
+
 `ingredient 2 kg beef` reads as a heading, which would leave the beef out of the recipe above. So a
 heading whose name begins with a digit stops the whole run, if it's an ingredient with no price, or a
 recipe with no `makes` or `serves` line. Write a recipe's line as `2 kg beef`.

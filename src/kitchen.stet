@@ -2,6 +2,7 @@
 // recipe may have mistakes in place of its method.
 import unicode
 import ./fraction
+import ./names { Names }
 import ./notation { Detail, Price, Yield, portion }
 import ./rational
 import ./sections { Mistake, Mistakes, Place, Section, Source }
@@ -67,9 +68,10 @@ pub fn read(sources: [Source]) -> Kitchen {
     fail Mistakes { all: [mistake] + sections.unreadable_lines(all_sections) }
   }
 
+  all_names = names.of(all_sections)
   var kitchen = Kitchen {}, mistakes = List<Mistake>(), is_stopped = false
   for section in all_sections {
-    kitchen.add(section, general) catch mistake {
+    kitchen.add(section, general, all_names) catch mistake {
       mistakes.push(mistake)
       mistakes.append(section.unreadable_lines())
       is_stopped = true
@@ -86,7 +88,7 @@ pub fn read(sources: [Source]) -> Kitchen {
   kitchen
 }
 
-fn Kitchen.add(edit self, section: Section, general: Units) {
+fn Kitchen.add(edit self, section: Section, general: Units, all_names: Names) {
   claim if (old self).finds_by_name() { @finds_by_name() }
 
   // Nothing under a recipe's heading stops the run.
@@ -101,7 +103,7 @@ fn Kitchen.add(edit self, section: Section, general: Units) {
     }
     :recipe(name) => {
       @check_name_is_free(name, section.place)
-      body: Body = (:method(read_method(name, section, general))) catch mistakes {
+      body: Body = (:method(read_method(name, section, general, all_names))) catch mistakes {
         :mistaken(mistakes)
       }
 
@@ -215,7 +217,7 @@ fn read_ingredient(name: Str, section: Section, general: Units) -> Ingredient {
 }
 
 // Fails with all of the recipe's mistakes, in the order of their lines.
-fn read_method(name: Str, section: Section, general: Units) -> Method {
+fn read_method(name: Str, section: Section, general: Units, all_names: Names) -> Method {
   // No line is dropped.
   claim if succeeds { identical(result.lines, uses_in(section.details)) }
   claim if succeeds {
@@ -286,7 +288,11 @@ fn read_method(name: Str, section: Section, general: Units) -> Method {
         :serves(count) =>
           set_once(edit serves, (place, Amount { count, unit: portion }), place, "serves")
         :takes(amount, used) => lines.push(Use { place, amount, name: used })
-        :conversion(conversion) => conversions.push((place, conversion))
+        :conversion(conversion) => {
+          check_is_unit(conversion.left.unit, place, name, all_names)
+          check_is_unit(conversion.right.unit, place, name, all_names)
+          conversions.push((place, conversion))
+        }
         :price(_) | :trim_yield(_) => fail misplaced(place, "a recipe")
       }
     } catch mistake {
@@ -316,6 +322,15 @@ fn read_method(name: Str, section: Section, general: Units) -> Method {
   own = conversions.map(line => line.1)
   mentions_portions = batch.unit == portion or leads_to_portions(known, own)
   Method { makes: batch, lines, units: known, mentions_portions }
+}
+
+fn check_is_unit(unit: Str, place: Place, recipe: Str, all_names: Names) {
+  if all_names.match_unit(unit, recipe) {
+    fail Mistake {
+      place,
+      message: "\"{unit}\" is a name, not a unit, so write it as in: 2 each egg",
+    }
+  }
 }
 
 fn in_order(mistakes: [Mistake]) -> Mistakes {

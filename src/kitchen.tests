@@ -100,3 +100,13 @@ test "a run that stops also lists the recipes' lines that can't be read" {
   expect mistakes_in("{draft}\nunits\nserves 1")
     == "4: this line doesn't belong under units\n{unreadable}"
 }
+
+test "a conversion with a name for a unit is one mistake, and only under a recipe" {
+  advice = "is a name, not a unit, so write it as in: 2 each egg"
+  expect mistakes_in_recipes(
+    "recipe a\nserves 1\n1 B = 2 eggs\n1 B = 3 eggs\nrecipe b\nserves 1\ningredient egg"
+  ) == "3: \"B\" {advice}\n4: \"B\" {advice}"
+  expect mistakes_in_recipes(
+    "ingredient egg\n1 egg = 50 g\nrecipe a\nmakes 4 eggs\nserves 2\n4 egg egg"
+  ) == ""
+}

@@ -23,6 +23,9 @@ UNITS = "units\n1 kg = 1000 g\n1 lb = 0.45359237 kg\n5 ladle = 1 l\n1000 ml = 1 
 OTHER_PORTIONS = ["1 serving", "1/2 platter"]
 UNITS += "\n1 serving = 1 portion\n1 platter = 2 serving"
 
+# No recipe uses these. A general unit is never taken for a name, so "ladle" is still fair.
+UNITS += "\ningredient mint\ningredient ladles"
+
 # The lines that can give a recipe its size. "portion" stands for one such as `1 portion = 250 g`.
 WAYS = ["makes", "serves", "makes, serves", "makes, portion", "serves, portion"]
 
@@ -42,6 +45,8 @@ WRONG = {
     "price 1 per kg": "this line doesn't belong under a recipe",
     "1 kg = 900 g": "this contradicts other lines, by which 1 kg = 1000 g",
     "1 ladle = 1 l": "this contradicts other lines, by which 1 ladle = 1/5 l",
+    "2 mints = 1 g": '"mints" is a name, not a unit, so write it as in: 2 each egg',
+    "1 g = 2 Mint": '"Mint" is a name, not a unit, so write it as in: 2 each egg',
 }
 
 

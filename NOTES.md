@@ -1,17 +1,12 @@
 # Notes
 
 ## Open questions about the spec
-- **Does a trim yield apply to things that are counted?** We assume that every amount in a recipe is
-  the usable amount, so `2 each onion` at a yield of 80% buys 2.5 onions. If a chef means two onions
-  as they were bought, the dish looks a little too dear, which is the safer mistake.
-- **Is a stock that reuses itself costed in its steady state?** We assume so: the previous batch cost
-  the same as this one. The very first batch, which has no previous one, isn't costed.
-- **Does `serves` count the part of a stock that's kept back?** We assume that it divides the whole
-  batch. If a chef makes 4 l, keeps 1 l and writes `serves 12` for the other 3 l, a portion looks a
-  third too dear. `1 portion = 250 ml` gives the right cost.
-- **Does a portion's size under `units` oblige every recipe?** We assume not. With `1 portion = 200 g`
-  there, a soup that only says `makes 2 l` is costed by the batch, and no conversion is reported
-  missing. Reporting it would also refuse every stock in a kitchen that says `1 serving = 1 portion`.
+- **Should a heading that can't be read stop the whole run?** We assume not. Under a recipe,
+  `recipie soup` or `recipe` alone can't be told from a bad line, so it and the lines below it count
+  as that recipe's. The recipe above gets no cost until it's mended, and the soup isn't listed.
+- **Should a recipe with no size stop the one above it, whatever its name?** We assume not, as it may
+  be a draft. But `recipe stock 2 l`, meant as a stew's last line, now gives only "stock 2 l needs a
+  makes line or a serves line", and the stew is costed without it.
 
 ## Rules that must always hold
 1. A dish never looks cheaper than it is. If it depends on a missing price or conversion, however
@@ -27,6 +22,14 @@
 7. A portion's exact cost is the sum of the exact costs in its breakdown.
 
 ## Other rules
+- A yield applies to counted things too. Every amount in a recipe is the usable amount, so
+  `2 each onion` at a yield of 80% buys 2.5 onions.
+- A stock that reuses itself is costed in its steady state, in which the previous batch cost the same
+  as this one. The very first batch isn't costed.
+- `serves` divides the whole batch, including what's kept back. If a chef makes 4 l and serves 3 l of
+  it as 12 portions, `1 portion = 250 ml` gives their cost, and `serves 12` a third more.
+- A portion's size under `units` doesn't oblige every recipe. With `1 portion = 200 g` there, a soup
+  that only says `makes 2 l` is costed by the batch, and no conversion is reported missing.
 - An impossible loop is named by all the recipes that use each other, even if fewer would be
   impossible by themselves. Prices play no part in it, so a loop of free ingredients can be impossible.
 - A recipe's mistakes are all listed, in the order of their lines, with a missing size at its heading.
@@ -34,8 +37,6 @@
 - A conversion that's refused for having a name as a unit isn't also called a contradiction. A unit
   that's like its own recipe's name is still refused if it's like another name too. Being under
   `units` only clears the same spelling: `cup` there doesn't clear `Cup` or `cups`.
-- A heading that can't be read, such as `recipie soup` or `recipe` alone, is a line of the section
-  above it, and so are the lines below it.
 - A loop with a missing conversion is called impossible only if its other lines already make it so.
 - A recipe that no purchased ingredient goes into, such as an empty one, gets no cost, and nor does
   what uses it.

@@ -70,6 +70,14 @@ chain = [recipe(n, ["1 kg bones"] + [f"10 l dish {n - 1}"] * (n > 0)) for n in r
 report = expect("recipes nested 50,000 deep", [BONES] + chain[::-1], 50_000)
 assert report.startswith("dish 49999: 50000.00 per batch")
 
+chain[0] += "\na pinch of salt"
+report = expect("a mistake 50,000 deep", [BONES] + chain, 50_000, exit_code=1)
+assert report.count(": NO COST, see problem 1\n") == 50_000
+
+drafts = [recipe(n, ["2 bone = 1 kg", "yield 1"], makes="") for n in range(20_000)]
+report = expect("20,000 drafts", [BONES] + drafts, 20_000, exit_code=1)
+assert report.count("(kitchen:") == 60_000
+
 report = expect("a ring of 1,000", ring(1000, 9), 1000)
 assert report.count(": 10.00 per batch") == 1000
 

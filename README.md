@@ -107,6 +107,8 @@ panics is only tested.
 **Proved of every dish** (`costing.of`)
 - If it depends on a missing definition, price or conversion, however deep, it gets no cost, and one
   of its problems says what's missing. The same goes if its own portion can't be converted.
+- If any recipe behind it was found to have a mistake, it gets no cost, and each of those mistakes is
+  among its problems, with its line.
 - Each batch behind it costs just what its lines add up to, even in a loop. Every line counts, and an
   ingredient's is divided by its yield. No other costs would satisfy the recipes that the dish uses,
   so no other recipe can change its cost.
@@ -114,7 +116,7 @@ panics is only tested.
   has that share of each ingredient that's bought, at its price, and adds up to the total.
 - It gets no cost if it's in an impossible loop, or uses one.
 - It does get a cost, whatever is wrong elsewhere, if its portion converts and the recipes that it
-  uses lack nothing, each lead to something that's bought, and are possible.
+  uses have no mistakes, lack nothing, each lead to something that's bought, and are possible.
 
 Recipes are *possible* if their batches can be given values by which each is worth more than the
 batches that it consumes. They're *impossible* if there are values, not all zero, by which none is.
@@ -126,9 +128,13 @@ That every loop is one or the other is a known theorem, which isn't proved here.
 - Two units convert exactly when a chain of the conversions that apply links them, and the result is
   right for any sizes of the units that fit those conversions. Conversions are refused as
   contradictory exactly when no sizes fit them all.
-- An ingredient or a recipe keeps the price, yield, `makes`, `serves`, conversions and lines under its
-  heading. No price, yield, batch size, conversion or line is made up, and the general conversions
-  are just those under `units`.
+- An ingredient, or a recipe with no mistake, keeps the price, yield, `makes`, `serves`, conversions
+  and lines under its heading. No price, yield, batch size, conversion or line is made up, and the
+  general conversions are just those under `units`.
+- A recipe is found to have a mistake if a line can't be read or doesn't belong, if it has a second
+  `makes` or `serves` or has neither, or if a conversion has a name for a unit. Each line that can't
+  be read is among its mistakes. Adding a recipe to the kitchen fails only if its name is taken.
+- A unit matches a name exactly by the rule above, with the names and units of every section.
 - Each ingredient and recipe in the kitchen is found by its name, and no name finds anything else.
 - A recipe counts as giving a portion's size exactly when it makes portions, or a chain links one of
   its own conversions to them.
@@ -144,12 +150,14 @@ That every loop is one or the other is a known theorem, which isn't proved here.
 
 **Only tested**
 - Reading: the notation and its numbers, splitting files into sections, that each section reaches the
-  kitchen with the general conversions, and that files with no mistake are accepted.
+  kitchen with the general conversions and the names, and that files and recipes with no mistake are
+  accepted. So are refusing a heading that may be a line, which mistakes stop the whole run, and that
+  a recipe's other mistakes are all listed, in the right words.
 - Writing: the report's digits, order and layout, lowest terms, the places of problems, that a dish
   lists no problem but those that stop it, and the exit codes.
 
-test/reference.py compares the exact and the rounded report with an independent model on 1,500 random
-kitchens, and the solver's tests compare it with Cramer's rule.
+test/reference.py compares the exact and the rounded report with an independent model on 2,250 random
+kitchens, a third of them with mistakes, and the solver's tests compare it with Cramer's rule.
 
 5,000 nested recipes take about a second, and so does a loop of 40 stocks that all use each other.
 Exact fractions grow long in larger tangles: 100 such stocks take about 20 seconds. A loop of 200

@@ -8,6 +8,7 @@ import ./menus { Menu, Route }
 import ./notation { portion }
 import ./problems { Problem, Problems }
 import ./rational { Rational }
+import ./sections { Mistake }
 import ./shopping { Batch }
 import ./solver { Quantities }
 import ./units { Amount, Sizes }
@@ -89,6 +90,11 @@ spec fn Outcome.tells_of(self, known: Kitchen, line: Use, all: [Problem]) -> Boo
     and any reason in reasons { inputs.is_told_at(known, line, reason, all) }
 }
 
+// Whether it's a refusal, with this mistake among its problems.
+spec fn Outcome.tells_of_mistake(self, mistake: Mistake, all: [Problem]) -> Bool {
+  self is :refused(reasons) and any reason in reasons { inputs.is_mistake_at(mistake, reason, all) }
+}
+
 // Whether it's a refusal, with a problem that says that this recipe's portion doesn't convert.
 spec fn Outcome.tells_of_portion(self, recipe: Recipe, all: [Problem]) -> Bool {
   self is :refused(reasons) and any reason in reasons {
@@ -122,6 +128,17 @@ pub fn of(known: Kitchen) -> Costing {
   claim every dish, cost in result.recipes {
     if has_unknown_portion(known.recipes[dish]) {
       cost.outcome.tells_of_portion(known.recipes[dish], result.problems)
+    }
+  }
+
+  // One with a mistake in any recipe behind it gets no cost, and lists every such mistake.
+  claim every dish, cost in result.recipes {
+    every route: Route, below: Int {
+      if route.leads(known, dish, below) {
+        every mistake in menus.mistakes_of(known, below) {
+          cost.outcome.tells_of_mistake(mistake, result.problems)
+        }
+      }
     }
   }
 
@@ -201,6 +218,7 @@ pub fn of(known: Kitchen) -> Costing {
   }
 
   proof tells_of_every_gap(known, all, recipes, noted, found.all)
+  proof tells_of_every_mistake(known, all, recipes, noted, found.all)
   proof can_balance(known, all, recipes)
   proof has_the_only_cost(known, all, recipes)
   Costing { recipes, problems: found.all }

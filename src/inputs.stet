@@ -115,13 +115,24 @@ pub spec fn Inputs.stand_for(self, known: Kitchen, lines: [Use]) -> Bool {
     and (every used, _ in @batches { @recipes_used.has(used) })
     and (if @problems.is_empty() {
       every used: Int {
-        @batches.has(used) == @recipes_used.has(used)
+        @batches.has(used) == (@recipes_used.has(used) and not has_mistakes(known, used))
           and @packs.has(used) == names_ingredient(known, lines, used)
       }
     })
     and every valuation: Valuation {
       valuation.of(@packs, @batches) == lines_worth(known, lines, valuation)
     }
+}
+
+// Whether these inputs are the recipe's lines, or nothing but problems if it has a mistake.
+pub spec fn Inputs.are_of(self, known: Kitchen, recipe: Recipe) -> Bool {
+  match recipe.body {
+    :method(method) => @stand_for(known, method.lines)
+    :mistaken(_) => not @problems.is_empty()
+      and @packs.is_empty()
+      and @batches.is_empty()
+      and @recipes_used.is_empty()
+  }
 }
 
 // Whether the problem at this index says what a line lacks.
@@ -137,24 +148,22 @@ pub spec fn Inputs.tell_of(self, known: Kitchen, lines: [Use], all: [Problem]) -
   }
 }
 
-// Whether these inputs are the recipe's lines, or else nothing but some problems.
-pub spec fn Inputs.are_of(self, known: Kitchen, recipe: Recipe) -> Bool {
-  match recipe.body {
-    :method(method) => @stand_for(known, method.lines)
-    :mistaken(_) => not @problems.is_empty()
-      and @packs.is_empty()
-      and @batches.is_empty()
-      and @recipes_used.is_empty()
-  }
-}
-
 // Whether the problem at this index is the mistake.
 pub spec fn is_mistake_at(mistake: Mistake, index: Int, all: [Problem]) -> Bool {
   0 <= index < all.size and all[index].cause is :mistake(told) and told == mistake
 }
 
+// Whether each of these mistakes is among its problems.
+pub spec fn Inputs.tell_of_mistakes(self, mistakes: [Mistake], all: [Problem]) -> Bool {
+  opaque
+  every mistake in mistakes {
+    any index in @problems { is_mistake_at(mistake, index, all) }
+  }
+}
+
 pub fn of(known: Kitchen, recipe: Recipe, edit found: Problems) -> Inputs {
   claim result.are_of(known, recipe), result.tell_of(known, recipe.lines(), found.all)
+  claim result.tell_of_mistakes(recipe.mistakes(), found.all)
   claim problems.are_kept(old found.all, found.all)
 
   match recipe.body {
@@ -164,8 +173,19 @@ pub fn of(known: Kitchen, recipe: Recipe, edit found: Problems) -> Inputs {
 }
 
 fn of_mistakes(mistakes: Mistakes, edit found: Problems) -> Inputs {
+  claim result.tell_of_mistakes(mistakes.all, found.all),
+    problems.are_kept(old found.all, found.all)
+  claim result.problems.size == mistakes.all.size
+  claim result.packs.is_empty(), result.batches.is_empty(), result.recipes_used.is_empty()
+
   var indexes = List<Int>()
-  for mistake in mistakes.all { indexes.push(found.note(:mistake(mistake), [mistake.place])) }
+  for at, mistake in mistakes.all {
+    invariant indexes.size == at, problems.are_kept(old found.all, found.all)
+    invariant every step, index in indexes { is_mistake_at(mistakes.all[step], index, found.all) }
+
+    indexes.push(found.note(:mistake(mistake), [mistake.place]))
+  }
+
   Inputs { problems: indexes }
 }
 
@@ -212,6 +232,7 @@ spec fn Measure.is_of(self, known: Kitchen, line: Use) -> Bool {
       }
     :batches(index, count) => known.find(line.name) is some(:recipe(named))
       and named == index
+      and not has_mistakes(known, index)
       and every valuation: Valuation {
         line_worth(known, line, valuation) == count.value().times(valuation.batches.at(index))
       }

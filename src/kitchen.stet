@@ -94,6 +94,14 @@ fn Kitchen.add(edit self, section: Section, general: Units, all_names: Names) {
   // Nothing under a recipe's heading stops the run.
   claim if section.heading is :recipe(name) and (old self).find(name) is none { succeeds }
 
+  // A recipe has a method only if its section is well formed, and lists each line that can't be
+  // read.
+  claim if succeeds and section.heading is :recipe(name) {
+    @recipes.last() is some(recipe)
+      and (recipe.body is :mistaken(_) or is_well_formed(section, name, all_names))
+      and every line in section.unreadable { recipe.mistakes().has(line.mistake) }
+  }
+
   match section.heading {
     :units => {}
     :ingredient(name) => {
@@ -216,8 +224,36 @@ fn read_ingredient(name: Str, section: Section, general: Units) -> Ingredient {
   }
 }
 
+// Whether a line may stand under this recipe, below these others.
+spec fn is_allowed(
+  detail: Detail,
+  above: [(Place, Detail)],
+  recipe: Str,
+  all_names: Names,
+) -> Bool {
+  match detail {
+    :makes(_) => every line in above { line.1 is not :makes(_) }
+    :serves(_) => every line in above { line.1 is not :serves(_) }
+    :takes(_, _) => true
+    :conversion(conversion) => not all_names.match_unit(conversion.left.unit, recipe)
+      and not all_names.match_unit(conversion.right.unit, recipe)
+    :price(_) | :trim_yield(_) => false
+  }
+}
+
+spec fn is_well_formed(section: Section, recipe: Str, all_names: Names) -> Bool {
+  section.unreadable.is_empty() and every at, line in section.details {
+    is_allowed(line.1, section.details[..at], recipe, all_names)
+  }
+}
+
 // Fails with all of the recipe's mistakes, in the order of their lines.
 fn read_method(name: Str, section: Section, general: Units, all_names: Names) -> Method {
+  claim if succeeds { is_well_formed(section, name, all_names) }
+  claim if fails Mistakes(found) {
+    every line in section.unreadable { found.all.has(line.mistake) }
+  }
+
   // No line is dropped.
   claim if succeeds { identical(result.lines, uses_in(section.details)) }
   claim if succeeds {
@@ -267,18 +303,34 @@ fn read_method(name: Str, section: Section, general: Units, all_names: Names) ->
   var lines = List<Use>(), conversions = List<(Place, Conversion)>()
   var mistakes = section.unreadable_lines()
   for at, (place, detail) in section.details {
-    invariant identical(conversions.map(line => line.1), conversions_in(section.details[..at]))
-    invariant every line in section.details[..at] {
-      if line.1 is :makes(amount) { makes is some(kept) and identical(kept, amount) }
+    invariant every line in section.unreadable { mistakes.has(line.mistake) }
+    invariant (makes is not none) == any line in section.details[..at] { line.1 is :makes(_) }
+    invariant (serves is not none) == any line in section.details[..at] { line.1 is :serves(_) }
+
+    // The rest holds until there's a mistake.
+    invariant if mistakes.is_empty() {
+      identical(conversions.map(line => line.1), conversions_in(section.details[..at]))
     }
 
-    invariant makes is none or any line in section.details[..at] { line.1 is :makes(_) }
-    invariant serves is none or any line in section.details[..at] { line.1 is :serves(_) }
-    invariant every line in section.details[..at] {
-      if line.1 is :serves(count) {
-        serves is some((_, portions))
-          and identical(portions.count, count)
-          and portions.unit == portion
+    invariant if mistakes.is_empty() {
+      every step, line in section.details[..at] {
+        is_allowed(line.1, section.details[..step], name, all_names)
+      }
+    }
+
+    invariant if mistakes.is_empty() {
+      every line in section.details[..at] {
+        if line.1 is :makes(amount) { makes is some(kept) and identical(kept, amount) }
+      }
+    }
+
+    invariant if mistakes.is_empty() {
+      every line in section.details[..at] {
+        if line.1 is :serves(count) {
+          serves is some((_, portions))
+            and identical(portions.count, count)
+            and portions.unit == portion
+        }
       }
     }
 

@@ -4,10 +4,15 @@ part proofs/menus
 import ./inputs
 import ./kitchen { Kitchen, Use }
 import ./rational { Rational }
+import ./sections { Mistake }
 import ./worth { Valuation, Values }
 
 pub spec fn lines_of(known: Kitchen, recipe: Int) -> [Use] {
   if 0 <= recipe < known.recipes.size { known.recipes[recipe].lines() } else { [] }
+}
+
+pub spec fn mistakes_of(known: Kitchen, recipe: Int) -> [Mistake] {
+  if 0 <= recipe < known.recipes.size { known.recipes[recipe].mistakes() } else { [] }
 }
 
 pub spec fn uses_recipe(known: Kitchen, user: Int, used: Int) -> Bool {
@@ -76,6 +81,7 @@ pub spec fn Menu.balances(self, known: Kitchen, valuation: Valuation) -> Bool {
 // Whether there's no reason to refuse any of its recipes, whatever is wrong with the others.
 pub spec fn Menu.is_sound(self, known: Kitchen) -> Bool {
   @is_closed(known)
+    and (every recipe in @recipes { not inputs.has_mistakes(known, recipe) })
     and (every recipe in @recipes { inputs.are_complete(known, lines_of(known, recipe)) })
     and (any values: Values {
       every recipe in @recipes { gains(known, recipe, values) }

@@ -28,6 +28,15 @@ pub spec fn Batch.tells_of_gaps(self, known: Kitchen, recipe: Int, all: [Problem
   }
 }
 
+// Whether each of the recipe's mistakes blocks the batch, as a problem.
+pub spec fn Batch.tells_of_mistakes(self, known: Kitchen, recipe: Int, all: [Problem]) -> Bool {
+  opaque
+  every mistake in menus.mistakes_of(known, recipe) {
+    self is :blocked(reasons)
+      and any reason in reasons { inputs.is_mistake_at(mistake, reason, all) }
+  }
+}
+
 // Whether all that blocks a recipe that it uses blocks this one too.
 pub spec fn Batch.inherits_from(self, used: Batch) -> Bool {
   if used is :blocked(inherited) {
@@ -50,8 +59,9 @@ pub spec fn Batch.is_forced(self, known: Kitchen, recipe: Int) -> Bool {
 pub fn for_each_recipe(known: Kitchen, edit found: Problems) -> List<Batch> {
   claim result.size == known.recipes.size, problems.are_kept(old found.all, found.all)
 
-  // A gap blocks its recipe, and whatever uses that.
+  // A gap or a mistake blocks its recipe, and whatever uses that.
   claim every recipe, batch in result { batch.tells_of_gaps(known, recipe, found.all) }
+  claim every recipe, batch in result { batch.tells_of_mistakes(known, recipe, found.all) }
   claim every user, batch in result {
     every used: Int {
       if uses_recipe(known, user, used) {

@@ -101,6 +101,32 @@ proof fn tells_of_every_gap(
   }
 }
 
+proof fn tells_of_every_mistake(
+  known: Kitchen,
+  batches: [Batch],
+  costs: [RecipeCost],
+  noted: [Problem],
+  all: [Problem],
+) {
+  require are_outcomes(known, batches, costs),
+    all_inherit(known, batches),
+    problems.are_kept(noted, all)
+  require every recipe, batch in batches { batch.tells_of_mistakes(known, recipe, noted) }
+  claim every dish, cost in costs {
+    every route: Route, below: Int {
+      if route.leads(known, dish, below) {
+        every mistake in menus.mistakes_of(known, below) {
+          cost.outcome.tells_of_mistake(mistake, all)
+        }
+      }
+    }
+  } by {
+    inherits_along(known, batches, route, route.recipes.size - 1)
+    shopping.still_tells_of_mistakes(batches[below], known, below, noted, all)
+    unfold batches[below].tells_of_mistakes(known, below, all)
+  }
+}
+
 proof fn can_balance(known: Kitchen, batches: [Batch], costs: [RecipeCost]) {
   require are_outcomes(known, batches, costs), all_inherit(known, batches)
   require every valuation: Valuation {

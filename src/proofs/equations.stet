@@ -4,7 +4,7 @@ part of shopping
 spec fn stand_for_all(known: Kitchen, direct: [Inputs]) -> Bool {
   opaque
   direct.size == known.recipes.size
-    and every recipe, each in direct { each.stand_for(known, lines_of(known, recipe)) }
+    and every recipe, each in direct { each.are_of(known, known.recipes[recipe]) }
 }
 
 // What `stand_for_all` says of one recipe.
@@ -13,7 +13,9 @@ proof fn recall(known: Kitchen, direct: [Inputs], recipe: Int) {
 
   spec each = direct[recipe]
   claim direct.size == known.recipes.size
-  claim each.problems.is_empty() == inputs.are_complete(known, lines_of(known, recipe))
+  claim each.problems.is_empty()
+    == (not inputs.has_mistakes(known, recipe)
+      and inputs.are_complete(known, lines_of(known, recipe)))
   claim every used: Int {
     each.recipes_used.has(used) == uses_recipe(known, recipe, used)
   }
@@ -21,7 +23,8 @@ proof fn recall(known: Kitchen, direct: [Inputs], recipe: Int) {
   claim every used, _ in each.batches { uses_recipe(known, recipe, used) }
   claim if each.problems.is_empty() {
     every used: Int {
-      each.batches.has(used) == uses_recipe(known, recipe, used)
+      each.batches.has(used)
+          == (uses_recipe(known, recipe, used) and not inputs.has_mistakes(known, used))
         and each.packs.has(used) == inputs.names_ingredient(known, lines_of(known, recipe), used)
     }
   }
@@ -31,6 +34,14 @@ proof fn recall(known: Kitchen, direct: [Inputs], recipe: Int) {
   }
 
   unfold stand_for_all(known, direct)
+  if inputs.has_mistakes(known, recipe) {
+    prove every valuation: Valuation {
+      valuation.of(each.packs, each.batches) == rational.zero()
+    } by {
+      worth.nothing(SpecMap.of(each.packs), valuation.packs)
+      worth.nothing(SpecMap.of(each.batches), valuation.batches)
+    }
+  }
 }
 
 // The same valuation, with the batches numbered by their positions in the group.
@@ -239,6 +250,16 @@ proof fn in_terms_of_lines(
   }
 
   claim are_equations_for(known, group, finished, equations)
+
+  prove every member in group {
+    (every used, _ in direct[member].batches { uses_recipe(known, member, used) })
+      and every valuation: Valuation {
+        valuation.of(direct[member].packs, direct[member].batches)
+          == menus.inputs_worth(known, member, valuation)
+      }
+  } by {
+    recall(known, direct, member)
+  }
 }
 
 // Given the costs below it, the group balances just if each member is valued at its shopping list.

@@ -166,11 +166,16 @@ spec fn is_joined(
 }
 
 spec fn tell_of_all(known: Kitchen, direct: [Inputs], all: [Problem]) -> Bool {
-  every recipe, each in direct { each.tell_of(known, lines_of(known, recipe), all) }
+  every recipe, each in direct {
+    each.tell_of(known, lines_of(known, recipe), all)
+      and each.tell_of_mistakes(menus.mistakes_of(known, recipe), all)
+  }
 }
 
 spec fn are_told(known: Kitchen, finished: Map<Int, Batch>, all: [Problem]) -> Bool {
-  every recipe, batch in finished { batch.tells_of_gaps(known, recipe, all) }
+  every recipe, batch in finished {
+    batch.tells_of_gaps(known, recipe, all) and batch.tells_of_mistakes(known, recipe, all)
+  }
 }
 
 spec fn all_inherit(known: Kitchen, finished: Map<Int, Batch>) -> Bool {
@@ -225,7 +230,7 @@ spec fn are_right(known: Kitchen, finished: Map<Int, Batch>) -> Bool {
     and every recipe, batch in finished { is_right(batch, known, recipe) }
 }
 
-// ## Gaps are told of
+// ## Gaps and mistakes are told of
 
 proof fn all_still_told(known: Kitchen, direct: [Inputs], noted: [Problem], all: [Problem]) {
   require tell_of_all(known, direct, noted), problems.are_kept(noted, all)
@@ -241,6 +246,17 @@ pub proof fn still_tells(
 ) {
   require batch.tells_of_gaps(known, recipe, noted), problems.are_kept(noted, all)
   claim batch.tells_of_gaps(known, recipe, all)
+}
+
+pub proof fn still_tells_of_mistakes(
+  batch: Batch,
+  known: Kitchen,
+  recipe: Int,
+  noted: [Problem],
+  all: [Problem],
+) {
+  require batch.tells_of_mistakes(known, recipe, noted), problems.are_kept(noted, all)
+  claim batch.tells_of_mistakes(known, recipe, all)
 }
 
 proof fn one_more_told(
@@ -261,13 +277,21 @@ proof fn one_more_told(
   claim are_told(known, after, all), tell_of_all(known, direct, all)
 
   all_still_told(known, direct, noted, all)
-  prove every recipe, batch in before { batch.tells_of_gaps(known, recipe, all) } by {
+  prove every recipe, batch in before {
+    batch.tells_of_gaps(known, recipe, all) and batch.tells_of_mistakes(known, recipe, all)
+  } by {
     still_tells(batch, known, recipe, noted, all)
+    still_tells_of_mistakes(batch, known, recipe, noted, all)
   }
 
   prove every at, batch in batches { batch.tells_of_gaps(known, group[at], all) } by {
     prove 0 <= group[at] < direct.size
     unfold direct[group[at]].tell_of(known, lines_of(known, group[at]), all)
+  }
+
+  prove every at, batch in batches { batch.tells_of_mistakes(known, group[at], all) } by {
+    prove 0 <= group[at] < direct.size
+    unfold direct[group[at]].tell_of_mistakes(menus.mistakes_of(known, group[at]), all)
   }
 }
 

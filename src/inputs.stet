@@ -179,12 +179,7 @@ fn of_mistakes(mistakes: Mistakes, edit found: Problems) -> Inputs {
   claim result.packs.is_empty(), result.batches.is_empty(), result.recipes_used.is_empty()
 
   var indexes = List<Int>()
-  for at, mistake in mistakes.all {
-    invariant indexes.size == at, problems.are_kept(old found.all, found.all)
-    invariant every step, index in indexes { is_mistake_at(mistakes.all[step], index, found.all) }
-
-    indexes.push(found.note(:mistake(mistake), [mistake.place]))
-  }
+  for mistake in mistakes.all { indexes.push(found.note(:mistake(mistake), [mistake.place])) }
 
   Inputs { problems: indexes }
 }

@@ -242,9 +242,11 @@ spec fn is_allowed(
 }
 
 spec fn is_well_formed(section: Section, recipe: Str, all_names: Names) -> Bool {
-  section.unreadable.is_empty() and every at, line in section.details {
-    is_allowed(line.1, section.details[..at], recipe, all_names)
-  }
+  section.unreadable.is_empty()
+    and (any line in section.details { line.1 is :makes(_) | :serves(_) })
+    and every at, line in section.details {
+      is_allowed(line.1, section.details[..at], recipe, all_names)
+    }
 }
 
 // Fails with all of the recipe's mistakes, in the order of their lines.

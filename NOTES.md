@@ -1,18 +1,17 @@
 # Notes
 
 ## Open questions about the spec
-- **Should a heading that can't be read stop the whole run?** We assume not. Under a recipe,
-  `recipie soup` or `recipe` alone can't be told from a bad line, so it and the lines below it count
-  as that recipe's. The recipe above gets no cost until it's mended, and the soup isn't listed.
-- **Should a recipe with no size stop the one above it, whatever its name?** We assume not, as it may
-  be a draft. But `recipe stock 2 l`, meant as a stew's last line, now gives only "stock 2 l needs a
-  makes line or a serves line", and the stew is costed without it.
+- **Should a plan warn that a loop has nothing to start from?** We assume not. A stock that takes a
+  ladle of itself is planned in its steady state, as it's costed, even with none on the shelves.
+- **Should a plan's problem give only the places that the plan reaches?** We assume not, as problems
+  are listed "as today". So a missing price also gives its lines in recipes that aren't planned.
 
 ## Rules that must always hold
 1. A dish never looks cheaper than it is. If it depends on a missing price or conversion, however
    deep in its recipes, it gets no cost, and I'm told what's missing. If a recipe behind it has a
    mistake, it gets no cost, and I'm told where.
-2. Every cost is exact. A number is rounded only as it's printed, and never used again.
+2. Every cost is exact. A number is rounded only as it's printed, and never used again. The one
+   exception is an order, which is rounded up to whole packs, once for each ingredient.
 3. I buy enough: what's left after trimming is just what the recipes call for.
 4. A batch costs just what goes into it, even if that includes some of itself or of another stock
    that uses it.
@@ -20,8 +19,15 @@
    other loop is called impossible.
 6. A problem in one recipe never changes or hides the cost of a dish that doesn't use it.
 7. A portion's exact cost is the sum of the exact costs in its breakdown.
+8. I never run short: what I have, make and order covers every planned line and all the prep, after
+   trimming.
+9. I never overbuy: with one pack fewer, or less of any prep, I would run short.
+10. A plan with a line left out never looks complete.
 
 ## Other rules
+- A heading that can't be read, such as `recipie soup` or `recipe` alone, is a bad line of the recipe
+  above it, and the lines below it count as that recipe's. It doesn't stop the whole run.
+- A recipe with no size doesn't stop the one above it, unless its name begins with a digit.
 - A yield applies to counted things too. Every amount in a recipe is the usable amount, so
   `2 each onion` at a yield of 80% buys 2.5 onions.
 - A stock that reuses itself is costed in its steady state, in which the previous batch cost the same
@@ -61,3 +67,13 @@
 - Recipes are reported in the files' order, and purchases from the dearest down, in the unit of their
   price. Totals have 2 decimal places, and the breakdown has 4. A figure that would round to zero
   but isn't zero is shown as `<0.01` or `<0.0001`.
+- In a plan, `have` ignores case. A wanted amount may not be 0, and a conversion or a heading is a
+  line of neither kind. All such lines are listed. If there are none, all bad `have` lines are.
+- Each wanted line is judged by itself, so one whose unit doesn't convert doesn't leave out the other
+  lines for that name.
+- A `have` line has to convert even if the plan doesn't need it, or its amount is 0, or its recipe
+  has no cost for a reason other than a mistake of its own.
+- A recipe waits for another even if it only uses it through one that needs no prep.
+- Problems that are first met on the same wanted line keep the usual report's order, as if the plan
+  were the last recipe in the files.
+- An ingredient whose price is 0 is ordered like any other.

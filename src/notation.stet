@@ -1,4 +1,4 @@
-// Reads one line of a kitchen file. README.md describes the notation.
+// Reads one line of a kitchen file or a plan. README.md describes the notation.
 import unicode
 import ./fraction { Fraction, Positive }
 import ./numbers
@@ -25,6 +25,12 @@ pub type Detail =
 
 pub type Line = blank | heading(Heading) | detail(Detail)
 
+// What's on the shelves isn't an Amount, since it may be 0.
+pub type PlanLine =
+  | blank
+  | wants(amount: Amount, name: Text)
+  | has(count: Fraction, unit: Text, name: Text)
+
 pub table LineError | message: Str {
   control_character | "this line has a control character"
   unknown_line      | "expected units, ingredient, recipe, price, yield, makes, serves or a number"
@@ -36,15 +42,11 @@ pub table LineError | message: Str {
   bad_yield         | "expected a yield above 0% and at most 100%, as in: yield 85%"
   bad_serves        | "expected a number of portions, as in: serves 8"
   bad_use           | "expected a number, a unit and a name, as in: 2 each egg"
+  bad_plan_line     | "expected a line such as: 40 portion soup, or: have 3 kg onion"
 }
 
 pub fn parse_line(text: Str) -> Line {
-  // Comments are checked too, since a stray carriage return could hide a line inside one.
-  for char in text.chars {
-    if char.is_unsafe_to_print() and char != '\t' { fail LineError.control_character }
-  }
-
-  words = words_before_comment(text)
+  words = words_of(text)
   keyword = words.first() else return :blank
   rest = words[1..]
   match keyword.lower_ascii() {
@@ -57,6 +59,32 @@ pub fn parse_line(text: Str) -> Line {
     "serves" => :detail(:serves(parse_serves(rest)))
     else => :detail(parse_conversion_or_use(words))
   }
+}
+
+// Reads "40 portion soup", or "have 3 kg onion".
+pub fn parse_plan_line(text: Str) -> PlanLine {
+  words = words_of(text)
+  first = words.first() else return :blank
+  is_on_shelves = first.equals_no_case_ascii("have")
+  rest = if is_on_shelves { words[1..] } else { words[..] }
+  unit_at = rest.find_where(word => not starts_with_digit(word)) else fail LineError.bad_plan_line
+  if unit_at == 0 or unit_at == rest.size - 1 or rest.has("=") { fail LineError.bad_plan_line }
+
+  (number, unit, name) = (rest[..unit_at], parse_unit(rest[unit_at]), rest[unit_at + 1..].join(" "))
+  if is_on_shelves {
+    return :has(numbers.parse(number) else fail LineError.bad_number, unit, name)
+  }
+
+  :wants(Amount { count: parse_count(number), unit }, name)
+}
+
+fn words_of(text: Str) -> List<Str> {
+  // Comments are checked too, since a stray carriage return could hide a line inside one.
+  for char in text.chars {
+    if char.is_unsafe_to_print() and char != '\t' { fail LineError.control_character }
+  }
+
+  words_before_comment(text)
 }
 
 // The first word in lower case, which says what kind of line was meant, even if it can't be read.

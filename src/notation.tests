@@ -70,3 +70,21 @@ test "a control character can't hide a line or reach the terminal" {
 test "any line is read or refused" (text: Text) {
   _ = parse_line(text) catch _ { return }
 }
+
+test "a plan's lines" {
+  expect parse_plan_line(each("", " # Saturday")) == :blank
+  expect parse_plan_line("40 portions onion  soup # early")
+    == :wants(amount(40, 1, "portion"), "onion soup")
+  expect parse_plan_line("Have 1 1/2 kg 00 flour #2") == :has(ratio(3, 2), "kg", "00 flour #2")
+  expect parse_plan_line("have 0 portions soup") == :has(ratio(0), "portion", "soup")
+}
+
+test "a plan has no other kind of line" {
+  expect parse_plan_line(
+    each("", "have ") + each("units", "recipe soup", "serves 4", "2", "2 eggs", "2 eggs = 100 g")
+  ) fails :bad_plan_line
+  expect parse_plan_line(each("have", "have -1 kg salt", "have have 1 g salt")) fails :bad_plan_line
+  expect parse_plan_line(each("", "have ") + each("3kg red onion", "1/0 l oil")) fails :bad_number
+  expect parse_plan_line("0 kg onion") fails :zero_amount
+  expect parse_plan_line("1 l stock # and\r2 l jus") fails :control_character
+}

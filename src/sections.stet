@@ -3,6 +3,10 @@ import ./notation { Detail, Heading }
 
 pub data Source { name: Text, text: Text }
 
+const byte_order_mark = "\u{feff}"
+
+pub fn Source.lines(self) -> List<Str> { @text.trim_prefix(byte_order_mark).lines() }
+
 pub data Place { file: Text, line: Int }
 
 pub fn Place.label(self) -> Text { "{@file}:{@line}" }
@@ -27,8 +31,6 @@ pub data Mistake { place: Place, message: Text }
 
 pub data Mistakes { all: List<Mistake> } where not all.is_empty()
 
-const byte_order_mark = "\u{feff}"
-
 // No line is skipped, since any of them could add to a cost. One that can't be read stays with its
 // recipe. This fails if there's one anywhere else, or a heading that may be a recipe's line, and
 // then lists the recipes' too.
@@ -36,7 +38,7 @@ pub fn split(sources: [Source]) -> List<Section> {
   var sections = List<Section>(), mistakes = List<Mistake>(), are_all_in_recipes = true
   for source in sources {
     first_section = sections.size
-    for index, text in source.text.trim_prefix(byte_order_mark).lines() {
+    for index, text in source.lines() {
       place = Place { file: source.name, line: index + 1 }
       line = notation.parse_line(text) catch error {
         mistake = Mistake { place, message: error.message }

@@ -129,6 +129,12 @@ pub fn Fraction.rest_of_one(self) -> Positive? {
   Positive.of(reduced(try @denominator.checked_sub(@numerator), @denominator))
 }
 
+// Returns this fraction minus the other, or none if that leaves nothing.
+pub fn Fraction.excess_over(self, other: Fraction) -> Positive? {
+  top = try @numerator.mul(other.denominator).checked_sub(other.numerator.mul(@denominator))
+  Positive.of(reduced(top, @denominator.mul(other.denominator)))
+}
+
 // Returns the nearest whole number of steps, each 1 / steps_in_one long. A tie goes up.
 pub fn Fraction.nearest_steps(self, steps_in_one: Nat) -> Nat {
   claim (2 * result.value() - 1) * @bottom() <= 2 * @top() * steps_in_one.value()

@@ -40,6 +40,12 @@ test "nothing is left of one after taking one or more" {
   expect ratio(4, 3).rest_of_one() is none
 }
 
+test "an excess is the difference, if that's above zero" (a: Top, b: Bottom, c: Top, d: Bottom) {
+  top = a * d - c * b
+  expect ratio(a, b).excess_over(ratio(c, d)) == if top > 0 { ratio(top, b * d) } else { none }
+  expect ratio(a, b).excess_over(ratio(a, b)) is none
+}
+
 test "numbers can outgrow a machine word" {
   var tiny = whole(1)
   for _ in 0..50 { tiny = tiny.over(whole(10)) }

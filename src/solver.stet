@@ -4,12 +4,16 @@
 // whether a loop is possible doesn't depend on any price.
 part proofs/solver
 
-import ./fraction { Positive }
+import ./fraction { Fraction, Positive }
 import ./rational { Rational }
 import ./worth { Valuation, Values }
 
 // How much there is of each of some numbered things. What there's none of has no entry.
 pub type Quantities = Map<Int, Positive>
+
+pub fn amount(quantities: Quantities, key: Int) -> Fraction {
+  quantities.get(key) else fraction.whole(0)
+}
 
 pub fn add(edit quantities: Quantities, key: Int, more: Positive) {
   claim every other: Int {

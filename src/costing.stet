@@ -303,15 +303,16 @@ fn breakdown(known: Kitchen, packs: Quantities, share: Positive, basis: Basis) -
   proof rational.identities(share.value())
   proof rational.identities(total.value())
   spec unsorted = purchases
-  purchases.sort_with((a, b) => {
-    if a.cost == b.cost { a.ingredient < b.ingredient } else { b.cost.is_less_than(a.cost) }
-  })
-
+  purchases.sort_with((a, b) => a.comes_before(b))
   proof same_sum(purchases, unsorted)
   Breakdown { basis, purchases, total }
 }
 
-fn purchase_of(known: Kitchen, index: Int, packs: Positive) -> Purchase {
+pub fn Purchase.comes_before(self, other: Purchase) -> Bool {
+  if @cost == other.cost { @ingredient < other.ingredient } else { other.cost.is_less_than(@cost) }
+}
+
+pub fn purchase_of(known: Kitchen, index: Int, packs: Positive) -> Purchase {
   claim result.is_of(known, index, packs.value())
   claim result.cost.value() == packs.value().times(pack_prices(known).at(index))
 

@@ -135,6 +135,13 @@ pub fn Fraction.excess_over(self, other: Fraction) -> Positive? {
   Positive.of(reduced(top, @denominator.mul(other.denominator)))
 }
 
+// Returns the least whole number that's no less than this fraction.
+pub fn Fraction.rounded_up(self) -> Fraction {
+  division = @numerator.div_rem(@denominator) else panic("a denominator isn't zero")
+  part = Nat.from_u64(if division.remainder.is_zero() { 0 } else { 1 })
+  Fraction { numerator: division.quotient.add(part), denominator: Nat.from_u64(1) }
+}
+
 // Returns the nearest whole number of steps, each 1 / steps_in_one long. A tie goes up.
 pub fn Fraction.nearest_steps(self, steps_in_one: Nat) -> Nat {
   claim (2 * result.value() - 1) * @bottom() <= 2 * @top() * steps_in_one.value()

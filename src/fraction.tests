@@ -57,3 +57,7 @@ test "rounding takes a tie up" {
   expect ratio(1005, 1000).nearest_steps(cents).to_u64() == 101
   expect ratio(10049, 10000).nearest_steps(cents).to_u64() == 100
 }
+
+test "rounding up gives a whole number" (a: Top, b: Bottom) {
+  expect ratio(a, b).rounded_up().exact_text() == "{a.ceil_div(b)}"
+}

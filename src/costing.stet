@@ -203,7 +203,8 @@ pub fn of(known: Kitchen) -> Costing {
   }
 
   var found = Problems(), recipes = List<RecipeCost>()
-  batches = shopping.for_each_recipe(known, edit found)
+  direct = shopping.inputs_of_all(known, edit found)
+  batches = shopping.for_each_recipe(known, direct, edit found)
   spec all = batches
   spec noted = found.all
   for index, batch in take batches {
@@ -306,6 +307,14 @@ fn breakdown(known: Kitchen, packs: Quantities, share: Positive, basis: Basis) -
   purchases.sort_with((a, b) => a.comes_before(b))
   proof same_sum(purchases, unsorted)
   Breakdown { basis, purchases, total }
+}
+
+// Returns what these packs cost, with part packs at their share of the price.
+pub fn price_of(known: Kitchen, packs: Quantities) -> Fraction {
+  var total = fraction.whole(0)
+  for index, count in packs { total = total.plus(purchase_of(known, index, count).cost) }
+
+  total
 }
 
 pub fn Purchase.comes_before(self, other: Purchase) -> Bool {

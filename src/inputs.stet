@@ -184,7 +184,7 @@ fn of_mistakes(mistakes: Mistakes, edit found: Problems) -> Inputs {
   Inputs { problems: indexes }
 }
 
-fn of_lines(known: Kitchen, lines: [Use], edit found: Problems) -> Inputs {
+pub fn of_lines(known: Kitchen, lines: [Use], edit found: Problems) -> Inputs {
   claim result.problems.is_empty() == every line in lines { is_complete(known, line) }
   claim result.stand_for(known, lines), result.tell_of(known, lines, found.all)
   claim problems.are_kept(old found.all, found.all)

@@ -56,7 +56,8 @@ pub spec fn Batch.is_forced(self, known: Kitchen, recipe: Int) -> Bool {
 }
 
 // Returns a Batch for each of the kitchen's recipes.
-pub fn for_each_recipe(known: Kitchen, edit found: Problems) -> List<Batch> {
+pub fn for_each_recipe(known: Kitchen, direct: [Inputs], edit found: Problems) -> List<Batch> {
+  proved require stand_for_all(known, direct), tell_of_all(known, direct, found.all)
   claim result.size == known.recipes.size, problems.are_kept(old found.all, found.all)
 
   // A gap or a mistake blocks its recipe, and whatever uses that.
@@ -94,7 +95,6 @@ pub fn for_each_recipe(known: Kitchen, edit found: Problems) -> List<Batch> {
     }
   }
 
-  direct = inputs_of_all(known, edit found)
   var finished = Map<Int, Batch>()
   for group in groups.in_order(direct) {
     invariant are_right(known, finished), are_told(known, finished, found.all)
@@ -115,7 +115,7 @@ pub fn for_each_recipe(known: Kitchen, edit found: Problems) -> List<Batch> {
   batches
 }
 
-fn inputs_of_all(known: Kitchen, edit found: Problems) -> List<Inputs> {
+pub fn inputs_of_all(known: Kitchen, edit found: Problems) -> List<Inputs> {
   claim stand_for_all(known, result),
     tell_of_all(known, result, found.all),
     result.size == known.recipes.size

@@ -6,7 +6,8 @@ type Result = bones(Text) | stopped_by(List<Cause>)
 fn results(recipes: Str) -> List<Result> {
   known = kitchen.read([Source { name: "f", text: "ingredient bones\nprice 2 per kg\n{recipes}" }])
   var found = Problems()
-  batches = for_each_recipe(known, edit found)
+  direct = inputs_of_all(known, edit found)
+  batches = for_each_recipe(known, direct, edit found)
   batches.map(batch => match batch {
     :needs(packs) => :bones(packs.get(0)?.exact_text() else "none")
     :blocked(indexes) => :stopped_by(indexes.keys().sorted().map(index => found.all[index].cause))

@@ -1,7 +1,7 @@
 // Why a group's equations say just what its recipes' lines do.
 part of shopping
 
-spec fn stand_for_all(known: Kitchen, direct: [Inputs]) -> Bool {
+pub spec fn stand_for_all(known: Kitchen, direct: [Inputs]) -> Bool {
   opaque
   direct.size == known.recipes.size
     and every recipe, each in direct { each.are_of(known, known.recipes[recipe]) }

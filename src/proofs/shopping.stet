@@ -165,7 +165,7 @@ spec fn is_joined(
     and every at, member in group { identical(after[member], batches[at]) }
 }
 
-spec fn tell_of_all(known: Kitchen, direct: [Inputs], all: [Problem]) -> Bool {
+pub spec fn tell_of_all(known: Kitchen, direct: [Inputs], all: [Problem]) -> Bool {
   every recipe, each in direct {
     each.tell_of(known, lines_of(known, recipe), all)
       and each.tell_of_mistakes(menus.mistakes_of(known, recipe), all)

@@ -1,4 +1,4 @@
-// platecost [--exact] FILE...
+// platecost [--exact] [--plan PLAN] FILE...
 //
 // This is the only module that reads files or prints.
 import cli
@@ -6,22 +6,26 @@ import io
 import printf
 import system
 import ./costing
-import ./kitchen
-import ./report
+import ./kitchen { Kitchen }
+import ./plans
+import ./report { Style }
 import ./sections { Mistake, Source }
+import ./service
 
 type Files = List<cli.File> where it.size > 0
 
 // Costs one portion of each recipe, from files of prices, conversions and recipes.
 data Options {
-  exact: Bool,  // show exact fractions, with no rounding
+  exact: Bool,      // show exact fractions, with no rounding
+  plan: cli.File?,  // print what to prep and order for this plan, in place of the costs
   files: Files,
 }
 
-Options is cli.Cli { files as "FILE" }
+Options is cli.Cli { plan as "--plan PLAN", files as "FILE" }
 
 table Failure          | exit_code: u8 {
   some_recipes_refused | 1
+  some_lines_left_out  | 1
   bad_input            | 2
   output_lost          | 3
 }
@@ -60,11 +64,23 @@ fn main() -> u8 {
 
   if known.recipes.is_empty() { return stop(:bad_input, "these files have no recipes") }
 
-  costs = costing.of(known)
-  text = report.text(costs, if options.exact { :exact } else { :rounded })
-  io.with_stdout(add => add(text)) catch e {
-    return stop(:output_lost, "the report is incomplete: {e.text()}")
+  style: Style = if options.exact { :exact } else { :rounded }
+  {
+    if options.plan is some(file) {
+      print_plan(known, file, style)
+    } else {
+      print_costs(known, style)
+    }
+  } catch e {
+    stop(:output_lost, "the report is incomplete: {e.text()}")
   }
+}
+
+// Returns the exit code, or fails if the report can't be written.
+fn print_costs(known: Kitchen, style: Style) -> u8 {
+  costs = costing.of(known)
+  text = report.text(costs, style)
+  io.with_stdout(add => add(text))
 
   refused = costs.recipes.count(recipe => recipe.outcome is :refused(_))
   if refused == 0 { return 0 }
@@ -72,4 +88,24 @@ fn main() -> u8 {
     :some_recipes_refused,
     "no cost for {refused} of {costs.recipes.size.with_noun("recipe", "recipes")}",
   )
+}
+
+// The same, for a plan.
+fn print_plan(known: Kitchen, file: cli.File, style: Style) -> u8 {
+  source = read_source(file) catch e { return stop(:bad_input, "{e}") }
+  plan = plans.read(source) catch mistakes { return refuse_plan(mistakes.all) }
+  planned = service.of(known, plan) catch mistakes { return refuse_plan(mistakes.all) }
+  if plan.wanted.is_empty() { return stop(:bad_input, "{source.name} wants nothing") }
+
+  text = report.service_text(planned, style)
+  io.with_stdout(add => add(text))
+
+  :partial(left_out, _) = planned.coverage else return 0
+  wanted = plan.wanted.size.with_noun("wanted line", "wanted lines")
+  stop(:some_lines_left_out, "left out {left_out.size} of {wanted}")
+}
+
+fn refuse_plan(mistakes: [Mistake]) -> u8 {
+  print_mistakes(mistakes)
+  stop(:bad_input, "nothing was planned")
 }

@@ -1,9 +1,12 @@
-// Lays out the costs for a chef to read. Numbers are rounded here, and nowhere else.
+// Lays out the costs, or a service, for a chef to read. Numbers are rounded here, and nowhere else.
 import unicode
 import ./costing { Breakdown, Costing, RecipeCost }
 import ./fraction { Fraction }
 import ./numbers { Places }
+import ./orders { Item }
 import ./problems { Cause, Problem }
+import ./service { Service, Task }
+import ./units { Amount }
 
 pub type Style = rounded | exact
 
@@ -16,6 +19,21 @@ pub fn text(costs: Costing, style: Style) -> Text {
   var paragraphs = costs.recipes.map(recipe => recipe_text(recipe, style))
   if not costs.problems.is_empty() { paragraphs.push(problems_text(costs.problems)) }
   paragraphs.join("\n")
+}
+
+pub fn service_text(planned: Service, style: Style) -> Text {
+  prep = list_text("Prep", planned.tasks.map(task => task_text(task, style)))
+  order = list_text("Order", planned.order.items.map(item => item_text(item, style)))
+  total = style.money(planned.order.total, total_places)
+  match planned.coverage {
+    :complete(food_cost) =>
+      "{prep}\n{order}\nOrder total: {total}\nFood cost: {style.money(food_cost, total_places)}\n"
+    :partial(lines, problems) => {
+      left_out = list_text("Left out", lines.map(line => refusal_text(line.name, line.problems)))
+      totals = "Order total: at least {total}\nFood cost: NO COST\n"
+      "{left_out}\n{prep}\n{order}\n{totals}\n{problems_text(problems)}"
+    }
+  }
 }
 
 fn Style.money(self, value: Fraction, places: Places) -> Text {
@@ -32,20 +50,24 @@ fn Style.quantity(self, value: Fraction) -> Text {
   }
 }
 
+fn Style.amount(self, amount: Amount) -> Text { "{@quantity(amount.count)} {amount.unit}" }
+
 fn recipe_text(recipe: RecipeCost, style: Style) -> Text {
   match recipe.outcome {
     :costed(breakdown) => "{recipe.name}: {breakdown_text(breakdown, style)}"
-    :refused(indexes) => {
-      noun = if indexes.size == 1 { "problem" } else { "problems" }
-      "{recipe.name}: NO COST, see {noun} {indexes.map(index => "{index + 1}").join(", ")}\n"
-    }
+    :refused(indexes) => "{refusal_text(recipe.name, indexes)}\n"
   }
+}
+
+fn refusal_text(name: Str, indexes: [Int]) -> Text {
+  noun = if indexes.size == 1 { "problem" } else { "problems" }
+  "{name}: NO COST, see {noun} {indexes.map(index => "{index + 1}").join(", ")}"
 }
 
 fn breakdown_text(breakdown: Breakdown, style: Style) -> Text {
   basis = match breakdown.basis {
     :one_portion => "portion"
-    :batch(makes) => "batch of {style.quantity(makes.count)} {makes.unit}"
+    :batch(makes) => "batch of {style.amount(makes)}"
   }
 
   rows: List<List<Text>> = breakdown.purchases.map(purchase => [
@@ -57,6 +79,21 @@ fn breakdown_text(breakdown: Breakdown, style: Style) -> Text {
 
   columns = unicode.format_table(rows, [:left, :right, :left, :right])
   "{style.money(breakdown.total, total_places)} per {basis}\n{columns}"
+}
+
+fn list_text(title: Str, rows: [Text]) -> Text {
+  if rows.is_empty() { "{title}\n  nothing\n" } else { "{title}\n  {rows.join("\n  ")}\n" }
+}
+
+fn task_text(task: Task, style: Style) -> Text {
+  "{task.recipe}: {style.amount(task.amount)} ({style.quantity(task.batches)} x the recipe)"
+}
+
+fn item_text(item: Item, style: Style) -> Text {
+  packs = "{style.quantity(item.packs)} x {style.amount(item.pack)}"
+  cost = style.money(item.purchase.cost, total_places)
+  short_by = "{style.quantity(item.short_by)} {item.pack.unit}"
+  "{item.purchase.ingredient}: {packs} = {cost} (short by {short_by})"
 }
 
 fn problems_text(all: [Problem]) -> Text {

@@ -205,6 +205,18 @@ def batches_made(recipes):
     return inverse if all(x >= 0 for row in inverse for x in row) else None
 
 
+def problems_of_lines(recipe, recipes):
+    problems = set()
+    for item, unit, share in recipe.lines:
+        if item is UNDEFINED:
+            problems.add(("no price or recipe for", item.name))
+        elif item not in recipes and item.price is None:
+            problems.add(("no price for", item.name))
+        elif share is None and not item.mistakes:
+            problems.add((f"no conversion from {unit} to {item.unit} for", item.name))
+    return problems
+
+
 def expected_problems(dish, below, recipes):
     problems = set()
     if dish.has_unknown_portion:
@@ -214,13 +226,7 @@ def expected_problems(dish, below, recipes):
             problems.add(("mistake", f"{message} ({recipe.file}:{recipe.first_line + index})"))
         if recipe.mistakes:
             continue
-        for item, unit, share in recipe.lines:
-            if item is UNDEFINED:
-                problems.add(("no price or recipe for", item.name))
-            elif item not in recipes and item.price is None:
-                problems.add(("no price for", item.name))
-            elif share is None and not item.mistakes:
-                problems.add((f"no conversion from {unit} to {item.unit} for", item.name))
+        problems |= problems_of_lines(recipe, recipes)
         loop = [r for r in reached_from(recipe, recipes) if recipe in reached_from(r, recipes)]
         names = [member.name for member in loop]
         if batches_made(loop) is None:
@@ -248,10 +254,15 @@ def rounded(value, places):
     return f"<{step}" if value and not shown else str(shown)
 
 
-def expected_paragraph(recipe, purchases, is_exact):
-    """Returns a costed recipe's heading, and the cells of its rows, from the dearest down."""
+def printers(is_exact):
     money = (lambda value, _: str(value)) if is_exact else rounded
     quantity = str if is_exact else lambda value: rounded(value, 4).rstrip("0").rstrip(".")
+    return money, quantity
+
+
+def expected_paragraph(recipe, purchases, is_exact):
+    """Returns a costed recipe's heading, and the cells of its rows, from the dearest down."""
+    money, quantity = printers(is_exact)
     total = sum(cost for _, _, cost in purchases.values())
     basis = "portion" if recipe.portions else f"batch of {quantity(recipe.count)} {recipe.unit}"
     in_order = sorted(purchases.items(), key=lambda entry: (-entry[1][2], entry[0]))
@@ -275,9 +286,9 @@ def write_files(rng, items):
     return [item for item, _ in sections]
 
 
-def run(is_exact):
-    """Returns the exit code, each recipe's lines of the report, and the numbered problems."""
-    command = [os.environ["PROGRAM"], *["--exact"] * is_exact, "a", "b"]
+def run(is_exact, *options):
+    """Returns the exit code, each paragraph's lines, and the numbered problems."""
+    command = [os.environ["PROGRAM"], *["--exact"] * is_exact, *options, "a", "b"]
     done = subprocess.run(command, capture_output=True, text=True)
     assert done.returncode in (0, 1), done.stderr
     report, _, listed = done.stdout.partition("\nProblems\n")
@@ -338,13 +349,14 @@ def count_outcome(seen, recipe, below, problems, purchases):
 
 
 getcontext().prec = 200
-seen = Counter()
-for seed in range(KITCHENS + KITCHENS_WITH_MISTAKES):
-    try:
-        compare(random.Random(seed), seen, has_mistakes=seed >= KITCHENS)
-    except Exception:
-        print(f"kitchen {seed} differs from the model")
-        raise
+if __name__ == "__main__":
+    seen = Counter()
+    for seed in range(KITCHENS + KITCHENS_WITH_MISTAKES):
+        try:
+            compare(random.Random(seed), seen, has_mistakes=seed >= KITCHENS)
+        except Exception:
+            print(f"kitchen {seed} differs from the model")
+            raise
 
-print(dict(seen))
-assert len(seen) == 20 and min(seen.values()) >= 50, "the kitchens should reach every outcome"
+    print(dict(seen))
+    assert len(seen) == 20 and min(seen.values()) >= 50, "the kitchens should reach every outcome"

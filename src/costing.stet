@@ -32,13 +32,13 @@ pub data Costing { recipes: List<RecipeCost>, problems: List<Problem> }
 
 // ## Words for the claims
 
-spec fn sum_of_costs(purchases: [Purchase]) -> Rational {
+pub spec fn sum_of_costs(purchases: [Purchase]) -> Rational {
   last = purchases.last() else return rational.zero()
   sum_of_costs(purchases[..purchases.size - 1]).plus(last.cost.value())
 }
 
 // What the files say that a pack of each ingredient costs.
-spec fn pack_prices(known: Kitchen) -> Values {
+pub spec fn pack_prices(known: Kitchen) -> Values {
   Values {
     list: known.ingredients.map(ingredient => {
       if ingredient.price is some(price) { price.cost.value() } else { rational.zero() }
@@ -65,7 +65,7 @@ spec fn Basis.suits(self, recipe: Recipe) -> Bool {
   }
 }
 
-spec fn Purchase.is_of(self, known: Kitchen, index: Int, packs: Rational) -> Bool {
+pub spec fn Purchase.is_of(self, known: Kitchen, index: Int, packs: Rational) -> Bool {
   known.ingredients.get(index) is some(ingredient)
     and ingredient.price is some(price)
     and @ingredient == ingredient.name
@@ -311,9 +311,22 @@ fn breakdown(known: Kitchen, packs: Quantities, share: Positive, basis: Basis) -
 
 // Returns what these packs cost, with part packs at their share of the price.
 pub fn price_of(known: Kitchen, packs: Quantities) -> Fraction {
-  var total = fraction.whole(0)
-  for index, count in packs { total = total.plus(purchase_of(known, index, count).cost) }
+  claim result.value() == pack_prices(known).of(packs)
 
+  var total = fraction.whole(0)
+  spec prices = pack_prices(known)
+  spec var rest = SpecMap.of(packs)
+  proof rational.identities(prices.of(packs))
+  for index, count in packs {
+    invariant worth.are_same(rest, _rest)
+    invariant total.value().plus(prices.of_entries(rest)) == prices.of(packs)
+
+    proof worth.move(total.value(), rest, index, prices)
+    total = total.plus(purchase_of(known, index, count).cost)
+    spec rest = rest.without(index)
+  }
+
+  proof worth.none_left(rest)
   total
 }
 

@@ -131,12 +131,30 @@ pub fn Fraction.rest_of_one(self) -> Positive? {
 
 // Returns this fraction minus the other, or none if that leaves nothing.
 pub fn Fraction.excess_over(self, other: Fraction) -> Positive? {
+  claim (result is not none) == other.value().is_less_than(@value()) by {
+    rational.order_of_ratios(
+      other.value(),
+      other.top(),
+      other.bottom(),
+      @value(),
+      @top(),
+      @bottom(),
+    )
+  }
+
+  claim if result is some(excess) { other.value().plus(excess.value()) == @value() } by {
+    if result is some(excess) { is_sum(self, other, excess) }
+  }
+
   top = try @numerator.mul(other.denominator).checked_sub(other.numerator.mul(@denominator))
   Positive.of(reduced(top, @denominator.mul(other.denominator)))
 }
 
 // Returns the least whole number that's no less than this fraction.
 pub fn Fraction.rounded_up(self) -> Fraction {
+  claim result.bottom() == 1
+  claim (result.top() - 1) * @bottom() < @top() <= result.top() * @bottom()
+
   division = @numerator.div_rem(@denominator) else panic("a denominator isn't zero")
   part = Nat.from_u64(if division.remainder.is_zero() { 0 } else { 1 })
   Fraction { numerator: division.quotient.add(part), denominator: Nat.from_u64(1) }

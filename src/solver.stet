@@ -12,6 +12,8 @@ import ./worth { Valuation, Values }
 pub type Quantities = Map<Int, Positive>
 
 pub fn amount(quantities: Quantities, key: Int) -> Fraction {
+  claim result.value() == worth.count_of(quantities, key)
+
   quantities.get(key) else fraction.whole(0)
 }
 

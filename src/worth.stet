@@ -27,6 +27,10 @@ pub spec fn amount_of(quantities: SpecMap<Int, Positive>, key: Int) -> Rational 
   if quantities.get(key) is some(amount) { amount.value() } else { rational.zero() }
 }
 
+pub spec fn count_of(quantities: Map<Int, Positive>, key: Int) -> Rational {
+  amount_of(SpecMap.of(quantities), key)
+}
+
 spec fn sum_below(quantities: SpecMap<Int, Positive>, values: Values, end: Int) -> Rational {
   if end <= 0 { return rational.zero() }
   sum_below(quantities, values, end - 1)

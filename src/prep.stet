@@ -2,32 +2,159 @@
 //
 // The costs' shopping lists can't just be scaled, since the shelves may cover a recipe anywhere
 // along the way, and may cover some members of a loop but not others.
-import ./fraction { Positive }
+part proofs/prep
+
+import ./fraction { Fraction, Positive }
 import ./groups
 import ./inputs { Inputs }
+import ./kitchen { Kitchen }
+import ./menus
+import ./rational { Rational }
+import ./shopping
 import ./solver { Equation, Quantities }
+import ./worth { Valuation, Values, count_of }
 
 // The batches to make of each recipe, and all that the wanted lines and those batches consume.
 pub data Prep { made: Quantities, batches_needed: Quantities, packs_needed: Quantities }
 
-// No recipe behind the wanted lines may be blocked.
-pub fn least(direct: [Inputs], wanted: Inputs, on_shelves: Quantities) -> Prep {
-  made = batches_to_make(direct, wanted.batches, on_shelves)
-  var prep = Prep { made, batches_needed: wanted.batches, packs_needed: wanted.packs }
-  for recipe, batches in made {
-    solver.add_scaled(edit prep.batches_needed, direct[recipe].batches, batches)
-    solver.add_scaled(edit prep.packs_needed, direct[recipe].packs, batches)
+// What goes into one batch of each recipe.
+spec fn consumed(known: Kitchen, valuation: Valuation) -> Values {
+  opaque
+
+  claim result.list.size == known.recipes.size
+  claim every recipe in 0..known.recipes.size {
+    result.at(recipe) == menus.inputs_worth(known, recipe, valuation)
   }
 
+  Values {
+    list: range_list(0, known.recipes.size)
+      .map(recipe => menus.inputs_worth(known, recipe, valuation)),
+  }
+}
+
+// Whether its needs are what's wanted, and every line of each batch that's made, and nothing else.
+pub spec fn Prep.is_for(self, known: Kitchen, wanted: Inputs) -> Bool {
+  opaque
+  every valuation: Valuation {
+    valuation.of(@packs_needed, @batches_needed)
+      == valuation.of(wanted.packs, wanted.batches).plus(consumed(known, valuation).of(@made))
+  }
+}
+
+spec fn Prep.supply(self, on_shelves: Quantities, recipe: Int) -> Rational {
+  count_of(on_shelves, recipe).plus(count_of(@made, recipe))
+}
+
+// Whether no recipe runs short.
+pub spec fn Prep.is_enough(self, on_shelves: Quantities) -> Bool {
+  every recipe: Int {
+    not @supply(on_shelves, recipe).is_less_than(count_of(@batches_needed, recipe))
+  }
+}
+
+// Whether nothing is left over of any recipe that's made, on the shelves or in the pot.
+pub spec fn Prep.is_used_up(self, on_shelves: Quantities) -> Bool {
+  every recipe, _ in @made {
+    @supply(on_shelves, recipe) == count_of(@batches_needed, recipe)
+  }
+}
+
+// No recipe behind the wanted lines may be blocked.
+pub fn least(_known: Kitchen, direct: [Inputs], wanted: Inputs, on_shelves: Quantities) -> Prep {
+  proved require shopping.stand_for_all(_known, direct)
+  claim result.is_for(_known, wanted), result.is_enough(on_shelves), result.is_used_up(on_shelves)
+
+  made = batches_to_make(direct, wanted.batches, on_shelves)
+  var prep = Prep { made, batches_needed: wanted.batches, packs_needed: wanted.packs }
+  spec var rest = SpecMap.of(made)
+  for recipe, batches in made {
+    invariant worth.are_same(rest, _rest), identical(prep.made, made)
+    invariant prep.is_done_but_for(rest, _known, wanted)
+
+    spec before = prep
+    each = direct[recipe]
+    solver.add_scaled(edit prep.batches_needed, each.batches, batches)
+    solver.add_scaled(edit prep.packs_needed, each.packs, batches)
+    proof one_more_recipe(_known, direct, wanted, rest, recipe, before, prep)
+    spec rest = rest.without(recipe)
+  }
+
+  proof all_recipes(_known, wanted, rest, prep)
   if not is_just_enough(prep, on_shelves) { panic("what's made is just what the shelves lack") }
   prep
 }
 
+// The search isn't proved, so this checks what it finds.
 fn is_just_enough(prep: Prep, on_shelves: Quantities) -> Bool {
-  prep.made.all((recipe, _) => prep.batches_needed.has(recipe))
-    and prep.batches_needed.all((recipe, needed) => {
-      needed.excess_over(solver.amount(on_shelves, recipe)) == prep.made.get(recipe)
-    })
+  claim if result { prep.is_enough(on_shelves) and prep.is_used_up(on_shelves) }
+
+  proof nothing_needed_is_enough(prep, on_shelves)
+  prep.batches_needed.all(
+    (recipe, needed) => not prep.supplied(on_shelves, recipe).is_less_than(needed)
+  )
+    and prep.made.all(
+      (recipe, _) => prep.supplied(on_shelves, recipe) == solver.amount(prep.batches_needed, recipe)
+    )
+}
+
+fn Prep.supplied(self, on_shelves: Quantities, recipe: Int) -> Fraction {
+  claim result.value() == @supply(on_shelves, recipe)
+
+  solver.amount(on_shelves, recipe).plus(solver.amount(@made, recipe))
+}
+
+// If prep is all used up, then any other that's enough makes at least as much of every recipe. So
+// with less of any of it, something would run short.
+pub proof fn is_the_least(
+  known: Kitchen,
+  direct: [Inputs],
+  wanted: Inputs,
+  on_shelves: Quantities,
+  prep: Prep,
+  other: Prep,
+  values: Values,
+) {
+  require shopping.stand_for_all(known, direct)
+  require prep.is_for(known, wanted), prep.is_used_up(on_shelves)
+  require other.is_for(known, wanted), other.is_enough(on_shelves)
+
+  // The recipes that it makes are possible.
+  require every recipe, _ in prep.made {
+    0 <= recipe < known.recipes.size and menus.gains(known, recipe, values)
+  }
+
+  claim every recipe: Int { not other.makes_less(prep, recipe) }
+
+  // Only the recipes that the other makes less of are given a value. Each batch that it saves is
+  // worth more than the needs that it saves, so it can't cover its own.
+  size = known.recipes.size
+  saved = prep.made.keys().filter(recipe => other.makes_less(prep, recipe))
+  low = shopping.within(saved, values)
+  costs = consumed(known, menus.unpriced(low))
+  prove every recipe: Int { saved.has(recipe) == other.makes_less(prep, recipe) } by {
+    rational.order_is_total(count_of(other.made, recipe), rational.zero())
+  }
+
+  prove every recipe: Int { weighs_less(prep, other, low, costs, recipe) } by {
+    if saved.has(recipe) { shopping.still_gains(known, direct, saved, recipe, values) }
+    one_recipe(prep, other, on_shelves, low, costs, recipe)
+  }
+
+  weigh_the_same(known, wanted, prep, other, low)
+  end = max(size, low.list.size)
+  all_below(prep, other, low, costs, end)
+  worth.is_sum_below(SpecMap.of(prep.batches_needed), low, end)
+  worth.is_sum_below(SpecMap.of(other.batches_needed), low, end)
+  worth.is_sum_below(SpecMap.of(prep.made), costs, end)
+  worth.is_sum_below(SpecMap.of(other.made), costs, end)
+  rational.order_is_total(
+    weight_below(prep, other, low, costs, end),
+    weight_below(other, prep, low, costs, end),
+  )
+}
+
+spec fn Prep.makes_less(self, other: Prep, recipe: Int) -> Bool {
+  count_of(@made, recipe).is_less_than(count_of(other.made, recipe))
 }
 
 // ## The search

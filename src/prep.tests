@@ -13,8 +13,8 @@ fn litres(recipes: [Str], wanted: [Int], on_shelves: [Int]) -> Text {
 
   known = kitchen.read([Source { name: "f", text }])
   var found = Problems()
-  direct = known.recipes.map(recipe => inputs.of(known, recipe, edit found))
-  prep = least(direct, Inputs { batches: quantities(wanted) }, quantities(on_shelves))
+  direct = shopping.inputs_of_all(known, edit found)
+  prep = least(known, direct, Inputs { batches: quantities(wanted) }, quantities(on_shelves))
   made = List.filled_by(recipes.size, recipe => solver.amount(prep.made, recipe).exact_text())
   "{made.join(" ")}, {solver.amount(prep.packs_needed, 0).exact_text()} kg"
 }

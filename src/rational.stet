@@ -220,6 +220,14 @@ pub proof fn plus_swaps(x: Rational, y: Rational, z: Rational) {
   plus_regroups(x, z, y)
 }
 
+pub proof fn pairs_swap(a: Rational, b: Rational, c: Rational, d: Rational) {
+  claim a.plus(b).plus(c.plus(d)) == a.plus(c).plus(b.plus(d))
+
+  plus_regroups(a.plus(b), c, d)
+  plus_swaps(a, b, c)
+  plus_regroups(a.plus(c), b, d)
+}
+
 pub proof fn plus_cancels(x: Rational, y: Rational, z: Rational) {
   claim (z.plus(x) == z.plus(y)) == (x == y)
 
@@ -250,4 +258,36 @@ pub proof fn grows_with(start: Rational, factor: Rational, x: Rational, y: Ratio
 
 pub proof fn zero_sum(x: Rational, y: Rational) {
   claim if x.plus(y) == zero() { x == zero() and y == zero() }
+}
+
+// If a is at most b, and x at most y, then a + x is at most b + y, and it's less if either is.
+pub proof fn sums_keep_order(a: Rational, b: Rational, x: Rational, y: Rational) {
+  require not b.is_less_than(a), not y.is_less_than(x)
+  claim not b.plus(y).is_less_than(a.plus(x))
+  claim if a.is_less_than(b) or x.is_less_than(y) { a.plus(x).is_less_than(b.plus(y)) }
+
+  plus_keeps_order(x, y, a)
+  plus_keeps_order(y, x, a)
+  plus_keeps_order(a, b, y)
+  plus_keeps_order(b, a, y)
+  at_most_chains(a.plus(x), a.plus(y), b.plus(y))
+}
+
+// Two products add up to more if the larger numbers go together.
+pub proof fn like_goes_with_like(a: Rational, b: Rational, x: Rational, y: Rational) {
+  require a.is_less_than(b), x.is_less_than(y)
+  claim a.times(y).plus(b.times(x)).is_less_than(b.times(y).plus(a.times(x)))
+
+  (top, bottom) = (b.top * a.bottom - a.top * b.bottom, a.bottom * b.bottom)
+  gap = of(top, bottom)
+  sum_of_ratios(a, a.top, a.bottom, gap, top, bottom)
+  same_ratio(a.plus(gap), a.top * bottom + top * a.bottom, a.bottom * bottom, b, b.top, b.bottom)
+  same_ratio(gap, top, bottom, zero(), 0, 1)
+  prove a.plus(gap) == b, gap != zero()
+  distributes_right(a, gap, x)
+  distributes_right(a, gap, y)
+  times_keeps_order(x, y, gap)
+  plus_regroups(a.times(y), a.times(x), gap.times(x))
+  plus_swaps(a.times(y), gap.times(y), a.times(x))
+  plus_keeps_order(gap.times(x), gap.times(y), a.times(y).plus(a.times(x)))
 }

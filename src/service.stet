@@ -46,7 +46,7 @@ pub fn of(known: Kitchen, plan: Plan) -> Service {
   }
 
   wanted = inputs.of_lines(known, planned, edit found)
-  work = prep.least(direct, wanted, on_shelves.batches)
+  work = prep.least(known, direct, wanted, on_shelves.batches)
   Service {
     coverage: if left_out.is_empty() {
       :complete(food_cost(known, wanted, batches))

@@ -31,7 +31,7 @@ pub spec fn count_of(quantities: Map<Int, Positive>, key: Int) -> Rational {
   amount_of(SpecMap.of(quantities), key)
 }
 
-spec fn sum_below(quantities: SpecMap<Int, Positive>, values: Values, end: Int) -> Rational {
+pub spec fn sum_below(quantities: SpecMap<Int, Positive>, values: Values, end: Int) -> Rational {
   if end <= 0 { return rational.zero() }
   sum_below(quantities, values, end - 1)
     .plus(amount_of(quantities, end - 1).times(values.at(end - 1)))

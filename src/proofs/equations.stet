@@ -8,7 +8,7 @@ pub spec fn stand_for_all(known: Kitchen, direct: [Inputs]) -> Bool {
 }
 
 // What `stand_for_all` says of one recipe.
-proof fn recall(known: Kitchen, direct: [Inputs], recipe: Int) {
+pub proof fn recall(known: Kitchen, direct: [Inputs], recipe: Int) {
   require stand_for_all(known, direct), 0 <= recipe < direct.size
 
   spec each = direct[recipe]
@@ -288,7 +288,7 @@ spec fn solves(
     }
 }
 
-proof fn is_free(packs: Quantities, batches: Quantities, values: Values) {
+pub proof fn is_free(packs: Quantities, batches: Quantities, values: Values) {
   claim menus.unpriced(values).packs.of(packs) == rational.zero()
   claim menus.unpriced(values).of(packs, batches) == values.of(batches)
 }
@@ -358,7 +358,7 @@ proof fn solution_holds(
 }
 
 // The same values, but with nothing for the recipes outside the group.
-spec fn within(group: [Int], values: Values) -> Values {
+pub spec fn within(group: [Int], values: Values) -> Values {
   opaque
 
   claim result.list.size == values.list.size
@@ -377,7 +377,13 @@ proof fn nothing_below(known: Kitchen, group: [Int], finished: Map<Int, Batch>, 
   claim is_priced_below(known, group, finished, menus.unpriced(within(group, values)))
 }
 
-proof fn still_gains(known: Kitchen, direct: [Inputs], group: [Int], member: Int, values: Values) {
+pub proof fn still_gains(
+  known: Kitchen,
+  direct: [Inputs],
+  group: [Int],
+  member: Int,
+  values: Values,
+) {
   require stand_for_all(known, direct), 0 <= member < direct.size, group.has(member)
   require menus.gains(known, member, values)
   claim menus.gains(known, member, within(group, values))

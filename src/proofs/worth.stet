@@ -207,3 +207,16 @@ pub proof fn something(quantities: SpecMap<Int, Positive>, key: Int, values: Val
   rational.times_cancels(values.at(key), rational.zero(), amount)
   rational.zero_sum(values.of_entries(quantities.without(key)), amount.times(values.at(key)))
 }
+
+// The things past the end of the values add nothing.
+pub proof fn is_sum_below(quantities: SpecMap<Int, Positive>, values: Values, end: Int) {
+  require end >= values.list.size
+  decreases end
+  claim values.of_entries(quantities) == sum_below(quantities, values, end)
+
+  if end > values.list.size {
+    is_sum_below(quantities, values, end - 1)
+    rational.identities(amount_of(quantities, end - 1))
+    rational.identities(values.of_entries(quantities))
+  }
+}

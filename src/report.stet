@@ -28,8 +28,8 @@ pub fn service_text(planned: Service, style: Style) -> Text {
   match planned.coverage {
     :complete(food_cost) =>
       "{prep}\n{order}\nOrder total: {total}\nFood cost: {style.money(food_cost, total_places)}\n"
-    :partial(lines, problems) => {
-      left_out = list_text("Left out", lines.map(line => refusal_text(line.name, line.problems)))
+    :partial(rows, problems) => {
+      left_out = list_text("Left out", rows.map(row => refusal_text(row.line.name, row.problems)))
       totals = "Order total: at least {total}\nFood cost: NO COST\n"
       "{left_out}\n{prep}\n{order}\n{totals}\n{problems_text(problems)}"
     }

@@ -28,7 +28,7 @@ fn service_for(plan: Str) -> Service {
 fn trouble(plan: Str) -> Text {
   :partial(rows, all) = service_for(plan).coverage else return "none"
   places = all.map(problem => problem.places.map(place => place.label()).join(" "))
-  "{rows.map(row => "{row.name} {row.problems}").join(" ")}: {places.join(", ")}"
+  "{rows.map(row => "{row.line.name} {row.problems}").join(" ")}: {places.join(", ")}"
 }
 
 test trouble {

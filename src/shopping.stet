@@ -60,6 +60,8 @@ pub fn for_each_recipe(known: Kitchen, direct: [Inputs], edit found: Problems) -
   proved require stand_for_all(known, direct), tell_of_all(known, direct, found.all)
   claim result.size == known.recipes.size, problems.are_kept(old found.all, found.all)
 
+  claim every batch in result { has_a_reason(batch) }
+
   // A gap or a mistake blocks its recipe, and whatever uses that.
   claim every recipe, batch in result { batch.tells_of_gaps(known, recipe, found.all) }
   claim every recipe, batch in result { batch.tells_of_mistakes(known, recipe, found.all) }

@@ -3,7 +3,7 @@ part of shopping
 
 // ## What solve_group returns
 
-spec fn has_a_reason(batch: Batch) -> Bool {
+pub spec fn has_a_reason(batch: Batch) -> Bool {
   if batch is :blocked(reasons) { not reasons.is_empty() }
 }
 
@@ -232,7 +232,7 @@ spec fn are_right(known: Kitchen, finished: Map<Int, Batch>) -> Bool {
 
 // ## Gaps and mistakes are told of
 
-proof fn all_still_told(known: Kitchen, direct: [Inputs], noted: [Problem], all: [Problem]) {
+pub proof fn all_still_told(known: Kitchen, direct: [Inputs], noted: [Problem], all: [Problem]) {
   require tell_of_all(known, direct, noted), problems.are_kept(noted, all)
   claim tell_of_all(known, direct, all)
 }

@@ -220,3 +220,26 @@ pub proof fn is_sum_below(quantities: SpecMap<Int, Positive>, values: Values, en
     rational.identities(values.of_entries(quantities))
   }
 }
+
+// Only the values of the things that are there matter.
+pub proof fn same_values(quantities: SpecMap<Int, Positive>, a: Values, b: Values) {
+  require every key, _ in quantities { a.at(key) == b.at(key) }
+  claim a.of_entries(quantities) == b.of_entries(quantities)
+
+  end = max(a.list.size, b.list.size)
+  same_below(quantities, a, b, end)
+  is_sum_below(quantities, a, end)
+  is_sum_below(quantities, b, end)
+}
+
+proof fn same_below(quantities: SpecMap<Int, Positive>, a: Values, b: Values, end: Int) {
+  require every key, _ in quantities { a.at(key) == b.at(key) }
+  decreases end
+  claim sum_below(quantities, a, end) == sum_below(quantities, b, end)
+
+  if end > 0 {
+    same_below(quantities, a, b, end - 1)
+    rational.identities(a.at(end - 1))
+    rational.identities(b.at(end - 1))
+  }
+}

@@ -576,3 +576,27 @@ test "what stops the costs stops a plan too" with scenarios {
     expect result.exit_code == 2 and result == run_command("p.txt r.txt")
   })
 }
+
+test "a damaged plan or kitchen is refused or planned, with no panic" (
+  is_in_plan: Bool,
+  position: u16,
+  new_byte: u8?,
+) {
+  plan = "9 portions broth\n1 1/2 kg leek # raw\nhave 0.5 l broth\nhave 0 each leek"
+  var damaged = copy (if is_in_plan { plan[..] } else { every_kind_of_line }).bytes
+  index = Int(position) % damaged.size
+  if new_byte is some(byte) { damaged[index] = byte } else { damaged.truncate(index) }
+  text = damaged.utf8_lossy()
+  planned = service.of(
+    kitchen.read([Source { name: "f", text: if is_in_plan { every_kind_of_line } else { text } }]),
+    plans.read(Source { name: "plan", text: if is_in_plan { text } else { plan } }),
+  ) catch mistakes {
+    expect not mistakes.all.is_empty()
+    return
+  }
+
+  shown = report.service_text(planned, :rounded)
+  for sign in ["Left out\n", "total: at least", "Food cost: NO COST", "\nProblems\n  1. "] {
+    expect shown.contains(sign) == (planned.coverage is :partial(_, _))
+  }
+}

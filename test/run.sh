@@ -34,3 +34,9 @@ expect_text err 'no such file or folder'
 
 expect_exit 3 sh -c '"$0" "$@" > /dev/full' "$PROGRAM" "$examples"/*.txt
 expect_text err 'the report is incomplete'
+
+expect_exit 0 "$PROGRAM" --plan "$examples/saturday.plan" "$examples"/*.txt
+expect_text out 'onion soup: 24 l (10 x the recipe)'
+
+expect_exit 3 sh -c '"$0" "$@" > /dev/full' "$PROGRAM" --plan "$examples/saturday.plan" "$examples"/*.txt
+expect_text err 'the report is incomplete'

@@ -3,6 +3,7 @@
 Works out what one portion of each dish costs, and what's bought for it, from files of prices and
 recipes. It follows recipes through other recipes, trim losses and unit conversions, in exact
 fractions. Stocks that reuse themselves or each other are solved as simultaneous equations.
+With `--plan`, it says [what to prep and order](#planning-a-service) for a service.
 
 `stet build` writes the program to tmp/main. Give it any number of files, in any order:
 
@@ -45,9 +46,9 @@ heading. It then also lists the recipes' lines that can't be read.
 
 | Exit code | Meaning |
 |-|-|
-| 0 | Every recipe was costed. |
-| 1 | Some recipes have no cost. |
-| 2 | The command or a file is wrong, so nothing was costed. |
+| 0 | Every recipe was costed, or every wanted line was planned. |
+| 1 | Some recipes have no cost, or some wanted lines were left out. |
+| 2 | The command, a file or the plan is wrong, so nothing was costed or planned. |
 | 3 | The report couldn't be written. |
 
 If its reader stops early, as `| head` does, the command ends quietly by SIGPIPE, like other tools.
@@ -99,9 +100,55 @@ This doesn't catch a line with its name first, such as `ingredient beef 2 kg` or
 or one that happens to have a price or a size below it. Those are taken as headings, and the recipe
 above is costed without them.
 
+## Planning a service
+`--plan PLAN` prints a prep list and an order in place of the costs, and works with `--exact`. A plan
+has the usual numbers, names and comments, but no headings. Lines for one name add up.
+
+    80 portions onion soup    # wants something, as a recipe's line does
+    have 4 l brown stock      # what's on the shelves, which may be 0
+    have 3 kg onion           # as bought, before trimming
+
+`tmp/main --plan examples/saturday.plan examples/*.txt` prints:
+
+    Prep
+      brown stock: 16.8407 l (1.6841 x the recipe)
+      white stock: 6.6841 l (0.8355 x the recipe)
+      onion soup: 24 l (10 x the recipe)
+      braised chicken: 40 portion (10 x the recipe)
+
+    Order
+      gruyère: 4 x 1 kg = 96.00 (short by 3.3684 kg)
+      chicken thigh: 13 x 1 kg = 88.40 (short by 12.0761 kg)
+      veal bones: 23 x 1 lb = 48.30 (short by 22.2765 lb)
+      onion: 2 x 10 kg = 25.00 (short by 13.4891 kg)
+      butter: 1 x 250 g = 2.45 (short by 60 g)
+      water: 28 x 1 l = 0.00 (short by 27.7285 l)
+
+    Order total: 260.15
+    Food cost: 253.46
+
+- **Prep** has the least of each recipe that, with the shelves, covers the plan and all the prep,
+  including what a loop puts back into itself. Nothing is bought for what's on the shelves, and a
+  surplus doesn't turn back into its ingredients. Next is always the first recipe in the files that
+  waits for no other. A recipe waits for those that it uses, however deep, unless they use it too.
+- **Order** has whole packs, the dearest first. A pack is the amount in the price line. An ingredient's
+  needs are added up, with trimming allowed for and the shelves taken off, and only then rounded up.
+- **Food cost** is what the wanted lines cost, whatever is on the shelves and however the packs fall.
+
+An empty list says `nothing`. Amounts are rounded to the nearest as they're printed, as in a breakdown.
+
+A wanted line that would stop a recipe from being costed is left out of both lists, whatever is on the
+shelves. The report then begins with `Left out`, its totals read `Order total: at least 21.50` and
+`Food cost: NO COST`, and it ends with the problems that stop those lines, numbered as they're first
+met. Other problems aren't shown, and don't change the exit code.
+
+A `have` line for an ingredient with no price, or a recipe with a mistake, is ignored. The run stops
+for any other whose name is unknown or whose unit doesn't convert, for a line of neither kind, for a
+plan that can't be read or wants nothing, and for whatever stops it without a plan.
+
 ## What's proved and what's tested
 The proofs start once the files have been split into sections of parsed lines, and end at the exact
-costs that the report is given. They cover every run that gets that far. That the program never
+costs and lists that the report is given. They cover every run that gets that far. That the program never
 panics is only tested.
 
 **Proved of every dish** (`costing.of`)
@@ -122,6 +169,20 @@ Recipes are *possible* if their batches can be given values by which each is wor
 batches that it consumes. They're *impossible* if there are values, not all zero, by which none is.
 That every loop is one or the other is a known theorem, which isn't proved here.
 
+**Proved of every plan** (`service.of`)
+- Each wanted line is either planned or among those left out. There's a food cost only if none is left
+  out, and it's what the wanted lines cost by the rules above.
+- A line is left out if it, or a recipe behind it, lacks a definition, a price or a conversion, has a
+  mistake, or is in an impossible loop. It's planned if it lacks nothing, and the recipes that it uses
+  meet the conditions above for getting a cost.
+- The needs count every planned line and every line of all the prep, with trimming, and nothing else.
+  The shelves count every `have` line that isn't ignored, with no trimming. Planning fails exactly
+  when one of those has an unknown name or a unit that doesn't convert.
+- The order has each ingredient that the shelves are short of, and no other. Its whole packs cover the
+  need, and one fewer wouldn't. Their price, the shortfall and the total are right.
+- The prep list has just the batches that passed the check below. If its recipes are possible, any
+  other prep that leaves no recipe short makes at least as much of each (`prep.is_the_least`).
+
 **Proved of the parts**
 - As a loop is solved, an impossible one gets a problem that names all its recipes, and a possible
   one isn't called impossible. That this problem reaches the report is only tested.
@@ -139,7 +200,7 @@ That every loop is one or the other is a known theorem, which isn't proved here.
 - A recipe counts as giving a portion's size exactly when it makes portions, or a chain links one of
   its own conversions to them.
 - Trimming what's bought leaves just what's needed, and it's never less than what's served.
-- Adding, multiplying, dividing and comparing fractions is exact, in lowest terms or not. Rounding
+- Adding, subtracting, multiplying, dividing and comparing fractions is exact, in lowest terms or not. Rounding
   gives the nearest value, with ties going up.
 
 **Checked on every run**
@@ -147,6 +208,8 @@ That every loop is one or the other is a known theorem, which isn't proved here.
   program panics if one is wrong.
 - The library's greatest common divisor really divides both numbers.
 - Each solution is put back into its equations, though it's proved to satisfy them.
+- The search for a plan's prep isn't proved. A proved check confirms that no recipe runs short, and
+  that nothing is left over of any that's made, and the program panics if not.
 
 **Only tested**
 - Reading: the notation and its numbers, splitting files into sections, that each section reaches the
@@ -155,10 +218,15 @@ That every loop is one or the other is a known theorem, which isn't proved here.
   a recipe's other mistakes are all listed, in the right words.
 - Writing: the report's digits, order and layout, lowest terms, the places of problems, that a dish
   lists no problem but those that stop it, and the exit codes.
+- Plans: reading one, that the search's answer passes its check, the order of each list, which problems
+  are given for a line that's left out, and the words that mark a plan as incomplete.
 
 test/reference.py compares the exact and the rounded report with an independent model on 2,250 random
 kitchens, a third of them with mistakes, and the solver's tests compare it with Cramer's rule.
+test/reference_plans.py does the same for 2,000 random plans, by trying every possible prep list.
 
 5,000 nested recipes take about a second, and so does a loop of 40 stocks that all use each other.
 Exact fractions grow long in larger tangles: 100 such stocks take about 20 seconds. A loop of 200
 stocks with few links can take 5 seconds too, depending on the order of their lines.
+A plan usually takes about as long as the costs do. One that preps all of a very long loop takes
+longer: a ring of 1,000 stocks takes a second, and one of 5,000 about a minute.

@@ -8,7 +8,11 @@ import ./units { Amount }
 // A have line. Its name is as it was written, and may not be defined anywhere.
 pub data Have { place: Place, count: Fraction, unit: Text, name: Text }
 
-pub fn Have.one_unit(self) -> Amount { Amount { count: fraction.whole(1), unit: @unit } }
+pub fn Have.one_unit(self) -> Amount {
+  claim result.count.top() == result.count.bottom(), result.unit == @unit
+
+  Amount { count: fraction.whole(1), unit: @unit }
+}
 
 pub data Plan { wanted: List<Use> = [], on_shelves: List<Have> = [] }
 

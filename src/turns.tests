@@ -29,7 +29,10 @@ fn leads(links: [(Recipe, Recipe)], from: Int, to: Int) -> Bool {
   reached.has(to)
 }
 
-test "the order is the one in the ticket's words" (links: List<(Recipe, Recipe)>, skip: [Bool; 7]) {
+test "the order matches a plain search for the next" (
+  links: List<(Recipe, Recipe)>,
+  skip: [Bool; 7],
+) {
   listed = List.filled_by(7, recipe => recipe).filter(recipe => not skip[recipe])
   var left = copy listed, expected = List<Int>()
   while not left.is_empty() {

@@ -66,9 +66,7 @@ pub fn of(known: Kitchen, needed: Quantities, on_shelves: Quantities) -> Order {
     }
   }
 
-  prove every index: Int { needed.has(index) or not is_short(needed, on_shelves, index) } by {
-    rational.order_is_total(count_of(on_shelves, index), rational.zero())
-  }
+  prove every index: Int { needed.has(index) or not is_short(needed, on_shelves, index) }
 
   items.sort_with((a, b) => a.purchase.comes_before(b.purchase))
   var total = fraction.whole(0)
@@ -113,5 +111,4 @@ proof fn is_just_enough(had: Rational, lacking: Fraction, packs: Fraction) {
   rational.order_of_ratios(packs.value(), count, 1, lacking.value(), top, bottom)
   rational.order_of_ratios(fewer, count - 1, 1, lacking.value(), top, bottom)
   rational.plus_keeps_order(packs.value(), lacking.value(), had)
-  rational.plus_keeps_order(fewer, lacking.value(), had)
 }

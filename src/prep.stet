@@ -147,10 +147,6 @@ pub proof fn is_the_least(
   worth.is_sum_below(SpecMap.of(other.batches_needed), low, end)
   worth.is_sum_below(SpecMap.of(prep.made), costs, end)
   worth.is_sum_below(SpecMap.of(other.made), costs, end)
-  rational.order_is_total(
-    weight_below(prep, other, low, costs, end),
-    weight_below(other, prep, low, costs, end),
-  )
 }
 
 spec fn Prep.makes_less(self, other: Prep, recipe: Int) -> Bool {

@@ -225,7 +225,6 @@ pub proof fn pairs_swap(a: Rational, b: Rational, c: Rational, d: Rational) {
 
   plus_regroups(a.plus(b), c, d)
   plus_swaps(a, b, c)
-  plus_regroups(a.plus(c), b, d)
 }
 
 pub proof fn plus_cancels(x: Rational, y: Rational, z: Rational) {
@@ -270,7 +269,6 @@ pub proof fn sums_keep_order(a: Rational, b: Rational, x: Rational, y: Rational)
   plus_keeps_order(y, x, a)
   plus_keeps_order(a, b, y)
   plus_keeps_order(b, a, y)
-  at_most_chains(a.plus(x), a.plus(y), b.plus(y))
 }
 
 // Two products add up to more if the larger numbers go together.
@@ -282,8 +280,7 @@ pub proof fn like_goes_with_like(a: Rational, b: Rational, x: Rational, y: Ratio
   gap = of(top, bottom)
   sum_of_ratios(a, a.top, a.bottom, gap, top, bottom)
   same_ratio(a.plus(gap), a.top * bottom + top * a.bottom, a.bottom * bottom, b, b.top, b.bottom)
-  same_ratio(gap, top, bottom, zero(), 0, 1)
-  prove a.plus(gap) == b, gap != zero()
+  prove a.plus(gap) == b, gap != zero()  // So the two sides differ only by gap * x and gap * y.
   distributes_right(a, gap, x)
   distributes_right(a, gap, y)
   times_keeps_order(x, y, gap)

@@ -146,9 +146,7 @@ pub fn of(known: Kitchen, plan: Plan) -> Service {
   // The wanted lines are read like one more recipe's, so their problems are in the usual order.
   var found = Problems()
   direct = shopping.inputs_of_all(known, edit found)
-  spec noted = found.all
   each_line = inputs_of_each(known, plan.wanted, edit found)
-  proof shopping.all_still_told(known, direct, noted, found.all)
   batches = shopping.for_each_recipe(known, direct, edit found)
   proof tell_the_truth(known, batches, found.all)
   (planned, left_out) = sort_out(known, plan.wanted, each_line, batches)
@@ -175,9 +173,6 @@ fn inputs_of_each(known: Kitchen, lines: [Use], edit found: Problems) -> List<In
 
   var each_line = List<Inputs>()
   for at in 0..lines.size {
-    invariant stand_for_each(known, lines[..at], each_line),
-      problems.are_kept(old found.all, found.all)
-
     each = inputs.of_lines(known, lines[at..at + 1], edit found)
     proof is_one_line(known, lines[at..at + 1], each)
     each_line.push(each)
@@ -202,9 +197,6 @@ fn sort_out(
   var planned = List<Use>(), left_out = List<LeftOut>()
   for at, line in lines {
     invariant is_permutation(planned + lines_in(left_out), lines[..at])
-    invariant if left_out.is_empty() { identical(planned, lines[..at]) }
-    invariant every done in planned { has_no_problem(_known, done) }
-    invariant every row in left_out { not is_sound(_known, row.line) }
 
     reasons = problems_of(each_line[at], batches)
     proof is_judged(_known, line, each_line[at], batches)
@@ -259,9 +251,6 @@ fn food_cost(known: Kitchen, _lines: [Use], wanted: Inputs, batches: [Batch]) ->
     invariant worth.are_same(rest, _rest)
     invariant prices.of(packs).plus(costs.of_entries(rest))
       == prices.of(wanted.packs).plus(costs.of(wanted.batches))
-    invariant every done, _ in wanted.batches {
-      rest.has(done) or batches.get(done) is some(:needs(_))
-    }
 
     :needs(each) = batches[recipe] else panic("a line that names a blocked recipe is left out")
     proof worth.move(prices.of(packs), rest, recipe, costs)

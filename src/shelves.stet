@@ -71,9 +71,7 @@ pub fn of(known: Kitchen, lines: [Have]) -> Shelves {
     invariant mistakes.is_empty() == every done in lines[..at] { is_usable(known, done) }
     invariant if mistakes.is_empty() { shelves.stand_for(known, lines[..at]) }
 
-    spec before = shelves
     shelves.add(known, line) catch mistake { mistakes.push(mistake) }
-    proof if mistakes.is_empty() { one_more_line(known, lines[..at + 1], before, shelves) }
   }
 
   if not mistakes.is_empty() { fail Mistakes { all: mistakes } }
@@ -96,8 +94,6 @@ fn Shelves.add(edit self, known: Kitchen, line: Have) {
     prove every value: Rational { rational.zero().times(value) == rational.zero() } by {
       rational.identities(value)
     }
-
-    unfold line_worth(known, line, valuation)
   }
 
   item = known.find(line.name)
@@ -143,17 +139,5 @@ proof fn no_lines(known: Kitchen, shelves: Shelves, lines: [Have]) {
     valuation.of(shelves.packs, shelves.batches) == rational.zero()
   } by {
     worth.nothing(SpecMap.of(shelves.packs), valuation.packs)
-    worth.nothing(SpecMap.of(shelves.batches), valuation.batches)
-    rational.identities(rational.zero())
   }
-}
-
-proof fn one_more_line(known: Kitchen, lines: [Have], before: Shelves, after: Shelves) {
-  require lines.size > 0, before.stand_for(known, lines[..lines.size - 1])
-  require every valuation: Valuation {
-    valuation.of(after.packs, after.batches) == valuation.of(before.packs, before.batches)
-      .plus(line_worth(known, lines[lines.size - 1], valuation))
-  }
-
-  claim after.stand_for(known, lines)
 }

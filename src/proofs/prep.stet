@@ -68,8 +68,6 @@ proof fn all_recipes(known: Kitchen, wanted: Inputs, rest: SpecMap<Int, Positive
 proof fn nothing_needed_is_enough(prep: Prep, on_shelves: Quantities) {
   claim every recipe: Int {
     not prep.supply(on_shelves, recipe).is_less_than(rational.zero())
-  } by {
-    rational.order_is_total(prep.supply(on_shelves, recipe), rational.zero())
   }
 }
 
@@ -172,7 +170,6 @@ proof fn saves_too_little(
     had.times(value),
   )
   rational.grows_with(more.times(cost), value, needed, had.plus(less))
-  rational.times_commutes(value, needed)
   rational.times_commutes(value, had.plus(less))
   rational.at_most_chains(
     needed.times(value).plus(more.times(cost)),
@@ -202,7 +199,6 @@ proof fn all_below(prep: Prep, other: Prep, values: Values, costs: Values, end: 
     unfold weighs_less(prep, other, values, costs, last)
     (small, large) =
       (weight(other, prep, values, costs, last), weight(prep, other, values, costs, last))
-    rational.order_is_total(small, large)
     rational.sums_keep_order(
       weight_below(other, prep, values, costs, last),
       weight_below(prep, other, values, costs, last),

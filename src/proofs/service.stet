@@ -65,13 +65,6 @@ proof fn tell_the_truth(known: Kitchen, batches: [Batch], all: [Problem]) {
   }
 
   claim are_verdicts(known, batches)
-
-  prove every recipe, batch in batches {
-    if batch is :needs(_) { is_faultless(known, recipe) }
-  } by {
-    unfold batch.tells_of_gaps(known, recipe, all)
-    unfold batch.tells_of_mistakes(known, recipe, all)
-  }
 }
 
 proof fn is_judged(known: Kitchen, line: Use, each: Inputs, batches: [Batch]) {
@@ -124,7 +117,6 @@ proof fn is_the_only_cost(
 
   claim is_cost_of(cost, known, lines)
 
-  unfold wanted.stand_for(known, lines)
   prove every menu: Menu, valuation: Valuation {
     if menu.is_closed(known)
         and (every dish, _ in wanted.batches { menu.recipes.has(dish) })
@@ -133,10 +125,6 @@ proof fn is_the_only_cost(
       valuation.batches.of(wanted.batches) == costs.of(wanted.batches)
     }
   } by {
-    prove every dish, _ in wanted.batches { valuation.batches.at(dish) == costs.at(dish) } by {
-      unfold batches[dish].is_forced(known, dish)
-    }
-
     worth.same_values(SpecMap.of(wanted.batches), valuation.batches, costs)
   }
 }

@@ -232,7 +232,7 @@ spec fn are_right(known: Kitchen, finished: Map<Int, Batch>) -> Bool {
 
 // ## Gaps and mistakes are told of
 
-pub proof fn all_still_told(known: Kitchen, direct: [Inputs], noted: [Problem], all: [Problem]) {
+proof fn all_still_told(known: Kitchen, direct: [Inputs], noted: [Problem], all: [Problem]) {
   require tell_of_all(known, direct, noted), problems.are_kept(noted, all)
   claim tell_of_all(known, direct, all)
 }

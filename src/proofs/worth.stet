@@ -229,7 +229,6 @@ pub proof fn same_values(quantities: SpecMap<Int, Positive>, a: Values, b: Value
   end = max(a.list.size, b.list.size)
   same_below(quantities, a, b, end)
   is_sum_below(quantities, a, end)
-  is_sum_below(quantities, b, end)
 }
 
 proof fn same_below(quantities: SpecMap<Int, Positive>, a: Values, b: Values, end: Int) {

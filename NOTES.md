@@ -1,17 +1,17 @@
 # Notes
 
 ## Open questions about the spec
-- **Should a plan warn that a loop has nothing to start from?** We assume not. A stock that takes a
-  ladle of itself is planned in its steady state, as it's costed, even with none on the shelves.
-- **Should a plan's problem give only the places that the plan reaches?** We assume not, as problems
-  are listed "as today". So a missing price also gives its lines in recipes that aren't planned.
+- **Is a loose amount rounded up?** We assume so. The ticket only says to round it to two decimal
+  places, and its cases fit either way. But the nearest would order 0.5 kg when I'm short by 0.504 kg,
+  and nothing for 0.004 kg, which breaks rule 8. So those order 0.51 kg and 0.01 kg.
 
 ## Rules that must always hold
 1. A dish never looks cheaper than it is. If it depends on a missing price or conversion, however
    deep in its recipes, it gets no cost, and I'm told what's missing. If a recipe behind it has a
    mistake, it gets no cost, and I'm told where.
 2. Every cost is exact. A number is rounded only as it's printed, and never used again. The one
-   exception is an order, which is rounded up to whole packs, once for each ingredient.
+   exception is an order, which is rounded up once for each ingredient: to whole packs, or to two
+   decimal places of its price's unit if it's sold loose.
 3. I buy enough: what's left after trimming is just what the recipes call for.
 4. A batch costs just what goes into it, even if that includes some of itself or of another stock
    that uses it.
@@ -21,8 +21,12 @@
 7. A portion's exact cost is the sum of the exact costs in its breakdown.
 8. I never run short: what I have, make and order covers every planned line and all the prep, after
    trimming.
-9. I never overbuy: with one pack fewer, or less of any prep, I would run short.
+9. I never overbuy: with one pack fewer, 0.01 less of anything loose, or less of any prep, I would
+   run short.
 10. A plan with a line left out never looks complete.
+11. A loose row's exact cost is its ordered amount at its price, and the exact order total is the sum
+    of all the rows.
+12. Marking something `sold loose` never changes what a dish costs.
 
 ## Other rules
 - A heading that can't be read, such as `recipie soup` or `recipe` alone, is a bad line of the recipe
@@ -53,7 +57,7 @@
 - A heading whose name begins with a digit counts as having its price or size even if that line can't
   be read, as with `serves one`. Only that line is then the mistake.
 - A name is defined once, as an ingredient or as a recipe. A second definition, or a second price,
-  yield, makes or serves line, is a mistake and never an override.
+  yield, `sold loose`, makes or serves line, is a mistake and never an override.
 - Conversions chain, work both ways, and have to agree exactly. An ingredient's or a recipe's own
   can't override a general one.
 - `portions` is the same unit as `portion`. No other plural is guessed.
@@ -77,3 +81,6 @@
 - Problems that are first met on the same wanted line keep the usual report's order, as if the plan
   were the last recipe in the files.
 - An ingredient whose price is 0 is ordered like any other.
+- A plan's problem gives all its places, even those in recipes that the plan doesn't reach.
+- `sold loose` is just those two words. Any other line that begins with `sold` can't be read.
+- What's sold loose is ordered to two decimal places even if it's counted, as in `2.5 each`.

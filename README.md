@@ -135,6 +135,9 @@ has the usual numbers, names and comments, but no headings. Lines for one name a
   needs are added up, with trimming allowed for and the shelves taken off, and only then rounded up.
 - **Food cost** is what the wanted lines cost, whatever is on the shelves and however the packs fall.
 
+A plan doesn't check that a loop has something to start from. A stock that takes a ladle of itself is
+planned in its steady state, as it's costed, even with none on the shelves.
+
 An empty list says `nothing`. Amounts are rounded to the nearest as they're printed, as in a breakdown.
 
 A wanted line that would stop a recipe from being costed is left out of both lists, whatever is on the

@@ -8,7 +8,14 @@ import ./rational
 import ./sections { Mistake, Mistakes, Place, Section, Source }
 import ./units { Amount, Conversion, Units }
 
-pub data Ingredient { name: Text, place: Place, price: Price?, trim_yield: Yield, units: Units }
+pub data Ingredient {
+  name: Text,
+  place: Place,
+  price: Price?,
+  trim_yield: Yield,
+  is_sold_loose: Bool,
+  units: Units,
+}
 
 // A line of a recipe. Its name is as it was written, and may not be defined anywhere.
 pub data Use { place: Place, amount: Amount, name: Text }
@@ -201,7 +208,12 @@ fn read_ingredient(name: Str, section: Section, general: Units) -> Ingredient {
       or any line in section.details { line.1 is :trim_yield(_) }
   }
 
+  claim if succeeds {
+    result.is_sold_loose == any line in section.details { line.1 is :sold_loose }
+  }
+
   var price: Price? = none, trim_yield: Yield? = none, conversions = List<(Place, Conversion)>()
+  var sold_loose_at: Place? = none
   for at, (place, detail) in section.details {
     invariant every line in section.details[..at] {
       if line.1 is :trim_yield(given) { trim_yield is some(kept) and identical(kept, given) }
@@ -210,6 +222,7 @@ fn read_ingredient(name: Str, section: Section, general: Units) -> Ingredient {
     match detail {
       :price(given) => set_once(edit price, given, place, "price")
       :trim_yield(given) => set_once(edit trim_yield, given, place, "yield")
+      :sold_loose => set_once(edit sold_loose_at, place, place, "sold loose")
       :conversion(conversion) => conversions.push((place, conversion))
       :makes(_) | :serves(_) | :takes(_, _) => fail misplaced(place, "an ingredient")
     }
@@ -220,6 +233,7 @@ fn read_ingredient(name: Str, section: Section, general: Units) -> Ingredient {
     place: section.place,
     price,
     trim_yield: trim_yield else fraction.whole(1),
+    is_sold_loose: sold_loose_at is not none,
     units: extend_units(general, conversions),
   }
 }
@@ -237,7 +251,7 @@ spec fn is_allowed(
     :takes(_, _) => true
     :conversion(conversion) => not all_names.match_unit(conversion.left.unit, recipe)
       and not all_names.match_unit(conversion.right.unit, recipe)
-    :price(_) | :trim_yield(_) => false
+    :price(_) | :trim_yield(_) | :sold_loose => false
   }
 }
 
@@ -347,7 +361,7 @@ fn read_method(name: Str, section: Section, general: Units, all_names: Names) ->
           check_is_unit(conversion.right.unit, place, name, all_names)
           conversions.push((place, conversion))
         }
-        :price(_) | :trim_yield(_) => fail misplaced(place, "a recipe")
+        :price(_) | :trim_yield(_) | :sold_loose => fail misplaced(place, "a recipe")
       }
     } catch mistake {
       mistakes.push(mistake)

@@ -61,6 +61,21 @@ test "a line under the wrong heading isn't ignored" {
     == "3: this line doesn't belong under a recipe"
 }
 
+test "sold loose can stand anywhere under its ingredient, and marks no other" {
+  lines = each("sold loose", "sold loose\nprice 1 per g", "price 1 per g\nsold loose\nyield 1")
+  kitchen = read_text("ingredient a\ningredient b\n{lines}\ningredient c")
+  expect kitchen.ingredients.map(ingredient => ingredient.is_sold_loose) == [false, true, false]
+}
+
+test "sold loose is said once, and only under an ingredient" {
+  expect mistakes_in("ingredient a\nsold loose\nyield 1\nSold Loose")
+    == "4: this is a second sold loose line"
+  expect mistakes_in("units\nsold loose") == "2: this line doesn't belong under units"
+  expect mistakes_in("sold loose") == mistakes_in("yield 1")
+  expect mistakes_in_recipes("recipe a\nsold loose")
+    == "1: a needs a makes line or a serves line\n2: this line doesn't belong under a recipe"
+}
+
 test "a recipe has to say how much it makes" {
   expect mistakes_in_recipes("recipe a\n1 g salt") == "1: a needs a makes line or a serves line"
 }

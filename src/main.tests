@@ -53,6 +53,7 @@ const every_kind_of_line = """
   ingredient leek # a note
   price 1.5 per 2 kg
   yield 60%
+  sold loose
   1 each = 250 g
   recipe broth
   makes 2 l

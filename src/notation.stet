@@ -19,6 +19,7 @@ pub type Detail =
   | conversion(Conversion)
   | price(Price)
   | trim_yield(Yield)
+  | sold_loose
   | makes(Amount)
   | serves(Positive)
   | takes(amount: Amount, name: Text)
@@ -55,6 +56,7 @@ pub fn parse_line(text: Str) -> Line {
     "recipe" => :heading(:recipe(parse_name(rest)))
     "price" => :detail(:price(parse_price(rest)))
     "yield" => :detail(:trim_yield(parse_yield(rest)))
+    "sold" if rest is [word] and word.equals_no_case_ascii("loose") => :detail(:sold_loose)
     "makes" => :detail(:makes(parse_amount(rest)))
     "serves" => :detail(:serves(parse_serves(rest)))
     else => :detail(parse_conversion_or_use(words))

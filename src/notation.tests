@@ -40,6 +40,13 @@ test "yields" {
   ) fails :bad_yield
 }
 
+test "sold loose is just those two words, in any case" {
+  expect parse_line(each("sold loose", " SOLD\tLoose ", "Sold loose # cut to order"))
+    == :detail(:sold_loose)
+  expect parse_line(each("sold", "loose", "sold whole", "sold loose only")) fails :unknown_line
+  expect parse_plan_line("sold loose") fails :bad_plan_line
+}
+
 test "what a recipe makes" {
   expect parse_line("makes 2 1/2 l") == :detail(:makes(amount(5, 2, "l")))
   expect parse_line("makes 8 portions") == :detail(:makes(amount(8, 1, "portion")))

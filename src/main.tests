@@ -601,3 +601,195 @@ test "a damaged plan or kitchen is refused or planned, with no panic" (
     expect shown.contains(sign) == (planned.coverage is :partial(_, _))
   }
 }
+
+// ## Ingredients that are sold loose
+
+const counter = """
+  units
+    1 kg = 1000 g
+  ingredient gruyère
+    price 24 per kg
+    yield 95%
+    sold loose
+  ingredient onion
+    Sold Loose
+    price 12.50 per 10 kg
+    yield 80%
+  ingredient butter
+    price 2.45 per 250 g
+  ingredient chives
+    price 1.50 per 100 g
+    sold loose  # cut to order
+  ingredient truffle
+    sold loose
+  """
+
+const cheese_menu = """
+  recipe soup
+    serves 8
+    320 g gruyère
+    2 kg onion
+    100 g butter
+  recipe tart
+    serves 6
+    600 g onion
+    125 g butter
+  """
+
+fn run_loose(plan: Str, flags: Str = "") -> CommandResult {
+  write_file("p.txt", counter)
+  write_file("r.txt", cheese_menu)
+  write_file("plan.txt", plan)
+  run_command("{flags} --plan plan.txt p.txt r.txt")
+}
+
+test "what's sold loose is ordered by amount" with scenarios {
+  plan = "12 portion soup\n"
+  stdout = """
+    Prep
+      soup: 12 portion (1.5 x the recipe)
+
+    Order
+      gruyère: 0.51 kg = 12.24 (short by 0.5053 kg)
+      onion: 3.75 kg = 4.69 (short by 3.75 kg)
+      butter: 1 x 250 g = 2.45 (short by 150 g)
+
+    Order total: 19.38
+    Food cost: 18.28
+
+    """
+
+  with_tool(() => { expect run_loose(plan) == CommandResult { stdout } })
+}
+
+test "an exact plan orders the same amount" with scenarios {
+  plan = "12 portion soup\n"
+  stdout = """
+    Prep
+      soup: 12 portion (3/2 x the recipe)
+
+    Order
+      gruyère: 51/100 kg = 306/25 (short by 48/95 kg)
+      onion: 15/4 kg = 75/16 (short by 15/4 kg)
+      butter: 1 x 250 g = 49/20 (short by 150 g)
+
+    Order total: 7751/400
+    Food cost: 138957/7600
+
+    """
+
+  with_tool(() => {
+    expect run_loose(plan, "--exact") == CommandResult { stdout }
+  })
+}
+
+test "a loose row ties with a packed one by name" with scenarios {
+  plan =
+    "24 portion soup\n12 portion tart\nhave 5082 g onion\nhave 2 kg gruyère\nhave 100 g butter\n"
+  stdout = """
+    Prep
+      soup: 24 portion (3 x the recipe)
+      tart: 12 portion (2 x the recipe)
+
+    Order
+      butter: 2 x 250 g = 4.90 (short by 450 g)
+      onion: 3.92 kg = 4.90 (short by 3.918 kg)
+
+    Order total: 9.80
+    Food cost: 40.89
+
+    """
+
+  with_tool(() => { expect run_loose(plan) == CommandResult { stdout } })
+}
+
+test "a loose ingredient's lines add up before they're rounded" with scenarios {
+  plan = "10/3 g chives\n40/3 g chives\n16 kg onion\n"
+  stdout = """
+    Prep
+      nothing
+
+    Order
+      onion: 20 kg = 25.00 (short by 20 kg)
+      chives: 16.67 g = 0.25 (short by 16.6667 g)
+
+    Order total: 25.25
+    Food cost: 25.25
+
+    """
+
+  with_tool(() => { expect run_loose(plan) == CommandResult { stdout } })
+}
+
+test "a loose ingredient with no price is left out" with scenarios {
+  plan = "6 portion tart\n20 g truffle\n"
+  stdout = """
+    Left out
+      truffle: NO COST, see problem 1
+
+    Prep
+      tart: 6 portion (1 x the recipe)
+
+    Order
+      butter: 1 x 250 g = 2.45 (short by 125 g)
+      onion: 0.75 kg = 0.94 (short by 0.75 kg)
+
+    Order total: at least 3.39
+    Food cost: NO COST
+
+    Problems
+      1. no price for "truffle" (plan.txt:2)
+
+    """
+
+  with_tool(() => {
+    expect run_loose(plan)
+      == CommandResult { exit_code: 1, stdout, stderr: "platecost: left out 1 of 2 wanted lines\n" }
+  })
+}
+
+test "sold loose is a mistake under a recipe" with scenarios {
+  recipes = """
+    recipe tart
+      serves 6
+      600 g onion
+      125 g butter
+    recipe fondue
+      serves 4
+      800 g gruyère
+      sold loose
+    """
+  report = """
+    tart: 0.36 per portion
+      butter  20.8333  g   0.2042
+      onion     0.125  kg  0.1563
+
+    fondue: NO COST, see problem 1
+
+    Problems
+      1. this line doesn't belong under a recipe (r.txt:8)
+
+    """
+
+  with_tool(() => {
+    write_file("p.txt", counter)
+    write_file("r.txt", recipes)
+    expect run_command("p.txt r.txt") == partly_costed(report, "1 of 2 recipes")
+  })
+}
+
+test "sold loose stops the run if it's said twice, or under units" with scenarios {
+  command = each("--plan plan.txt p.txt r.txt", "p.txt r.txt")
+  with_tool(() => {
+    write_file("r.txt", "recipe stew\n  serves 4\n  1 kg beef\n")
+    write_file("plan.txt", "1 kg beef\n")
+    write_file("p.txt", "ingredient beef\n  sold loose\n  price 18 per kg\n  sold loose\n")
+    expect run_command(command) == stopped_by(["p.txt:4: this is a second sold loose line"])
+
+    write_file(
+      "p.txt",
+      "units\n  1 kg = 1000 g\n  sold loose\ningredient beef\n  price 18 per kg\n",
+    )
+    expect run_command(command) == stopped_by(["p.txt:3: this line doesn't belong under units"])
+  })
+}

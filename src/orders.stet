@@ -1,4 +1,4 @@
-// Orders whole packs of what the shelves lack.
+// Orders what the shelves lack, in whole packs or, if it's sold loose, by amount.
 import ./costing { Purchase }
 import ./fraction { Fraction, Positive }
 import ./kitchen { Kitchen }
@@ -7,25 +7,49 @@ import ./solver { Quantities }
 import ./units { Amount }
 import ./worth { count_of }
 
-// `short_by` is in the unit of the pack.
-pub data Item { purchase: Purchase, packs: Positive, pack: Amount, short_by: Positive }
+pub type Packing = packs(count: Positive, pack: Amount) | loose
+
+// The purchase has the amount that's ordered, and `short_by` is in the same unit.
+pub data Item { purchase: Purchase, packing: Packing, short_by: Positive }
 
 // The dearest item comes first.
 pub data Order { items: List<Item>, total: Fraction }
 
-// Whether it's whole packs of this ingredient, at their price, for someone who has and needs these
+// Whether it's just enough of this ingredient, at its price, for someone who has and needs these
 // packs.
 pub spec fn Item.is_of(self, known: Kitchen, index: Int, had: Rational, needed: Rational) -> Bool {
   opaque
-  @purchase.is_of(known, index, @packs.value())
-    and @packs.bottom() == 1
-    and @packs.top() > 0
-    // They're enough, and one fewer wouldn't be.
-    and not had.plus(@packs.value()).is_less_than(needed)
-    and had.plus(rational.of(@packs.top() - 1, 1)).is_less_than(needed)
-    and known.ingredients[index].price is some(price)
-    and identical(@pack, price.per)
-    and had.times(@pack.count.value()).plus(@short_by.value()) == needed.times(@pack.count.value())
+  ingredient = known.ingredients.get(index) else return false
+  price = ingredient.price else return false
+  (size, bought) = (price.per.count.value(), @purchase.bought)
+  had.times(size).plus(@short_by.value()) == needed.times(size) and match @packing {
+    :packs(count, pack) => not ingredient.is_sold_loose
+      and identical(pack, price.per)
+      and @purchase.is_of(known, index, count.value())
+      and are_enough_packs(count, had, needed)
+    :loose => ingredient.is_sold_loose
+      and @purchase.ingredient == ingredient.name
+      and bought.unit == price.per.unit
+      and @purchase.cost.value() == bought.count.value().over(size).times(price.cost.value())
+      and is_enough_loose(bought.count.value(), had.times(size), needed.times(size))
+  }
+}
+
+// Whether they're whole packs, they're enough, and one fewer wouldn't be.
+spec fn are_enough_packs(packs: Fraction, had: Rational, needed: Rational) -> Bool {
+  packs.bottom() == 1
+    and packs.top() > 0
+    and not had.plus(packs.value()).is_less_than(needed)
+    and had.plus(rational.of(packs.top() - 1, 1)).is_less_than(needed)
+}
+
+// Whether it has two decimal places at most, it's enough, and 0.01 less wouldn't be.
+spec fn is_enough_loose(amount: Rational, had: Rational, needed: Rational) -> Bool {
+  not had.plus(amount).is_less_than(needed) and any hundredths: Int {
+    hundredths > 0
+      and amount == rational.of(hundredths, 100)
+      and had.plus(rational.of(hundredths - 1, 100)).is_less_than(needed)
+  }
 }
 
 // Whether it has an item for each ingredient that the shelves are short of, and for nothing else.
@@ -85,16 +109,28 @@ fn item_of(known: Kitchen, index: Int, had: Fraction, needed: Positive) -> Item?
   claim if result is some(item) { item.is_of(known, index, had.value(), needed.value()) }
 
   lacking = try needed.excess_over(had)
-  price = known.ingredients[index].price else panic("an ingredient with no price is never planned")
+  ingredient = known.ingredients[index]
+  price = ingredient.price else panic("an ingredient with no price is never planned")
+  short_by: Positive = lacking.times(price.per.count)
+  proof rational.distributes_right(had.value(), lacking.value(), price.per.count.value())
+  if ingredient.is_sold_loose {
+    packs: Positive = up_to_hundredths(short_by).over(price.per.count)
+    return Item { purchase: costing.purchase_of(known, index, packs), packing: :loose, short_by }
+  }
+
   packs: Positive = lacking.rounded_up()
   proof is_just_enough(had.value(), lacking, packs)
-  proof rational.distributes_right(had.value(), lacking.value(), price.per.count.value())
   Item {
     purchase: costing.purchase_of(known, index, packs),
-    packs,
-    pack: price.per,
-    short_by: lacking.times(price.per.count),
+    packing: :packs(packs, price.per),
+    short_by,
   }
+}
+
+// An order form takes two decimal places. Rounding to the nearest could leave the kitchen short.
+fn up_to_hundredths(amount: Positive) -> Positive {
+  hundred: Positive = fraction.whole(100)
+  amount.times(hundred).rounded_up().over(hundred)
 }
 
 proof fn is_just_enough(had: Rational, lacking: Fraction, packs: Fraction) {

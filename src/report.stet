@@ -90,10 +90,14 @@ fn task_text(task: Task, style: Style) -> Text {
 }
 
 fn item_text(item: Item, style: Style) -> Text {
-  packs = "{style.quantity(item.packs)} x {style.amount(item.pack)}"
+  ordered = match item.packing {
+    :packs(count, pack) => "{style.quantity(count)} x {style.amount(pack)}"
+    :loose => style.amount(item.purchase.bought)
+  }
+
   cost = style.money(item.purchase.cost, total_places)
-  short_by = "{style.quantity(item.short_by)} {item.pack.unit}"
-  "{item.purchase.ingredient}: {packs} = {cost} (short by {short_by})"
+  short_by = "{style.quantity(item.short_by)} {item.purchase.bought.unit}"
+  "{item.purchase.ingredient}: {ordered} = {cost} (short by {short_by})"
 }
 
 fn problems_text(all: [Problem]) -> Text {

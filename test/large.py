@@ -110,6 +110,9 @@ def each_dish(size, words):
 
 plan = each_dish(5000, "40 portion") + each_dish(5000, "have 3 portion")
 expect_plan("5,000 recipes", catalogue(5000), plan, 5000)
+loose = [section.replace("per kg", "per kg\nsold loose") for section in catalogue(5000)]
+report = expect_plan("5,000 recipes of loose ingredients", loose, plan, 5000)
+assert report.count(" kg = ") == 2000 and " x 1 kg" not in report
 plan = ["1000 l dish 0"] + each_dish(40, "have 1/1000 l")
 expect_plan("40 stocks that all use each other", tangle(40), plan, 40)
 

@@ -37,12 +37,14 @@ UNREADABLE = {
     "2 eggs": "expected a number, a unit and a name, as in: 2 each egg",
     "0 g food 1": "an amount has to be more than 0",
     "serves one": "expected a number of portions, as in: serves 8",
+    "sold by weight": "expected units, ingredient, recipe, price, yield, makes, serves or a number",
     "1 each =": "expected a number and a one-word unit, as in: 2.5 kg",
     "# note\a": "this line has a control character",
 }
 WRONG = {
     "yield 90%": "this line doesn't belong under a recipe",
     "price 1 per kg": "this line doesn't belong under a recipe",
+    "sold loose": "this line doesn't belong under a recipe",
     "1 kg = 900 g": "this contradicts other lines, by which 1 kg = 1000 g",
     "1 ladle = 1 l": "this contradicts other lines, by which 1 ladle = 1/5 l",
     "2 mints = 1 g": '"mints" is a name, not a unit, so write it as in: 2 each egg',
@@ -141,6 +143,10 @@ def random_kitchen(rng):
         if item.price is not None:
             price, count = written(rng, item.price), written(rng, item.count)
             item.text.append(f"price {price} per {count} {item.unit}")
+        item.is_loose = rng.random() < 0.4  # Only a plan's order depends on this, and no cost.
+        if item.is_loose:
+            spelled = rng.choice(["sold loose", "Sold  LOOSE", "sold loose # to order"])
+            item.text.insert(rng.randint(1, len(item.text)), spelled)
 
     recipes = [Item(rng, f"dish {n}", True) for n in range(rng.randint(1, 7))]
     for recipe in recipes:

@@ -95,6 +95,19 @@ def in_turn(left, recipes):
         yield first
 
 
+def expected_row(item, packs, is_exact):
+    """Returns the cost and the row for an ingredient that's short by that many packs."""
+    money, quantity = printers(is_exact)
+    short_by = packs * item.count
+    if item.is_loose:
+        amount = short_by + -short_by % F(1, 100)
+        cost, ordered = amount * item.price / item.count, quantity(amount)
+    else:
+        cost, ordered = math.ceil(packs) * item.price, f"{math.ceil(packs)} x {quantity(item.count)}"
+    lack = f"(short by {quantity(short_by)} {item.unit})"
+    return cost, f"  {item.name}: {ordered} {item.unit} = {money(cost, 2)} {lack}"
+
+
 def expected_lists(made, short, food_cost, recipes, is_exact):
     """Returns the paragraphs from Prep to the totals. The recipes are in the files' order."""
     money, quantity = printers(is_exact)
@@ -102,13 +115,9 @@ def expected_lists(made, short, food_cost, recipes, is_exact):
         f"  {r.name}: {quantity(made[r] * r.count)} {r.unit} ({quantity(made[r])} x the recipe)"
         for r in in_turn([recipe for recipe in recipes if recipe in made], recipes)
     ]
-    costs = {item: math.ceil(packs) * item.price for item, packs in short.items()}
-    order = [
-        f"  {item.name}: {math.ceil(short[item])} x {quantity(item.count)} {item.unit}"
-        f" = {money(costs[item], 2)} (short by {quantity(short[item] * item.count)} {item.unit})"
-        for item in sorted(short, key=lambda item: (-costs[item], item.name))
-    ]
-    total = money(sum(costs.values(), F(0)), 2)
+    rows = [expected_row(item, packs, is_exact) for item, packs in short.items()]
+    order = [text for _, text in sorted(rows, key=lambda row: (-row[0], row[1]))]
+    total = money(sum((cost for cost, _ in rows), F(0)), 2)
     if food_cost is None:
         totals = [f"Order total: at least {total}", "Food cost: NO COST"]
     else:
@@ -165,7 +174,11 @@ def compare_plan(rng, seen):
 
     seen["partly planned" if left_out else "complete"] += bool(planned.lines)
     seen["covered exactly"] += any(0 < shelves[r] == used_by(planned, made, r) for r in below)
-    seen["whole packs exactly"] += any(packs.denominator == 1 for packs in short.values())
+    seen["whole packs exactly"] += any(n % 1 == 0 and not i.is_loose for i, n in short.items())
+    hundredths = [packs * item.count * 100 for item, packs in short.items() if item.is_loose]
+    seen["loose exactly"] += any(n % 1 == 0 for n in hundredths)
+    seen["the nearest would be short"] += any(0 < n % 1 < F(1, 2) for n in hundredths)
+    seen["loose beside packs"] += 0 < len(hundredths) < len(short)
     for recipe in made:
         loop = [r for r in reached_from(recipe, recipes) if recipe in reached_from(r, recipes)]
         if len(loop) > 1 and any(shelves[member] for member in loop):
@@ -181,4 +194,4 @@ for seed in range(PLANS):
         raise
 
 print(dict(seen))
-assert len(seen) == 6 and min(seen.values()) >= 30, "the plans should reach every outcome"
+assert len(seen) == 9 and min(seen.values()) >= 30, "the plans should reach every outcome"

@@ -45,10 +45,11 @@ spec fn are_enough_packs(packs: Fraction, had: Rational, needed: Rational) -> Bo
 
 // Whether it has two decimal places at most, it's enough, and 0.01 less wouldn't be.
 spec fn is_enough_loose(amount: Rational, had: Rational, needed: Rational) -> Bool {
-  not had.plus(amount).is_less_than(needed) and any hundredths: Int {
-    hundredths > 0
-      and amount == rational.of(hundredths, 100)
-      and had.plus(rational.of(hundredths - 1, 100)).is_less_than(needed)
+  not had.plus(amount).is_less_than(needed) and any hundredths: Fraction {
+    hundredths.bottom() == 1
+      and hundredths.top() > 0
+      and amount == rational.of(hundredths.top(), 100)
+      and had.plus(rational.of(hundredths.top() - 1, 100)).is_less_than(needed)
   }
 }
 
@@ -114,7 +115,10 @@ fn item_of(known: Kitchen, index: Int, had: Fraction, needed: Positive) -> Item?
   short_by: Positive = lacking.times(price.per.count)
   proof rational.distributes_right(had.value(), lacking.value(), price.per.count.value())
   if ingredient.is_sold_loose {
-    packs: Positive = up_to_hundredths(short_by).over(price.per.count)
+    amount = up_to_hundredths(short_by)
+    spec on_shelves = had.value().times(price.per.count.value())
+    proof still_just_enough(amount.value(), on_shelves, short_by.value())
+    packs: Positive = amount.over(price.per.count)
     return Item { purchase: costing.purchase_of(known, index, packs), packing: :loose, short_by }
   }
 
@@ -129,8 +133,14 @@ fn item_of(known: Kitchen, index: Int, had: Fraction, needed: Positive) -> Item?
 
 // An order form takes two decimal places. Rounding to the nearest could leave the kitchen short.
 fn up_to_hundredths(amount: Positive) -> Positive {
+  claim is_enough_loose(result.value(), rational.zero(), amount.value())
+
   hundred: Positive = fraction.whole(100)
-  amount.times(hundred).rounded_up().over(hundred)
+  scaled = amount.times(hundred)
+  hundredths = scaled.rounded_up()
+  rounded = hundredths.over(hundred)
+  proof is_rounded_up(amount, scaled, hundredths, rounded)
+  rounded
 }
 
 proof fn is_just_enough(had: Rational, lacking: Fraction, packs: Fraction) {
@@ -147,4 +157,37 @@ proof fn is_just_enough(had: Rational, lacking: Fraction, packs: Fraction) {
   rational.order_of_ratios(packs.value(), count, 1, lacking.value(), top, bottom)
   rational.order_of_ratios(fewer, count - 1, 1, lacking.value(), top, bottom)
   rational.plus_keeps_order(packs.value(), lacking.value(), had)
+}
+
+proof fn is_rounded_up(amount: Fraction, scaled: Fraction, count: Fraction, rounded: Fraction) {
+  spec hundredths = count.top()
+
+  require amount.top() > 0, scaled.is_ratio(amount.top() * 100, amount.bottom())
+  require (hundredths - 1) * scaled.bottom() < scaled.top() <= hundredths * scaled.bottom()
+  require count.bottom() == 1, rounded.is_ratio(hundredths, 100)
+
+  claim is_enough_loose(rounded.value(), rational.zero(), amount.value())
+
+  (top, bottom) = (amount.top(), amount.bottom())
+  prove hundredths > 0, (hundredths - 1) * bottom < top * 100 <= hundredths * bottom
+  (enough, fewer) = (rational.of(hundredths, 100), rational.of(hundredths - 1, 100))
+  rational.same_ratio(rounded.value(), rounded.top(), rounded.bottom(), enough, hundredths, 100)
+  rational.order_of_ratios(enough, hundredths, 100, amount.value(), top, bottom)
+  rational.order_of_ratios(fewer, hundredths - 1, 100, amount.value(), top, bottom)
+  rational.identities(enough)
+  rational.identities(fewer)
+}
+
+// What's just enough for the shortfall is just enough beside the shelves.
+proof fn still_just_enough(amount: Rational, had: Rational, short_by: Rational) {
+  require is_enough_loose(amount, rational.zero(), short_by)
+  claim is_enough_loose(amount, had, had.plus(short_by))
+
+  prove every part: Rational {
+    had.plus(part).is_less_than(had.plus(short_by))
+      == rational.zero().plus(part).is_less_than(short_by)
+  } by {
+    rational.identities(part)
+    rational.plus_keeps_order(part, short_by, had)
+  }
 }

@@ -225,6 +225,24 @@ pub fn of(known: Kitchen) -> Costing {
   Costing { recipes, problems: found.all }
 }
 
+// Marking something as sold loose never changes what a dish costs.
+pub proof fn loose_changes_no_cost(
+  known: Kitchen,
+  marked: Kitchen,
+  dish: Size,
+  before: Breakdown,
+  after: Breakdown,
+) {
+  require known.is_same_but_for_loose(marked), dish < known.recipes.size
+  require identical(of(known).recipes[dish].outcome, :costed(before))
+  require identical(of(marked).recipes[dish].outcome, :costed(after))
+
+  claim before.total.value() == after.total.value()
+
+  can_value(known, of(known).recipes, pack_prices(known), dish)
+  same_total(known, marked, dish, before.total.value(), after.total.value())
+}
+
 // Returns how much of a batch is one portion, or none if nothing says.
 fn portion_share(method: Method) -> Positive? {
   claim (result is not none) == units.are_linked(method.units.given, portion, method.makes.unit)

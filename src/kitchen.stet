@@ -66,6 +66,19 @@ spec fn Kitchen.finds_by_name(self) -> Bool {
     }
 }
 
+// Whether the two differ in nothing but which ingredients are sold loose.
+pub spec fn Kitchen.is_same_but_for_loose(self, other: Kitchen) -> Bool {
+  identical(@recipes, other.recipes)
+    and identical(@items_by_name, other.items_by_name)
+    and @ingredients.size == other.ingredients.size
+    and every at, ingredient in other.ingredients {
+      identical(ingredient, Ingredient {
+        ..@ingredients[at],
+        is_sold_loose: ingredient.is_sold_loose,
+      })
+    }
+}
+
 // The order of the files, and of the sections in them, makes no difference to any cost.
 pub fn read(sources: [Source]) -> Kitchen {
   claim if succeeds { result.finds_by_name() }

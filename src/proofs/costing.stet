@@ -179,3 +179,87 @@ proof fn has_the_only_cost(known: Kitchen, batches: [Batch], costs: [RecipeCost]
     unfold batches[dish].is_forced(known, dish)
   }
 }
+
+// ## Ingredients that are sold loose
+
+// Whether the dish's batch, and those behind it, are valued at just what goes into them.
+spec fn is_valued(known: Kitchen, dish: Int, menu: Menu, valuation: Valuation) -> Bool {
+  menu.is_closed(known) and menu.recipes.has(dish) and menu.balances(known, valuation)
+}
+
+spec fn is_only_total(known: Kitchen, dish: Size, total: Rational) -> Bool {
+  dish < known.recipes.size and every menu: Menu, valuation: Valuation {
+    if is_valued(known, dish, menu, valuation) and identical(valuation.packs, pack_prices(known)) {
+      total == share_of(known.recipes[dish]).times(valuation.batches.at(dish))
+    }
+  }
+}
+
+proof fn can_value(known: Kitchen, costs: [RecipeCost], given: Values, dish: Size) {
+  require dish < costs.size, costs[dish].outcome is :costed(_)
+  require every prices: Values {
+    any menu: Menu, valuation: Valuation {
+      menu.is_closed(known)
+        and identical(valuation.packs, prices)
+        and menu.balances(known, valuation)
+        and every at, cost in costs { cost.outcome is :refused(_) or menu.recipes.has(at) }
+    }
+  }
+
+  claim any menu: Menu, valuation: Valuation {
+    is_valued(known, dish, menu, valuation) and identical(valuation.packs, given)
+  }
+}
+
+proof fn same_total(
+  known: Kitchen,
+  marked: Kitchen,
+  dish: Size,
+  before: Rational,
+  after: Rational,
+) {
+  require known.is_same_but_for_loose(marked)
+  require is_only_total(known, dish, before), is_only_total(marked, dish, after)
+  require any menu: Menu, valuation: Valuation {
+    is_valued(known, dish, menu, valuation) and identical(valuation.packs, pack_prices(known))
+  }
+
+  claim before == after
+
+  same_prices(known, marked)
+  same_equations(known, marked)
+  prove every menu: Menu, valuation: Valuation {
+    if is_valued(known, dish, menu, valuation) { is_valued(marked, dish, menu, valuation) }
+  }
+}
+
+proof fn same_prices(known: Kitchen, marked: Kitchen) {
+  require known.is_same_but_for_loose(marked)
+  claim identical(pack_prices(known), pack_prices(marked))
+}
+
+proof fn same_equations(known: Kitchen, marked: Kitchen) {
+  require known.is_same_but_for_loose(marked)
+  claim every menu: Menu { menu.is_closed(known) == menu.is_closed(marked) } by {
+    prove every user: Int, used: Int {
+      menus.uses_recipe(known, user, used) == menus.uses_recipe(marked, user, used)
+    }
+  }
+
+  claim every recipe: Int, valuation: Valuation {
+    menus.inputs_worth(known, recipe, valuation) == menus.inputs_worth(marked, recipe, valuation)
+  } by {
+    same_worth(known, marked, menus.lines_of(known, recipe), valuation)
+  }
+}
+
+proof fn same_worth(known: Kitchen, marked: Kitchen, lines: [Use], valuation: Valuation) {
+  require known.is_same_but_for_loose(marked)
+  decreases lines.size
+  claim inputs.lines_worth(known, lines, valuation) == inputs.lines_worth(marked, lines, valuation)
+
+  if lines.last() is some(last) {
+    same_worth(known, marked, lines[..lines.size - 1], valuation)
+    prove inputs.line_worth(known, last, valuation) == inputs.line_worth(marked, last, valuation)
+  }
+}

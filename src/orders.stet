@@ -187,7 +187,6 @@ proof fn still_just_enough(amount: Rational, had: Rational, short_by: Rational) 
     had.plus(part).is_less_than(had.plus(short_by))
       == rational.zero().plus(part).is_less_than(short_by)
   } by {
-    rational.identities(part)
     rational.plus_keeps_order(part, short_by, had)
   }
 }

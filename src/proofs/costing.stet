@@ -226,25 +226,12 @@ proof fn same_total(
 
   claim before == after
 
-  same_prices(known, marked)
   same_equations(known, marked)
-  prove every menu: Menu, valuation: Valuation {
-    if is_valued(known, dish, menu, valuation) { is_valued(marked, dish, menu, valuation) }
-  }
-}
-
-proof fn same_prices(known: Kitchen, marked: Kitchen) {
-  require known.is_same_but_for_loose(marked)
-  claim identical(pack_prices(known), pack_prices(marked))
 }
 
 proof fn same_equations(known: Kitchen, marked: Kitchen) {
   require known.is_same_but_for_loose(marked)
-  claim every menu: Menu { menu.is_closed(known) == menu.is_closed(marked) } by {
-    prove every user: Int, used: Int {
-      menus.uses_recipe(known, user, used) == menus.uses_recipe(marked, user, used)
-    }
-  }
+  claim every menu: Menu { menu.is_closed(known) == menu.is_closed(marked) }
 
   claim every recipe: Int, valuation: Valuation {
     menus.inputs_worth(known, recipe, valuation) == menus.inputs_worth(marked, recipe, valuation)
@@ -260,6 +247,5 @@ proof fn same_worth(known: Kitchen, marked: Kitchen, lines: [Use], valuation: Va
 
   if lines.last() is some(last) {
     same_worth(known, marked, lines[..lines.size - 1], valuation)
-    prove inputs.line_worth(known, last, valuation) == inputs.line_worth(marked, last, valuation)
   }
 }

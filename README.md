@@ -65,6 +65,7 @@ Files are UTF-8 text, with three kinds of heading. Each line belongs to the head
       price 12.50 per 10 kg   # or: price 1.25 per kg
       yield 88%               # what's usable after trimming, 100% if it's left out
       1 each = 150 g          # a weight per piece or a density, for this ingredient only
+      sold loose              # a plan orders it by amount, or in whole packs if this is left out
 
     recipe onion broth
       makes 4 l               # the whole batch, including what's kept back for the next
@@ -131,9 +132,18 @@ has the usual numbers, names and comments, but no headings. Lines for one name a
   including what a loop puts back into itself. Nothing is bought for what's on the shelves, and a
   surplus doesn't turn back into its ingredients. Next is always the first recipe in the files that
   waits for no other. A recipe waits for those that it uses, however deep, unless they use it too.
-- **Order** has whole packs, the dearest first. A pack is the amount in the price line. An ingredient's
-  needs are added up, with trimming allowed for and the shelves taken off, and only then rounded up.
+- **Order** has the dearest row first, and whole packs of all that isn't sold loose. A pack is the
+  amount in the price line. An ingredient's needs are added up, with trimming allowed for and the
+  shelves taken off, and only then rounded up.
 - **Food cost** is what the wanted lines cost, whatever is on the shelves and however the packs fall.
+
+An ingredient that's `sold loose` is ordered by amount, in its price's unit, rounded up to two decimal
+places. It costs that amount at the price's rate, so `price 12.50 per 10 kg` is 1.25 a kilo:
+
+    gruyère: 0.51 kg = 12.24 (short by 0.5053 kg)
+
+`--exact` orders the same amount, shown as `51/100 kg`. `sold loose` ignores case, and can stand
+anywhere under its ingredient, but only once. It changes nothing but the order and its total.
 
 A plan doesn't check that a loop has something to start from. A stock that takes a ladle of itself is
 planned in its steady state, as it's costed, even with none on the shelves.
@@ -162,6 +172,9 @@ panics is only tested.
 - Each batch behind it costs just what its lines add up to, even in a loop. Every line counts, and an
   ingredient's is divided by its yield. No other costs would satisfy the recipes that the dish uses,
   so no other recipe can change its cost.
+- If it has a cost in two kitchens that differ only in what's sold loose, it's the same in both
+  (`costing.loose_changes_no_cost`). That adding the line to a file leaves the whole report's costs
+  and refusals as they were is only tested.
 - Its cost is a portion's share of its batch, or the whole batch if it has no portions. Its breakdown
   has that share of each ingredient that's bought, at its price, and adds up to the total.
 - It gets no cost if it's in an impossible loop, or uses one.
@@ -181,8 +194,10 @@ That every loop is one or the other is a known theorem, which isn't proved here.
 - The needs count every planned line and every line of all the prep, with trimming, and nothing else.
   The shelves count every `have` line that isn't ignored, with no trimming. Planning fails exactly
   when one of those has an unknown name or a unit that doesn't convert.
-- The order has each ingredient that the shelves are short of, and no other. Its whole packs cover the
-  need, and one fewer wouldn't. Their price, the shortfall and the total are right.
+- The order has each ingredient that the shelves are short of, and no other. If it's sold loose, its
+  amount has at most two decimal places and covers the need, and 0.01 less wouldn't. Otherwise its
+  whole packs cover the need, and one fewer wouldn't. Each row costs what it orders at its price, its
+  shortfall is right, and the total is the sum of all the rows.
 - The prep list has just the batches that passed the check below. If its recipes are possible, any
   other prep that leaves no recipe short makes at least as much of each (`prep.is_the_least`).
 
@@ -194,7 +209,8 @@ That every loop is one or the other is a known theorem, which isn't proved here.
   contradictory exactly when no sizes fit them all.
 - An ingredient, or a recipe with no mistake, keeps the price, yield, `makes`, `serves`, conversions
   and lines under its heading. No price, yield, batch size, conversion or line is made up, and the
-  general conversions are just those under `units`.
+  general conversions are just those under `units`. An ingredient is sold loose exactly if a line
+  under it says so.
 - A recipe is found to have a mistake if a line can't be read or doesn't belong, if it has a second
   `makes` or `serves` or has neither, or if a conversion has a name for a unit. Each line that can't
   be read is among its mistakes. Adding a recipe to the kitchen fails only if its name is taken.

@@ -160,66 +160,69 @@ for any other whose name is unknown or whose unit doesn't convert, for a line of
 plan that can't be read or wants nothing, and for whatever stops it without a plan.
 
 ## What's proved and what's tested
-The proofs start once the files have been split into sections of parsed lines, and end at the exact
-costs and lists that the report is given. They cover every run that gets that far. That the program never
-panics is only tested.
+The proofs are about the exact costs and lists, for the recipes and plans as the program has read them.
+Reading the files and printing the report are mostly only tested, as is that the program never crashes.
+So no proof says that a line was read as you meant it. One that
+[reads as something else](#lines-that-read-as-something-else) can still make a dish too cheap, and a
+misspelt heading counts as a mistake in the recipe above it.
 
 **Proved of every dish** (`costing.of`)
 - If it depends on a missing definition, price or conversion, however deep, it gets no cost, and one
   of its problems says what's missing. The same goes if its own portion can't be converted.
 - If any recipe behind it was found to have a mistake, it gets no cost, and each of those mistakes is
   among its problems, with its line.
-- Each batch behind it costs just what its lines add up to, even in a loop. Every line counts, and an
-  ingredient's is divided by its yield. No other costs would satisfy the recipes that the dish uses,
-  so no other recipe can change its cost.
-- If it has a cost in two kitchens that differ only in what's sold loose, it's the same in both
-  (`costing.loose_changes_no_cost`). That adding the line to a file leaves the whole report's costs
-  and refusals as they were is only tested.
+- Each batch behind it costs just what its lines add up to, with trimming allowed for, even in a loop.
+  Only one cost fits those lines, so a recipe that the dish doesn't use can't change it.
+- Selling something loose doesn't change its cost (`costing.loose_changes_no_cost`). That it can't
+  gain or lose a cost that way, and that its breakdown stays the same, is only tested.
 - Its cost is a portion's share of its batch, or the whole batch if it has no portions. Its breakdown
   has that share of each ingredient that's bought, at its price, and adds up to the total.
 - It gets no cost if it's in an impossible loop, or uses one.
-- It does get a cost, whatever is wrong elsewhere, if its portion converts and the recipes that it
-  uses have no mistakes, lack nothing, each lead to something that's bought, and are possible.
+- It does get a cost if it's sound and any portion that it has converts, whatever is wrong with other
+  recipes, unless a mistake stops the whole run.
 
-Recipes are *possible* if their batches can be given values by which each is worth more than the
-batches that it consumes. They're *impossible* if there are values, not all zero, by which none is.
-That every loop is one or the other is a known theorem, which isn't proved here.
+A recipe is *sound* if it and all the recipes behind it lack nothing, were found to have no mistake,
+each lead to something that's bought, and are possible.
+
+Recipes are *possible* if they make more than they consume: each batch can be given a value above that
+of the batches that go into it. They're *impossible* if there are values, none negative and not all zero,
+by which no batch gains. That every loop is one or the other is a known theorem, not proved here.
 
 **Proved of every plan** (`service.of`)
 - Each wanted line is either planned or among those left out. There's a food cost only if none is left
   out, and it's what the wanted lines cost by the rules above.
 - A line is left out if it, or a recipe behind it, lacks a definition, a price or a conversion, has a
-  mistake, or is in an impossible loop. It's planned if it lacks nothing, and the recipes that it uses
-  meet the conditions above for getting a cost.
-- The needs count every planned line and every line of all the prep, with trimming, and nothing else.
-  The shelves count every `have` line that isn't ignored, with no trimming. Planning fails exactly
-  when one of those has an unknown name or a unit that doesn't convert.
+  mistake, or is in an impossible loop. It's planned if it lacks nothing, and names an ingredient or a
+  sound recipe.
+- What's needed is every planned line and every line of all the prep, with trimming, and nothing else.
+- Every `have` line that isn't ignored is counted, with no trimming. It stops the plan exactly when its
+  name is unknown or its unit doesn't convert.
 - The order has each ingredient that the shelves are short of, and no other. If it's sold loose, its
   amount has at most two decimal places and covers the need, and 0.01 less wouldn't. Otherwise its
   whole packs cover the need, and one fewer wouldn't. Each row costs what it orders at its price, its
   shortfall is right, and the total is the sum of all the rows.
-- The prep list has just the batches that passed the check below. If its recipes are possible, any
-  other prep that leaves no recipe short makes at least as much of each (`prep.is_the_least`).
+- That the prep is enough, with none left over, is checked on every run (see below). Prep that passes
+  is proved to be the least that would do, if its recipes are possible (`prep.is_the_least`).
 
 **Proved of the parts**
 - As a loop is solved, an impossible one gets a problem that names all its recipes, and a possible
   one isn't called impossible. That this problem reaches the report is only tested.
-- Two units convert exactly when a chain of the conversions that apply links them, and the result is
-  right for any sizes of the units that fit those conversions. Conversions are refused as
-  contradictory exactly when no sizes fit them all.
+- Two units convert exactly when a chain of your conversions links them, and the result is right if
+  those conversions are. Conversions are called contradictory exactly when they can't all be true.
 - An ingredient, or a recipe with no mistake, keeps the price, yield, `makes`, `serves`, conversions
   and lines under its heading. No price, yield, batch size, conversion or line is made up, and the
   general conversions are just those under `units`. An ingredient is sold loose exactly if a line
   under it says so.
 - A recipe is found to have a mistake if a line can't be read or doesn't belong, if it has a second
   `makes` or `serves` or has neither, or if a conversion has a name for a unit. Each line that can't
-  be read is among its mistakes. Adding a recipe to the kitchen fails only if its name is taken.
-- A unit matches a name exactly by the rule above, with the names and units of every section.
-- Each ingredient and recipe in the kitchen is found by its name, and no name finds anything else.
+  be read is among its mistakes.
+- A unit is taken for a name, as in `2 eggs = 100 g`, exactly by
+  [the rule above](#lines-that-read-as-something-else), whichever file has the name.
+- Each ingredient and recipe is found by its name, and no name finds anything else.
 - A recipe counts as giving a portion's size exactly when it makes portions, or a chain links one of
   its own conversions to them.
-- Trimming what's bought leaves just what's needed, and it's never less than what's served.
-- Adding, subtracting, multiplying, dividing and comparing fractions is exact, in lowest terms or not. Rounding
+- What's bought is never less than what's served, and trimming it leaves just what's needed.
+- Adding, subtracting, multiplying, dividing and comparing fractions is exact. Rounding for display
   gives the nearest value, with ties going up.
 
 **Checked on every run**
@@ -231,8 +234,8 @@ That every loop is one or the other is a known theorem, which isn't proved here.
   that nothing is left over of any that's made, and the program panics if not.
 
 **Only tested**
-- Reading: the notation and its numbers, splitting files into sections, that each section reaches the
-  kitchen with the general conversions and the names, and that files and recipes with no mistake are
+- Reading: the notation and its numbers, which heading a line belongs to, that every ingredient, recipe
+  and general conversion is passed on to be costed, and that files and recipes with no mistake are
   accepted. So are refusing a heading that may be a line, which mistakes stop the whole run, and that
   a recipe's other mistakes are all listed, in the right words.
 - Writing: the report's digits, order and layout, lowest terms, the places of problems, that a dish
@@ -246,6 +249,7 @@ test/reference_plans.py does the same for 2,000 random plans, by trying every po
 
 5,000 nested recipes take about a second, and so does a loop of 40 stocks that all use each other.
 Exact fractions grow long in larger tangles: 100 such stocks take about 20 seconds. A loop of 200
-stocks with few links can take 5 seconds too, depending on the order of their lines.
-A plan usually takes about as long as the costs do. One that preps all of a very long loop takes
-longer: a ring of 1,000 stocks takes a second, and one of 5,000 about a minute.
+stocks with few links can take 5 seconds too, depending on the order of their lines. But with hundreds
+of ingredients, a loop of over 100 recipes can take minutes (see REVIEWS.md).
+A plan usually takes about as long as all the costs do, however little it wants. One that preps all of a
+very long loop takes longer: a ring of 1,000 stocks takes a second, and one of 5,000 about a minute.

@@ -77,3 +77,58 @@ These follow from the notation as README.md and NOTES.md give it, but could cost
 8. **A dear loose ingredient is overbought.** For 0.1 g of saffron at `9000 per kg`, the order is
    `0.01 kg = 90.00`. That's from rounding up, which is still the open question in NOTES.md. Pricing it
    per gram avoids it.
+
+## 2027-01-06, at f9b19b1
+This is a second review of the same code, so both bugs above still stand. I read all the code that
+runs, and the earlier tickets, and tried the built program on:
+- conversions under different headings that meet, suppliers' ways of writing packs and prices, Persian,
+  Turkish and Japanese names, `have` lines beside left-out ones, wrong commands and a closed output
+- 20,000 copies of the example files and plan, with words and lines dropped, swapped or added. None
+  panicked, and the exit code always matched the report.
+- 1,500 random kitchens with loops. Shuffling their lines, sections and files, and adding broken
+  recipes, changed no cost or breakdown. In the 1,473 that had a dish to plan, putting the order on the
+  shelves left nothing to order, and putting the prep there left nothing to prep. The food cost was
+  that of one recipe with the plan's lines.
+- 200,000 ingredients, 20,000 conversions, 3,000 recipes with no prices, a plan of 100,000 lines, a
+  ring of 365 stocks, and a stock that trades with 2,000 others. Each took under 10 seconds.
+
+**I found no new bug.**
+
+### For the owner to decide
+The numbers go on from the list above. Each was run with examples/units.txt. In 9 to 14, the exit code
+is 0 and there's no warning.
+
+9. **A recipe's conversion doesn't apply to its own lines.** It only says how to measure what the recipe
+   makes, and neither README.md nor NOTES.md says so. This steak costs 8.00, where a chef who meant a
+   400 g ribeye pays 16.00. A plan for 10 of them orders 2 kg, and not 4. Should a recipe's conversion be
+   refused if it disagrees with that of something which the recipe takes in the same unit?
+
+       ingredient ribeye
+         price 40 per kg
+         1 each = 200 g
+       recipe big steak
+         serves 1
+         1 each ribeye
+         1 each = 400 g
+
+10. **One word for two units gives everything a density.** `1 lb = 16 oz` and `1 cup = 8 oz` under
+    `units` are both lines from a kitchen chart, but together they link weight to volume. `1 l honey`
+    is then costed as 0.9072 kg, where it weighs about 1.4, and its missing density isn't reported.
+    Giving it `1 l = 1.4 kg` stops the run as a contradiction. Should examples/units.txt have an `oz`
+    and a `floz`, with a word of warning?
+11. **A point between thousands is read as a decimal point.** At `20 per kg`, `1.500 g beef` costs 0.03,
+    and not 30.00. README.md says to use no separators, and `1,500` and `1 500` are refused.
+12. **A grade after a lone `#` is a comment.** `1 kg tuna # 1` is costed at the price of
+    `ingredient tuna # 2`, since both are just `tuna`.
+13. **A supplier's case size is read as a fraction.** `price 60 per 4/5 lb`, for four bags of 5 lb, is
+    75.00 a pound, and not 3.00. A plan for 20 lb orders `25 x 0.8 lb = 1500.00`, where one case would do.
+14. **A very small prep can be printed short.** For `0.14 g` of a rub that `makes 1 kg`, the row says
+    `0.0001 kg`, since it's rounded to the nearest.
+
+### Smaller things
+- `makes 3 portions` with `serves 2` is rightly refused, at the `serves` line. But the reason given is
+  `this contradicts other lines, by which 3 portion = 3 portion`.
+- README.md says that 5,000 nested recipes take about a second, but that depends on how long their
+  breakdowns are. Bug 2's kitchen, with 5,000 recipes and no loop, took 16 seconds. If each recipe may
+  use any before it, that took 101, for a report of 2.7 million lines. I don't count it as a bug, since
+  a Python script with exact fractions took 31 and 105 seconds. All its totals were the same.

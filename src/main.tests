@@ -793,3 +793,47 @@ test "sold loose stops the run if it's said twice, or under units" with scenario
     expect run_command(command) == stopped_by(["p.txt:3: this line doesn't belong under units"])
   })
 }
+
+// ## What's refused, so that nothing is dropped or too cheap
+
+const butcher = """
+  units
+    1 kg = 1000 g
+    1 l = 1000 ml
+  ingredient ribeye
+    price 40 per kg
+    1 each = 200 g
+  ingredient egg
+    price 3 per kg
+    1 each = 50 g
+  ingredient flour
+    price 1.20 per kg
+
+  """
+
+const bread = "recipe bread\n  serves 4\n  1 kg flour\n"
+
+test "a second plan is a wrong command, however it's written" with scenarios {
+  first = each("--plan lunch.plan", "--plan=lunch.plan", "--plan missing", "--plan dinner.plan")
+  rest = each(
+    "--plan dinner.plan p.txt r.txt",
+    "p.txt --exact r.txt --plan=dinner.plan",
+    "--plan dinner.plan --plan lunch.plan p.txt r.txt",
+  )
+
+  with_tool(() => {
+    write_file("p.txt", butcher)
+    write_file("r.txt", bread)
+    write_file("lunch.plan", "40 portion bread\n")
+    write_file("dinner.plan", "1 kg ribeye\n")
+    result = run_command("{first} {rest}")
+    expect (result.exit_code, result.stdout) == (2, "")
+    expect result.stderr.contains("--plan")
+  })
+}
+
+test "saying --exact twice is no mistake" with scenarios {
+  with_tool(() => {
+    expect run_command("--exact --exact prices stock") == run_command("--exact prices stock")
+  })
+}

@@ -27,6 +27,7 @@
 11. A loose row's exact cost is its ordered amount at its price, and the exact order total is the sum
     of all the rows.
 12. Marking something `sold loose` never changes what a dish costs.
+13. Every plan that I give is either planned or refused, and never dropped.
 
 ## Other rules
 - A heading that can't be read, such as `recipie soup` or `recipe` alone, is a bad line of the recipe

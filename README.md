@@ -103,7 +103,8 @@ above is costed without them.
 
 ## Planning a service
 `--plan PLAN` prints a prep list and an order in place of the costs, and works with `--exact`. A plan
-has the usual numbers, names and comments, but no headings. Lines for one name add up.
+has the usual numbers, names and comments, but no headings. Lines for one name add up. More than one
+`--plan` is a wrong command, so put the services in one file to order for them together.
 
     80 portions onion soup    # wants something, as a recipe's line does
     have 4 l brown stock      # what's on the shelves, which may be 0

@@ -55,7 +55,7 @@ fn print_mistakes(mistakes: [Mistake]) {
 }
 
 fn main() -> u8 {
-  options = cli.read<Options>("platecost") catch e { return cli.report(e) }
+  options = cli.read<Options>("platecost", reject_repeats: true) catch e { return cli.report(e) }
   sources = read_sources(options.files) catch e { return stop(:bad_input, "{e}") }
   known = kitchen.read(sources) catch mistakes {
     print_mistakes(mistakes.all)

@@ -837,3 +837,85 @@ test "saying --exact twice is no mistake" with scenarios {
     expect run_command("--exact --exact prices stock") == run_command("--exact prices stock")
   })
 }
+
+const big_steak = "recipe big steak\n  serves 1\n  1 each ribeye\n  1 each = 400 g\n"
+
+const measures_nothing =
+  "this conversion doesn't apply to the recipe's lines, and can't measure what it makes"
+
+test "a conversion that can't measure what its recipe makes is a mistake there" with scenarios {
+  recipes = """
+    recipe steak and eggs
+      serves 1
+      1 portion big steak
+      2 each egg
+    recipe dumplings
+      makes 600 g
+      1 each = 30 g
+      1 portion = 4 each
+      500 g flour
+      2 each egg
+    """
+  report = """
+    big steak: NO COST, see problem 1
+
+    steak and eggs: NO COST, see problem 1
+
+    dumplings: 0.18 per portion
+      flour   0.1  kg  0.1200
+      egg    0.02  kg  0.0600
+
+    Problems
+      1. {measures_nothing} (r.txt:4)
+
+    """
+
+  with_tool(() => {
+    write_file("p.txt", butcher)
+    write_file("r.txt", big_steak + recipes)
+    expect run_command("p.txt r.txt") == partly_costed(report, "2 of 3 recipes")
+  })
+}
+
+test "a plan leaves that recipe out, but not one whose conversions lead to portions"
+    with scenarios {
+  recipes = """
+    recipe batter
+      1 bowl = 2 scoop
+      1 scoop = 1 portion
+      makes 2 l
+      serves 8
+      500 g flour
+    recipe custard
+      makes 1 l
+      1 portion = 200 g
+      10 each egg
+    """
+  stdout = """
+    Left out
+      big steak: NO COST, see problem 1
+
+    Prep
+      batter: 2 l (1 x the recipe)
+      custard: 2 l (2 x the recipe)
+
+    Order
+      egg: 1 x 1 kg = 3.00 (short by 1 kg)
+      flour: 1 x 1 kg = 1.20 (short by 0.5 kg)
+
+    Order total: at least 4.20
+    Food cost: NO COST
+
+    Problems
+      1. {measures_nothing} (r.txt:4)
+
+    """
+
+  with_tool(() => {
+    write_file("p.txt", butcher)
+    write_file("r.txt", big_steak + recipes)
+    write_file("plan.txt", "10 portion big steak\n4 bowl batter\n2 l custard\n")
+    expect run_command("--plan plan.txt p.txt r.txt")
+      == CommandResult { exit_code: 1, stdout, stderr: "platecost: left out 1 of 3 wanted lines\n" }
+  })
+}

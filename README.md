@@ -244,9 +244,9 @@ by which no batch gains. That every loop is one or the other is a known theorem,
 - Plans: reading one, that the search's answer passes its check, the order of each list, which problems
   are given for a line that's left out, and the words that mark a plan as incomplete.
 
-test/reference.py compares the exact and the rounded report with an independent model on 2,250 random
+test/reference.py compares the exact and the rounded report with an independent model on 3,000 random
 kitchens, a third of them with mistakes, and the solver's tests compare it with Cramer's rule.
-test/reference_plans.py does the same for 2,000 random plans, by trying every possible prep list.
+test/reference_plans.py does the same for 3,000 random plans, by trying every possible prep list.
 
 5,000 nested recipes take about a second, and so does a loop of 40 stocks that all use each other.
 Exact fractions grow long in larger tangles: 100 such stocks take about 20 seconds. A loop of 200

@@ -122,6 +122,12 @@ fn Kitchen.add(edit self, section: Section, general: Units, all_names: Names) {
       and every line in section.unreadable { recipe.mistakes().has(line.mistake) }
   }
 
+  // No recipe that can be costed has a conversion that's just ignored.
+  claim if succeeds and section.heading is :recipe(_) {
+    @recipes.last() is some(recipe)
+      and if recipe.body is :method(method) { method.is_measured_by_all(section.details) }
+  }
+
   match section.heading {
     :units => {}
     :ingredient(name) => {
@@ -276,9 +282,18 @@ spec fn is_well_formed(section: Section, recipe: Str, all_names: Names) -> Bool 
     }
 }
 
+// Whether a chain leads from each of these conversions to what the recipe makes, or to a portion.
+spec fn Method.is_measured_by_all(self, details: [(Place, Detail)]) -> Bool {
+  every own in conversions_in(details) {
+    units.are_linked(@units.given, own.left.unit, @makes.unit)
+      or units.are_linked(@units.given, own.left.unit, portion)
+  }
+}
+
 // Fails with all of the recipe's mistakes, in the order of their lines.
 fn read_method(name: Str, section: Section, general: Units, all_names: Names) -> Method {
   claim if succeeds { is_well_formed(section, name, all_names) }
+  claim if succeeds { result.is_measured_by_all(section.details) }
   claim if fails Mistakes(found) {
     every line in section.unreadable { found.all.has(line.mistake) }
   }

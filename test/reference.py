@@ -13,8 +13,8 @@ from collections import Counter, namedtuple
 from decimal import ROUND_HALF_UP, Decimal, getcontext
 from fractions import Fraction as F
 
-KITCHENS = 1500
-KITCHENS_WITH_MISTAKES = 750
+KITCHENS = 2000
+KITCHENS_WITH_MISTAKES = 1000
 GRAMS = {"g": F(1), "kg": F(1000), "lb": F("453.59237")}
 MILLILITRES = {"ml": F(1), "l": F(1000), "ladle": F(200)}
 UNITS = "units\n1 kg = 1000 g\n1 lb = 0.45359237 kg\n5 ladle = 1 l\n1000 ml = 1 l"
@@ -50,6 +50,7 @@ WRONG = {
     "2 mints = 1 g": '"mints" is a name, not a unit, so write it as in: 2 each egg',
     "1 g = 2 Mint": '"Mint" is a name, not a unit, so write it as in: 2 each egg',
 }
+MEASURES_NOTHING = "this conversion doesn't apply to the recipe's lines, and can't measure what it makes"
 
 
 def written(rng, number):
@@ -116,6 +117,37 @@ def give_size(rng, recipe):
         recipe.sizes["portion"] = recipe.size / recipe.portions
 
 
+def add_chain(rng, recipe):
+    """Adds conversions of new units, in any order, which hang from some other unit or from none."""
+    units = [rng.choice([recipe.unit, recipe.unit, "lb", "ladle", "each", "tray"])]
+    if recipe.portions and rng.random() < 0.5:
+        units = [rng.choice(["portion", "platter"])]
+    for unit in ["bowl", "scoop", "Scoop"][: rng.randint(1, 3)]:
+        sides = [f"{rng.randint(1, 9)} {each}" for each in (unit, rng.choice(units))]
+        recipe.text.insert(rng.randint(1, len(recipe.text)), " = ".join(rng.sample(sides, 2)))
+        units.append(unit)
+
+
+def units_converted(line):
+    sides = line.partition(" # ")[0].split(" = ")
+    return {side.split()[-1] for side in sides} if len(sides) == 2 else set()
+
+
+def judge_conversions(recipe):
+    """If a recipe has no other mistake, each conversion that can't measure it is one."""
+    if recipe.mistakes:
+        return
+    # `serves` links just these two, so it adds nothing to them.
+    linked = {recipe.unit, "portion"}
+    links = [units_converted(line) for line in UNITS.splitlines() + recipe.text]
+    while more := [link for link in links if link & linked and link - linked]:
+        linked = linked.union(*more)
+    for index, line in enumerate(recipe.text):
+        if units_converted(line) - linked:
+            recipe.mistakes[index] = MEASURES_NOTHING
+            recipe.lines, recipe.has_unknown_portion = [], False
+
+
 def add_line(rng, recipe, item):
     """A line's share is of the item's pack or batch, or None if its unit doesn't convert."""
     any_unit = [*GRAMS, *MILLILITRES, "each", "portion"]
@@ -151,6 +183,8 @@ def random_kitchen(rng):
     recipes = [Item(rng, f"dish {n}", True) for n in range(rng.randint(1, 7))]
     for recipe in recipes:
         give_size(rng, recipe)
+        if rng.random() < 0.2:
+            add_chain(rng, recipe)
     for recipe in recipes:
         recipe.lines = []
         items = rng.choices(ingredients, k=rng.randint(1, 2) if rng.random() < 0.9 else 0)
@@ -313,6 +347,8 @@ def compare(rng, seen, has_mistakes):
     if has_mistakes:
         for recipe in rng.sample(recipes, rng.randint(1, min(2, len(recipes)))):
             add_mistakes(rng, recipe)
+    for recipe in recipes:
+        judge_conversions(recipe)
     in_files = [item for item in write_files(rng, ingredients + recipes) if item in recipes]
     reports = {is_exact: run(is_exact) for is_exact in (True, False)}
     all_wanted = set()
@@ -341,12 +377,14 @@ def count_outcome(seen, recipe, below, problems, purchases):
     if problems:
         seen.update(re.sub(" from .*|,.*", "", problem[0]) for problem in problems)
         seen["unknown portion"] += recipe.has_unknown_portion
+        seen["measures nothing"] += MEASURES_NOTHING in recipe.mistakes.values()
         seen["uses a mistake"] += any(r.mistakes for r in below if r is not recipe)
         return
 
     is_mutual = any(recipe in reached_from(r, below) for r in below if r is not recipe)
     seen["solved together" if is_mutual else "costed"] += 1
     seen[recipe.way] += 1
+    seen["measured by a chain"] += any("scoop" in line for line in recipe.text)
     seen["used by the portion"] += any(line.unit == "portion" for line in recipe.lines)
     seen["uses an unknown portion"] += any(r.has_unknown_portion for r in below)
     costs = [cost for _, _, cost in purchases.values()]
@@ -365,4 +403,4 @@ if __name__ == "__main__":
             raise
 
     print(dict(seen))
-    assert len(seen) == 20 and min(seen.values()) >= 50, "the kitchens should reach every outcome"
+    assert len(seen) == 22 and min(seen.values()) >= 50, "the kitchens should reach every outcome"

@@ -16,10 +16,11 @@ from types import SimpleNamespace
 sys.dont_write_bytecode = True
 from reference import (
     UNDEFINED, Line, add_line, add_mistakes, batches_made, expected_problems, expected_purchases,
-    printers, problems_of_lines, random_kitchen, reached_from, run, share_used, write_files, written,
+    judge_conversions, printers, problems_of_lines, random_kitchen, reached_from, run, share_used,
+    write_files, written,
 )
 
-PLANS = 2000
+PLANS = 3000
 
 
 def keep_only_ingredients(recipe, ingredients):
@@ -151,6 +152,8 @@ def compare_plan(rng, seen):
         add_loop(rng, recipes)
     if rng.random() < 0.15:
         add_mistakes(rng, rng.choice(recipes))
+    for recipe in recipes:
+        judge_conversions(recipe)
     in_files = [item for item in write_files(rng, ingredients + recipes) if item in recipes]
     wanted, shelves = random_plan(rng, ingredients, recipes)
 

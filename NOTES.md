@@ -28,6 +28,8 @@
     of all the rows.
 12. Marking something `sold loose` never changes what a dish costs.
 13. Every plan that I give is either planned or refused, and never dropped.
+14. A recipe that gets a cost has no conversion of its own that leads neither to what it makes nor
+    to its portions.
 
 ## Other rules
 - A heading that can't be read, such as `recipie soup` or `recipe` alone, is a bad line of the recipe
@@ -43,8 +45,10 @@
   that only says `makes 2 l` is costed by the batch, and no conversion is reported missing.
 - An impossible loop is named by all the recipes that use each other, even if fewer would be
   impossible by themselves. Prices play no part in it, so a loop of free ingredients can be impossible.
-- A recipe's mistakes are all listed, in the order of their lines, with a missing size at its heading.
+- A recipe's mistakes are listed in the order of their lines, with a missing size at its heading.
   Each conversion is judged by the accepted ones above it, and `serves` by them all.
+- A recipe's conversion that can't measure what it makes is a mistake even if it only repeats a
+  general one, as `1 kg = 1000 g` does in a recipe that just says `serves 4`.
 - A conversion that's refused for having a name as a unit isn't also called a contradiction. A unit
   that's like its own recipe's name is still refused if it's like another name too. Being under
   `units` only clears the same spelling: `cup` there doesn't clear `Cup` or `cups`.

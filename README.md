@@ -33,7 +33,8 @@ and the others still get theirs. `tmp/main examples/*.txt` ends like this:
 
 A mistake under a recipe's heading stops only that recipe and those that use it, however deep. That
 covers a line that can't be read or doesn't belong there, a second `makes` or `serves`, a conversion
-that contradicts others, and a missing size. Each mistake is a problem of its own:
+that contradicts others or can't measure what the recipe makes, and a missing size. Each mistake is a
+problem of its own:
 
       1. stew needs a makes line or a serves line (r.txt:1)
 
@@ -82,6 +83,15 @@ Files are UTF-8 text, with three kinds of heading. Each line belongs to the head
 
 NOTES.md has the finer points.
 
+### Where a conversion holds
+A recipe's conversions only measure what it makes. So one is a mistake in that recipe if no chain links
+its units to the unit in `makes`, or to `portion`. A chain may use the recipe's conversions in any
+order, the general ones and `serves`. This is only reported if the recipe has no other kind of mistake.
+
+A conversion that's accepted still never applies to the recipe's lines. With `makes 400 g` and
+`1 each = 400 g`, a line of `1 each ribeye` is costed at the ingredient's own weight per piece. Write
+`400 g ribeye`.
+
 ### Lines that read as something else
 `2 eggs = 100 g` reads as a conversion, which would leave the eggs out. So a conversion under a recipe
 is a mistake in that recipe, if either unit matches the name of an ingredient or of another recipe, in
@@ -90,7 +100,8 @@ and any unit that appears under `units`, never match. Write `2 each egg` or `100
 
 This doesn't catch `2 yolks = 36 g` where nothing is named yolk, even if there's an `egg yolk`. Nor
 does it catch other plurals, such as `loaves` for `loaf`, or `2 egg = 100 g` if `egg` appears under
-`units`. Those are taken as conversions, and add nothing to the cost.
+`units`. Those are taken as conversions if they can measure what the recipe makes, as with
+`makes 1 kg`, and then add nothing to the cost.
 
 `ingredient 2 kg beef` reads as a heading, which would leave the beef out of the recipe above. So a
 heading whose name begins with a digit stops the whole run, if it's an ingredient with no price, or a
@@ -217,6 +228,7 @@ by which no batch gains. That every loop is one or the other is a known theorem,
 - A recipe is found to have a mistake if a line can't be read or doesn't belong, if it has a second
   `makes` or `serves` or has neither, or if a conversion has a name for a unit. Each line that can't
   be read is among its mistakes.
+- If a recipe has no mistake, a chain links each of its conversions to what it makes or to a portion.
 - A unit is taken for a name, as in `2 eggs = 100 g`, exactly by
   [the rule above](#lines-that-read-as-something-else), whichever file has the name.
 - Each ingredient and recipe is found by its name, and no name finds anything else.

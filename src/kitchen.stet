@@ -415,6 +415,7 @@ fn read_method(name: Str, section: Section, general: Units, all_names: Names) ->
   }
 
   if not mistakes.is_empty() { fail in_order(mistakes) }
+  check_all_measure(known, batch, conversions)
   own = conversions.map(line => line.1)
   mentions_portions = batch.unit == portion or leads_to_portions(known, own)
   Method { makes: batch, lines, units: known, mentions_portions }
@@ -444,6 +445,24 @@ fn contradictions(general: Units, conversions: [(Place, Conversion)]) -> List<Mi
   }
 
   found
+}
+
+// A recipe's conversions never apply to its lines, so one that can't measure it would be ignored.
+fn check_all_measure(known: Units, batch: Amount, conversions: [(Place, Conversion)]) {
+  claim succeeds == every line in conversions {
+    units.are_linked(known.given, line.1.left.unit, batch.unit)
+      or units.are_linked(known.given, line.1.left.unit, portion)
+  }
+
+  message = "this conversion doesn't apply to the recipe's lines, and can't measure what it makes"
+  var mistakes = List<Mistake>()
+  for (place, own) in conversions {
+    if known.ratio(own.left, batch) is none and not leads_to_portions(known, [own]) {
+      mistakes.push(Mistake { place, message })
+    }
+  }
+
+  if not mistakes.is_empty() { fail in_order(mistakes) }
 }
 
 // A conversion links its two sides, so it's enough to try one of them.

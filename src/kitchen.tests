@@ -125,3 +125,26 @@ test "a conversion with a name for a unit is one mistake, and only under a recip
     "ingredient egg\n1 egg = 50 g\nrecipe a\nmakes 4 eggs\nserves 2\n4 egg egg"
   ) == ""
 }
+
+// Returns the numbers of the lines that are mistakes. These lines begin at 2.
+fn refused_lines(lines: Str) -> List<Int> {
+  text = "recipe a\n{lines.replace(", ", "\n")}\nunits\n1 kg = 1000 g\n1 plate = 2 portion"
+  read_text(text).recipes[0].mistakes().map(mistake => mistake.place.line)
+}
+
+test refused_lines {
+  // A chain leads to what it makes, or to a portion.
+  "1 tray = 6 bun, 50 g = 1 bun, makes 2 kg"          => []
+  "makes 1 l, 1 bun = 50 g, 1 plate = 1 kg"           => []
+  "makes 1 l, serves 4, 1 ladle = 1/2 portion"        => []
+  "makes 1 kg, 1 kg = 1000 g"                         => []
+  // None does.
+  "makes 1 l, 1 bun = 50 g, 1 l = 4 cup, 1 t = 2 bun" => [3, 5]
+  "serves 1, 1 kg = 1000 g"                           => [3]
+  "serves 1, 1 bun = 1 bun"                           => [3]
+  // That's only said if nothing else is wrong.
+  "1 bun = 50 g"                                      => [1]
+  "serves 1, 1 bun = 50 g, 1 bun = 60 g"              => [4]
+  "serves 1, 1 bun = 50 g, yield 1"                   => [4]
+  "serves 1, 1 bun = 50 g, salt"                      => [4]
+}

@@ -919,3 +919,47 @@ test "a plan leaves that recipe out, but not one whose conversions lead to porti
       == CommandResult { exit_code: 1, stdout, stderr: "platecost: left out 1 of 3 wanted lines\n" }
   })
 }
+
+test "units that's indented under an ingredient stops the run" with scenarios {
+  ingredients = """
+    units
+      1 kg = 1000 g
+      1 l = 1000 ml
+      1 cup = 250 ml
+    ingredient flour
+      price 1.20 per kg
+      units
+        1 cup = 120 g
+    ingredient milk
+      price 1 per kg
+    """
+
+  with_tool(() => {
+    write_file("p.txt", ingredients)
+    write_file("r.txt", "recipe custard\n  serves 1\n  1 l milk\n")
+    expect run_command("p.txt r.txt") == stopped_by([
+      "p.txt:7: this units heading is indented under flour, but would hold for everything. Leave it out, or don't indent it",
+    ])
+  })
+}
+
+test "units may be indented as far as the heading above it, or at a file's top" with scenarios {
+  ingredients = """
+        ingredient flour
+          price 1.20 per kg
+          1 cup = 120 g
+        units
+          1 kg = 1000 g
+    ingredient salt
+    """
+
+  with_tool(() => {
+    write_file("p.txt", ingredients)
+    write_file(
+      "r.txt",
+      "  units\n    1 cup = 16 tbsp\nrecipe flatbread\n  serves 1\n  32 tbsp flour\n",
+    )
+    expect run_command("p.txt r.txt")
+      == CommandResult { stdout: "flatbread: 0.29 per portion\n  flour  0.24  kg  0.2880\n" }
+  })
+}

@@ -48,3 +48,48 @@ test "a line that can't be read stops the run, unless it's under a recipe" {
   expect places_of_mistakes([source("a", "recipe tea\nsugar")]) == ""
   expect places_of_mistakes([source("a", "{each("", "units", "ingredient tea")}\nsugar")]) == "a:2"
 }
+
+table Blank      | text: Str {
+  space          | " "
+  tab            | "\t"
+  no_break_space | "\u{a0}"
+}
+
+type Indent = List<Blank> where it.size <= 3
+
+table Drawn  | text: Str {
+  units      | "Units # for all"
+  ingredient | "ingredient units"
+  recipe     | "recipe tea"
+  comment    | "# recipe tea"
+  nothing    | ""
+}
+
+// Each heading has a conversion below it, which is indented in its own way.
+data Row { indent: Indent, line: Drawn, below: Indent }
+
+fn Row.is_heading(self) -> Bool { @line is :units | :ingredient | :recipe }
+
+fn Row.text(self) -> Text {
+  (indent, below) = (@indent.map(blank => blank.text), @below.map(blank => blank.text))
+  "{indent.join("")}{@line.text}\n{below.join("")}{if @is_heading() { "1 cup = 9 g" } else { "" }}\n"
+}
+
+test "what's laid out as one thing's conversion never holds for everything" (
+  files: List<List<Row>>,
+  has_mark: Bool,
+) {
+  var sources = List<Source>(), nested = List<Text>()
+  for name, rows in files {
+    mark = if has_mark { byte_order_mark } else { "" }
+    sources.push(source("{name}", mark + rows.map(row => row.text()).join("")))
+    for at, row in rows {
+      above = rows[..at].last_where(other => other.is_heading()) else continue
+      if row.line is :units and above.line is not :units and above.indent.size < row.indent.size {
+        nested.push("{name}:{2 * at + 1}")
+      }
+    }
+  }
+
+  expect places_of_mistakes(sources) == nested.join(" ")
+}

@@ -71,7 +71,8 @@
   use it by another unit still do. A portion may be sized by any unit that converts to it, as by
   `1 serving = 200 g` in a recipe and `1 serving = 1 portion` under `units`.
 - A line that begins with `#` is a comment. Later in a line, `#` needs a space on both sides, so
-  `flour #2` is a name. Indentation means nothing, and control characters other than tabs are refused.
+  `flour #2` is a name. Control characters other than tabs are refused.
+- In a heading's indentation, a no-break space or any other kind of space counts as one too.
 - Files with no recipe at all give exit code 2.
 - Recipes are reported in the files' order, and purchases from the dearest down, in the unit of their
   price. Totals have 2 decimal places, and the breakdown has 4. A figure that would round to zero

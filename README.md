@@ -42,8 +42,9 @@ A recipe with a mistake lists only its mistakes. Its other lines aren't followed
 conversion to it is reported. One with a line that can't be read isn't also said to lack a size.
 
 The whole run stops for a file that can't be read, a name that's defined twice, a heading that may be
-a recipe's line (see below), or a mistake under `units`, under an ingredient or above the first
-heading. It then also lists the recipes' lines that can't be read.
+a recipe's line, `units` indented under an ingredient or a recipe (see below for both), or a mistake
+under `units`, under an ingredient or above the first heading. It then also lists the recipes' lines
+that can't be read.
 
 | Exit code | Meaning |
 |-|-|
@@ -84,6 +85,13 @@ Files are UTF-8 text, with three kinds of heading. Each line belongs to the head
 NOTES.md has the finer points.
 
 ### Where a conversion holds
+Whatever is under `units` holds for everything. So `1 lb = 16 oz` with `1 cup = 8 oz` gives everything
+a density, and none is ever reported missing. Writing `1 cup = 8 floz` avoids that.
+
+One ingredient's density goes straight under its own heading. A `units` heading stops the run if the
+nearest heading above it in that file is an ingredient or a recipe, and is indented less. A space or a
+tab counts as one. Indentation means nothing otherwise.
+
 A recipe's conversions only measure what it makes. So one is a mistake in that recipe if no chain links
 its units to the unit in `makes`, or to `portion`. A chain may use the recipe's conversions in any
 order, the general ones and `serves`. This is only reported if the recipe has no other kind of mistake.

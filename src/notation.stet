@@ -92,6 +92,12 @@ fn words_of(text: Str) -> List<Str> {
 // The first word in lower case, which says what kind of line was meant, even if it can't be read.
 pub fn keyword_of(text: Str) -> Text { (words_before_comment(text).first() else "").lower_ascii() }
 
+// A tab, or a space of any kind, counts as one.
+pub fn indent_of(text: Str) -> Int {
+  (indent, _) = unicode.split_prefix_where(text, char => char.is_space())
+  indent.char_count()
+}
+
 // After other words, a # begins a comment only if it stands alone, so "flour #2" is one name.
 fn words_before_comment(text: Str) -> List<Str> {
   var words = unicode.words(text)

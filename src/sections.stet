@@ -14,6 +14,7 @@ pub fn Place.label(self) -> Text { "{@file}:{@line}" }
 pub data Section {
   place: Place,
   heading: Heading,
+  indent: Int,
   details: List<(Place, Detail)> = [],
   unreadable: List<UnreadableLine> = [],
 }
@@ -32,8 +33,8 @@ pub data Mistake { place: Place, message: Text }
 pub data Mistakes { all: List<Mistake> } where not all.is_empty()
 
 // No line is skipped, since any of them could add to a cost. One that can't be read stays with its
-// recipe. This fails if there's one anywhere else, or a heading that may be a recipe's line, and
-// then lists the recipes' too.
+// recipe. This fails if there's one anywhere else, or a heading that may be meant as part of the
+// section above it, and then lists the recipes' too.
 pub fn split(sources: [Source]) -> List<Section> {
   var sections = List<Section>(), mistakes = List<Mistake>(), are_all_in_recipes = true
   for source in sources {
@@ -55,7 +56,16 @@ pub fn split(sources: [Source]) -> List<Section> {
 
       match line {
         :blank => {}
-        :heading(heading) => sections.push(Section { place, heading })
+        :heading(heading) => {
+          section = Section { place, heading, indent: notation.indent_of(text) }
+          if sections[first_section..].last() is some(above)
+              and section.nesting_under(above) is some(mistake) {
+            mistakes.push(mistake)
+            are_all_in_recipes = false
+          }
+
+          sections.push(section)
+        }
         :detail(detail) if sections.size > first_section =>
           sections[sections.size - 1].details.push((place, detail))
         :detail(_) => {
@@ -70,6 +80,14 @@ pub fn split(sources: [Source]) -> List<Section> {
   doubts = sections.filter_map(section => section.doubt_of_heading())
   if not doubts.is_empty() or not are_all_in_recipes { fail Mistakes { all: doubts + mistakes } }
   sections
+}
+
+// Conversions under units hold for everything, even if they're laid out as one thing's own.
+fn Section.nesting_under(self, above: Section) -> Mistake? {
+  if @heading is not :units or @indent <= above.indent { return none }
+  :ingredient(name) | :recipe(name) = above.heading else return none
+  harm = "this units heading is indented under {name}, but would hold for everything"
+  Mistake { place: @place, message: "{harm}. Leave it out, or don't indent it" }
 }
 
 // "ingredient 2 kg beef" reads as a heading, but may be a line of the recipe above. A price or a

@@ -9,7 +9,7 @@ fn places_of_mistakes(sources: [Source]) -> Text {
 }
 
 test "a line belongs to the heading above it, however it's indented" {
-  found = split([source("a", "recipe tea\n  serves 1\n\n1 g leaves\n  units\n")])
+  found = split([source("a", "  recipe tea\n    serves 1\n\n1 g leaves\n  units\n")])
   expect found.map(section => (section.place.line, section.details.size)) == [(1, 2), (5, 0)]
 }
 

@@ -1,0 +1,82 @@
+#!/usr/bin/env python3
+"""Checks that the built program, $PROGRAM, doesn't make a plan wait for a loop that it doesn't use.
+
+Each of these loops takes about a minute to solve, and each plan should take well under a second.
+"""
+import os
+import subprocess
+from random import Random
+
+SECONDS_ALLOWED = 10
+
+BUTCHER = """units
+  1 kg = 1000 g
+  1 l = 1000 ml
+ingredient ribeye
+  price 40 per kg
+ingredient flour
+  price 1.20 per kg
+recipe starter
+  makes 1 l
+  500 g flour
+  100 ml starter
+"""
+
+
+def large_kitchen(foods, recipes, foods_each, recipes_used):
+    rng, lines = Random(1), []
+    for n in range(foods):
+        price, usable = rng.randint(100, 5000) / 100, rng.randint(55, 100)
+        lines += [f"ingredient f{n}", f"price {price} per kg", f"yield {usable}%"]
+    for n in range(recipes):
+        lines += [f"recipe d{n}", f"makes {rng.randint(20, 200) / 10} l"]
+        lines += [f"{rng.randint(1, 999)} g f{k}" for k in rng.sample(range(foods), foods_each)]
+        lines += [f"{rng.randint(100, 500)} ml d{k}" for k in recipes_used(rng, n)]
+    return "\n".join(lines)
+
+
+# 120 stocks in one loop.
+STOCKS = large_kitchen(200, 120, 4, lambda rng, n: [(n + 1) % 120, *rng.sample(range(120), 2)])
+
+# 10 stocks, 140 sauces and 850 dishes. The stocks take leftovers, which ties 144 into a loop.
+CATERER = large_kitchen(600, 1000, 8, lambda rng, n: rng.sample(range(1000 if n < 10 else min(n, 150)), 3))
+
+
+def write(**files):
+    for name, text in files.items():
+        with open(name, "w") as file:
+            file.write(text)
+
+
+def run_plan(*files):
+    command = [os.environ["PROGRAM"], "--plan", "plan", *files]
+    done = subprocess.run(command, capture_output=True, text=True, timeout=SECONDS_ALLOWED)
+    return done.returncode, done.stdout, done.stderr
+
+
+write(butcher=BUTCHER, stocks=STOCKS, plan="9 l starter\n1 kg ribeye\nhave 2 l d7")
+assert run_plan("butcher", "stocks") == (0, """Prep
+  starter: 10 l (10 x the recipe)
+
+Order
+  ribeye: 1 x 1 kg = 40.00 (short by 1 kg)
+  flour: 5 x 1 kg = 6.00 (short by 5 kg)
+
+Order total: 46.00
+Food cost: 46.00
+""", "")
+
+write(plan="9 l starter\nhave 2 kg d7")
+refusal = 'plan:2: no conversion from kg to l for "d7"\nplatecost: nothing was planned\n'
+assert run_plan("butcher", "stocks") == (2, "", refusal)
+
+write(caterer=CATERER, plan="1 kg f0")
+assert run_plan("butcher", "caterer") == (0, """Prep
+  nothing
+
+Order
+  f0: 2 x 1 kg = 24.00 (short by 1.0989 kg)
+
+Order total: 24.00
+Food cost: 13.19
+""", "")

@@ -50,3 +50,12 @@ test "a line that's left out adds nothing to the lists, and the others are still
   expect alone.tasks.map(task => task.amount.exact_text()) == ["5 l"]
   expect (beside.tasks, beside.order) == (alone.tasks, alone.order)
 }
+
+test "a recipe that the plan doesn't reach still sets the order of its problems" {
+  loops =
+    "recipe a\nmakes 1 l\n1 l a\nrecipe b\nmakes 1 l\n1 l b\nrecipe c\nmakes 1 l\n1 l a\n1 l b"
+  unused = "recipe unused\nserves 1\n1 l {each("a", "b")}"
+  known = kitchen.read([Source { name: "f", text: "{unused}\n{loops}" }])
+  coverage = of(known, plans.read(Source { name: "plan", text: "1 l c" })).coverage
+  expect coverage is :partial(_, all) and all.size == 2 and all == costing.of(known).problems
+}

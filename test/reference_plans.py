@@ -188,13 +188,14 @@ def compare_plan(rng, seen):
             seen["all of a loop" if all(r in made for r in loop) else "part of a loop"] += 1
 
 
-seen = Counter()
-for seed in range(PLANS):
-    try:
-        compare_plan(random.Random(f"plan {seed}"), seen)
-    except Exception:
-        print(f"plan {seed} differs from the model")
-        raise
+if __name__ == "__main__":
+    seen = Counter()
+    for seed in range(PLANS):
+        try:
+            compare_plan(random.Random(f"plan {seed}"), seen)
+        except Exception:
+            print(f"plan {seed} differs from the model")
+            raise
 
-print(dict(seen))
-assert len(seen) == 9 and min(seen.values()) >= 30, "the plans should reach every outcome"
+    print(dict(seen))
+    assert len(seen) == 9 and min(seen.values()) >= 30, "the plans should reach every outcome"

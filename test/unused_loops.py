@@ -5,9 +5,15 @@ Each of these loops takes about a minute to solve, and each plan should take wel
 """
 import os
 import subprocess
+import sys
 from random import Random
 
+sys.dont_write_bytecode = True
+from reference import random_kitchen, write_files
+from reference_plans import random_plan
+
 SECONDS_ALLOWED = 10
+PLANS = 200
 
 BUTCHER = """units
   1 kg = 1000 g
@@ -80,3 +86,33 @@ Order
 Order total: 24.00
 Food cost: 13.19
 """, "")
+
+
+def compare_beside_loop(rng):
+    """The loop may use what's wanted, be used by other dishes, be on the shelves or have problems."""
+    ingredients, recipes = random_kitchen(rng)
+    write_files(rng, ingredients + recipes)
+    random_plan(rng, ingredients, recipes)
+    alone = run_plan("a", "b")
+
+    # These go below the last stock's lines.
+    more = [f"1 {recipe.unit} {recipe.name}" for recipe in recipes]
+    more += ["1 kg unheard of", "99 l d119", "recipe leftovers\nserves 1\n1 l d7"]
+    write(stocks="\n".join([STOCKS] + [line for line in more if rng.random() < 0.3]))
+    with open("plan", "a") as file:
+        file.writelines(f"\nhave {rng.randint(0, 3)} l d{n}" for n in range(rng.randint(0, 2)))
+    files = ["a", "b"]
+    files.insert(rng.randint(0, 2), "stocks")
+    assert run_plan(*files) == alone
+    return alone[0]
+
+
+exit_codes = set()
+for seed in range(PLANS):
+    try:
+        exit_codes.add(compare_beside_loop(Random(f"unused {seed}")))
+    except Exception:
+        print(f"plan {seed} is slow or different beside a loop")
+        raise
+
+assert exit_codes == {0, 1}, "some plans should be complete, and the others partial"

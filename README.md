@@ -248,7 +248,7 @@ by which no batch gains. That every loop is one or the other is a known theorem,
 
 **Checked on every run**
 - A library finds the loops and their order. A proved check confirms each before it's solved, and the
-  program panics if one is wrong.
+  program panics if one is wrong, or if one that a plan needs was passed over.
 - The library's greatest common divisor really divides both numbers.
 - Each solution is put back into its equations, though it's proved to satisfy them.
 - The search for a plan's prep isn't proved. A proved check confirms that no recipe runs short, and
@@ -272,5 +272,7 @@ test/reference_plans.py does the same for 3,000 random plans, by trying every po
 Exact fractions grow long in larger tangles: 100 such stocks take about 20 seconds. A loop of 200
 stocks with few links can take 5 seconds too, depending on the order of their lines. But with hundreds
 of ingredients, a loop of over 100 recipes can take minutes (see REVIEWS.md).
-A plan usually takes about as long as all the costs do, however little it wants. One that preps all of a
-very long loop takes longer: a ring of 1,000 stocks takes a second, and one of 5,000 about a minute.
+
+A plan reads every recipe, but only solves those behind its wanted lines, so it never waits for a loop
+that it doesn't use (test/unused_loops.py). One that preps all of a very long loop takes longer than its
+costs do: a ring of 1,000 stocks takes a second, and one of 5,000 about a minute.

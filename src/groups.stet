@@ -14,6 +14,12 @@ pub fn in_order(direct: [Inputs]) -> List<List<Int>> {
     .to_lists()
 }
 
+// The groups of these dishes and of all that they use, however deep, in that same order.
+pub fn behind(direct: [Inputs], dishes: [Int]) -> List<List<Int>> {
+  needed = graph.reachable(dishes, recipe => direct[recipe].recipes_used)
+  in_order(direct).filter(group => needed.has(group[0]))
+}
+
 pub spec fn is_used(direct: [Inputs], user: Int, used: Int) -> Bool {
   0 <= user < direct.size and direct[user].recipes_used.has(used)
 }

@@ -5,11 +5,14 @@ import ./sections { Source }
 // Recipes 0 and 1 use each other, 2 uses 1, and 3 uses nothing.
 const recipes = "recipe a\nmakes 2 l\n1 l b\nrecipe b\nmakes 2 l\n1 l a\nrecipe c\nmakes 1 l\n1 l b\nrecipe d\nmakes 1 l"
 
-fn is_accepted(group: [Int], finished: [Int]) -> Bool {
+fn direct_inputs() -> List<Inputs> {
   known = kitchen.read([Source { name: "f", text: recipes }])
   var found = Problems()
-  direct = known.recipes.map(recipe => inputs.of(known, recipe, edit found))
-  can_be_next(direct, group, Map.of(finished, recipe => (recipe, true)))
+  known.recipes.map(recipe => inputs.of(known, recipe, edit found))
+}
+
+fn is_accepted(group: [Int], finished: [Int]) -> Bool {
+  can_be_next(direct_inputs(), group, Map.of(finished, recipe => (recipe, true)))
 }
 
 test is_accepted {
@@ -29,4 +32,16 @@ test is_accepted {
   [], []        => false
   [3, 3], []    => false
   [4], []       => false
+}
+
+fn groups_behind(dishes: [Int]) -> List<List<Int>> {
+  behind(direct_inputs(), dishes).map(group => group.sorted())
+}
+
+test groups_behind {
+  []        => []
+  [3]       => [[3]]
+  [1]       => [[0, 1]]
+  [2]       => [[0, 1], [2]]
+  [3, 0, 3] => [[0, 1], [3]]
 }

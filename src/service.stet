@@ -16,6 +16,7 @@ import ./solver { Quantities }
 import ./turns
 import ./units { Amount }
 import ./worth { Valuation, Values }
+import ./groups
 
 // A wanted line, with the indexes of the problems that stop it, in order.
 pub data LeftOut { line: Use, problems: List<Int> }
@@ -147,7 +148,11 @@ pub fn of(known: Kitchen, plan: Plan) -> Service {
   var found = Problems()
   direct = shopping.inputs_of_all(known, edit found)
   each_line = inputs_of_each(known, plan.wanted, edit found)
-  batches = shopping.for_each_recipe(known, direct, edit found)
+
+  // Every recipe's lines were read, so that a problem has all its places. But a loop can take
+  // minutes to solve, so only those behind the wanted lines are.
+  needed = groups.behind(direct, each_line.flat_map(line => line.recipes_used))
+  batches = shopping.for_groups(known, direct, needed, edit found)
   proof tell_the_truth(known, batches, found.all)
   (planned, left_out) = sort_out(known, plan.wanted, each_line, batches)
 
@@ -186,7 +191,7 @@ fn sort_out(
   _known: Kitchen,
   lines: [Use],
   each_line: [Inputs],
-  batches: [Batch],
+  batches: Map<Int, Batch>,
 ) -> (List<Use>, List<LeftOut>) {
   proved require stand_for_each(_known, lines, each_line), are_verdicts(_known, batches)
   claim is_permutation(result.0 + lines_in(result.1), lines)
@@ -211,8 +216,9 @@ fn sort_out(
 }
 
 // Returns a line's own problem, and those of the recipe that it names, in order.
-fn problems_of(line: Inputs, batches: [Batch]) -> List<Int> {
+fn problems_of(line: Inputs, batches: Map<Int, Batch>) -> List<Int> {
   claim result.is_empty() == is_clear(line, batches)
+  claim every used in line.recipes_used { batches.has(used) }
 
   var reasons = Set.of(line.problems)
   for at, used in line.recipes_used {
@@ -239,13 +245,13 @@ fn renumbered(left_out: [LeftOut], all: [Problem]) -> Coverage {
   :partial(rows, indexes.keys().map(reason => all[reason]))
 }
 
-fn food_cost(known: Kitchen, _lines: [Use], wanted: Inputs, batches: [Batch]) -> Fraction {
+fn food_cost(known: Kitchen, _lines: [Use], wanted: Inputs, batches: Map<Int, Batch>) -> Fraction {
   proved require wanted.stand_for(known, _lines), are_forced(known, batches)
   claim is_cost_of(result, known, _lines)
 
   var packs = wanted.packs
   spec prices = costing.pack_prices(known)
-  spec costs = costs_of(batches, prices)
+  spec costs = costs_of(known, batches, prices)
   spec var rest = SpecMap.of(wanted.batches)
   for recipe, count in wanted.batches {
     invariant worth.are_same(rest, _rest)

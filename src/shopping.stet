@@ -97,8 +97,27 @@ pub fn for_each_recipe(known: Kitchen, direct: [Inputs], edit found: Problems) -
     }
   }
 
+  finished = for_groups(known, direct, groups.in_order(direct), edit found)
+  spec all = finished
+  batches = in_a_list(finished, direct.size)
+  proof all_finished(known, all, batches)
+  batches
+}
+
+// Returns a Batch for each member of these groups, and solves no others. Each group has to come
+// after those that it uses.
+pub fn for_groups(
+  known: Kitchen,
+  direct: [Inputs],
+  in_order: [List<Int>],
+  edit found: Problems,
+) -> Map<Int, Batch> {
+  proved require stand_for_all(known, direct), tell_of_all(known, direct, found.all)
+  claim are_right(known, result), are_told(known, result, found.all)
+  claim problems.are_kept(old found.all, found.all)
+
   var finished = Map<Int, Batch>()
-  for group in groups.in_order(direct) {
+  for group in in_order {
     invariant are_right(known, finished), are_told(known, finished, found.all)
 
     if not groups.can_be_next(direct, group, finished) { panic("the groups are in order") }
@@ -111,10 +130,7 @@ pub fn for_each_recipe(known: Kitchen, direct: [Inputs], edit found: Problems) -
     proof one_more_told(known, direct, group, added, before, finished, noted, found.all)
   }
 
-  spec all = finished
-  batches = in_a_list(finished, direct.size)
-  proof all_finished(known, all, batches)
-  batches
+  finished
 }
 
 pub fn inputs_of_all(known: Kitchen, edit found: Problems) -> List<Inputs> {

@@ -53,7 +53,7 @@ spec fn are_outcomes(known: Kitchen, batches: [Batch], costs: [RecipeCost]) -> B
   }
 }
 
-pub spec fn all_inherit(known: Kitchen, batches: [Batch]) -> Bool {
+spec fn all_inherit(known: Kitchen, batches: [Batch]) -> Bool {
   every user, batch in batches {
     every used: Int {
       if menus.uses_recipe(known, user, used) {
@@ -63,7 +63,7 @@ pub spec fn all_inherit(known: Kitchen, batches: [Batch]) -> Bool {
   }
 }
 
-pub proof fn inherits_along(known: Kitchen, batches: [Batch], route: Route, step: Int) {
+proof fn inherits_along(known: Kitchen, batches: [Batch], route: Route, step: Int) {
   require all_inherit(known, batches),
     0 <= step < route.recipes.size,
     0 <= route.recipes[0] < batches.size

@@ -172,7 +172,7 @@ pub spec fn tell_of_all(known: Kitchen, direct: [Inputs], all: [Problem]) -> Boo
   }
 }
 
-spec fn are_told(known: Kitchen, finished: Map<Int, Batch>, all: [Problem]) -> Bool {
+pub spec fn are_told(known: Kitchen, finished: Map<Int, Batch>, all: [Problem]) -> Bool {
   every recipe, batch in finished {
     batch.tells_of_gaps(known, recipe, all) and batch.tells_of_mistakes(known, recipe, all)
   }
@@ -213,7 +213,7 @@ spec fn ones(known: Kitchen) -> Values {
   Values { list: known.ingredients.map(_ => rational.one()) }
 }
 
-spec fn is_sound(known: Kitchen, recipe: Int) -> Bool {
+pub spec fn is_sound(known: Kitchen, recipe: Int) -> Bool {
   opaque
   any menu: Menu { menu.is_sound(known) and menu.recipes.has(recipe) }
 }
@@ -224,7 +224,7 @@ spec fn is_right(batch: Batch, known: Kitchen, recipe: Int) -> Bool {
     and if is_sound(known, recipe) { batch.cost(ones(known)) != rational.zero() }
 }
 
-spec fn are_right(known: Kitchen, finished: Map<Int, Batch>) -> Bool {
+pub spec fn are_right(known: Kitchen, finished: Map<Int, Batch>) -> Bool {
   all_inherit(known, finished)
     and all_balance(known, finished)
     and every recipe, batch in finished { is_right(batch, known, recipe) }

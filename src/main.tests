@@ -963,3 +963,37 @@ test "units may be indented as far as the heading above it, or at a file's top" 
       == CommandResult { stdout: "flatbread: 0.29 per portion\n  flour  0.24  kg  0.2880\n" }
   })
 }
+
+const bad_number = "expected a number such as 12, 0.75, 3/4 or 1 3/4, with a space after it"
+
+test "a fraction sign is no unit, though a name may begin with one" with scenarios {
+  lines = each("serves 4\n  1 ½ kg flour", "serves 4\n  1½ kg flour", "1 kg flour\n  makes 1 ½")
+  report = """
+    bread: NO COST, see problem 1
+
+    roast: 4.00 per portion
+      ½ chicken  1  each  4.0000
+
+    Problems
+      1. {bad_number} (r.txt:3)
+
+    """
+
+  with_tool(() => {
+    write_file("p.txt", "{butcher}ingredient ½ chicken\n  price 4 per each\n")
+    write_file("r.txt", "recipe bread\n  {lines}\nrecipe roast\n  serves 1\n  1 each ½ chicken\n")
+    expect run_command("p.txt r.txt") == partly_costed(report, "1 of 2 recipes")
+  })
+}
+
+test "a plan with a fraction sign in a unit's place can't be read" with scenarios {
+  with_tool(() => {
+    write_file("p.txt", butcher)
+    write_file("r.txt", bread)
+    write_file("plan.txt", "8 portion bread\n2 ⅓ kg ribeye\n")
+    expect run_command("--plan plan.txt p.txt r.txt") == CommandResult {
+      exit_code: 2,
+      stderr: "plan.txt:2: {bad_number}\nplatecost: nothing was planned\n",
+    }
+  })
+}

@@ -95,3 +95,44 @@ test "a plan has no other kind of line" {
   expect parse_plan_line("0 kg onion") fails :zero_amount
   expect parse_plan_line("1 l stock # and\r2 l jus") fails :control_character
 }
+
+// What no unit begins with, and other characters that are next to them or like them.
+const fraction_signs = "¼½¾⅐⅑⅒⅓⅔⅕⅖⅗⅘⅙⅚⅛⅜⅝⅞"
+const other_signs = "»¿º⅏⅟Ⅰ²µ%g"
+
+// Reads a plan's line if it's for soup. Returns the error, if there is one.
+fn error_in(line: Str) -> LineError? {
+  {
+    if line.ends_with("soup") { _ = parse_plan_line(line) } else { _ = parse_line(line) }
+  } catch error {
+    return error
+  }
+
+  none
+}
+
+test "wherever a unit stands, it's refused just if it begins with a fraction sign" {
+  line = each(
+    "1 UNIT kg flour",
+    "1 1/2 UNIT flour",
+    "makes 1 UNIT",
+    "price 3 per UNIT",
+    "price 3 per 2 UNIT",
+    "1 UNIT = 2 g",
+    "2 g = 1 UNIT",
+    "1 UNIT soup",
+    "have 0 UNIT l soup",
+  )
+  sign = each("{fraction_signs}{other_signs}".char_list())
+  unit = each("{sign}", "{sign}kg")
+  expected: LineError? = if fraction_signs.contains("{sign}") { :bad_number } else { none }
+  expect error_in(line.replace("UNIT", unit)) == expected
+  expect error_in(line.replace("UNIT", "pan{unit}")) is none
+}
+
+test "a name may begin with a fraction sign" {
+  name = "{each(fraction_signs.char_list())} chicken"
+  expect parse_line("recipe {name}") == :heading(:recipe(name))
+  expect parse_line("2 each {name}") == :detail(:takes(amount(2, 1, "each"), name))
+  expect parse_plan_line("2 each {name}") == :wants(amount(2, 1, "each"), name)
+}

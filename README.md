@@ -78,8 +78,9 @@ Files are UTF-8 text, with three kinds of heading. Each line belongs to the head
 - A recipe needs `makes`, `serves` or both. It can have conversions of its own, and other recipes can
   use it by the `portion` if it has portions.
 - Numbers are written as `12`, `0.75`, `3/4` or `1 3/4`, with no currency sign or separators.
-- A unit is one word that doesn't begin with a digit. No conversion is built in, and
-  examples/units.txt is a start.
+- A unit is one word that doesn't begin with a digit or a fraction sign (¼, ½, ¾, or ⅐ to ⅞). So
+  `1 ½ kg flour` can't be read: write `1 1/2 kg flour`. A name such as `½ chicken` is fine.
+- No conversion is built in, and examples/units.txt is a start.
 - Names ignore case. Units don't, so `T` and `t` can be different spoons.
 
 NOTES.md has the finer points.

@@ -128,8 +128,11 @@ fn parse_amount(words: [Str]) -> Amount {
   Amount { count: parse_count(number), unit: parse_unit(unit) }
 }
 
-// An accented letter can be typed as one character or two, which look the same.
 fn parse_unit(word: Str) -> Text {
+  // In "1 ½ kg flour", the sign was meant as part of the number.
+  if word.char_list().first() is some('¼'..='¾' | '⅐'..='⅞') { fail LineError.bad_number }
+
+  // An accented letter can be typed as one character or two, which look the same.
   if word == "portions" { portion } else { unicode.nfc(word) }
 }
 

@@ -1,9 +1,7 @@
 # Notes
 
 ## Open questions about the spec
-- **Is a loose amount rounded up?** We assume so. The ticket only says to round it to two decimal
-  places, and its cases fit either way. But the nearest would order 0.5 kg when I'm short by 0.504 kg,
-  and nothing for 0.004 kg, which breaks rule 8. So those order 0.51 kg and 0.01 kg.
+None.
 
 ## Rules that must always hold
 1. A dish never looks cheaper than it is. If it depends on a missing price or conversion, however

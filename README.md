@@ -87,7 +87,7 @@ NOTES.md has the finer points.
 
 ### Where a conversion holds
 Whatever is under `units` holds for everything. So `1 lb = 16 oz` with `1 cup = 8 oz` gives everything
-a density, and none is ever reported missing. Writing `1 cup = 8 floz` avoids that.
+a density, and a missing one goes unreported. Writing `1 cup = 8 floz` avoids that.
 
 One ingredient's density goes straight under its own heading. A `units` heading stops the run if the
 nearest heading above it in that file is an ingredient or a recipe, and is indented less. A space or a
@@ -258,12 +258,14 @@ by which no batch gains. That every loop is one or the other is a known theorem,
 **Only tested**
 - Reading: the notation and its numbers, which heading a line belongs to, that every ingredient, recipe
   and general conversion is passed on to be costed, and that files and recipes with no mistake are
-  accepted. So are refusing a heading that may be a line, which mistakes stop the whole run, and that
-  a recipe's other mistakes are all listed, in the right words.
+  accepted. So are refusing a heading that may be a line, an indented `units` or a fraction sign for a
+  unit, which mistakes stop the whole run, and that a recipe's other mistakes are all listed, in the
+  right words.
 - Writing: the report's digits, order and layout, lowest terms, the places of problems, that a dish
   lists no problem but those that stop it, and the exit codes.
-- Plans: reading one, that the search's answer passes its check, the order of each list, which problems
-  are given for a line that's left out, and the words that mark a plan as incomplete.
+- Plans: reading one, refusing a second, that the search's answer passes its check, that no unused loop
+  is solved, the order of each list, which problems are given for a line that's left out, and the words
+  that mark a plan as incomplete.
 
 test/reference.py compares the exact and the rounded report with an independent model on 3,000 random
 kitchens, a third of them with mistakes, and the solver's tests compare it with Cramer's rule.

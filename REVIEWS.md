@@ -1,4 +1,8 @@
 # Reviews
+Each review describes the program as it was then. Since these, bug 1 has been fixed, and so has bug 2 for
+a plan that doesn't use the loop. Point 4 is refused, and so is a conversion in 1 or 9 that can't measure
+what its recipe makes. README.md gives the limits in 9 and 10, and rounding up in 8 is settled. The other
+points stay as they are.
 
 ## 2027-01-06, at 47d42af
 I read all the code that runs, and tried the built program on:

@@ -457,7 +457,7 @@ fn check_all_measure(known: Units, batch: Amount, conversions: [(Place, Conversi
   message = "this conversion doesn't apply to the recipe's lines, and can't measure what it makes"
   var mistakes = List<Mistake>()
   for (place, own) in conversions {
-    if known.ratio(own.left, batch) is none and not leads_to_portions(known, [own]) {
+    if not known.links(own.left.unit, batch.unit) and not known.links(own.left.unit, portion) {
       mistakes.push(Mistake { place, message })
     }
   }
@@ -469,8 +469,7 @@ fn check_all_measure(known: Units, batch: Amount, conversions: [(Place, Conversi
 fn leads_to_portions(known: Units, conversions: [Conversion]) -> Bool {
   claim result == any own in conversions { units.are_linked(known.given, own.left.unit, portion) }
 
-  one_portion = Amount { count: fraction.whole(1), unit: portion }
-  conversions.any(own => known.ratio(own.left, one_portion) is not none)
+  conversions.any(own => known.links(own.left.unit, portion))
 }
 
 fn set_once<T>(edit slot: T?, take value: T, place: Place, keyword: Str) {

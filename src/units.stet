@@ -157,6 +157,27 @@ fn Units.in_base_unit(self, amount: Amount) -> Amount {
   converted
 }
 
+fn Units.base_unit(self, unit: Text) -> Text {
+  claim result == base(tables(@layers), unit)
+
+  var found = unit
+  for at, layer in @layers {
+    invariant found == base(tables(@layers)[..at], unit)
+
+    if layer.sizes.get(found) is some(size) { found = size.unit }
+  }
+
+  found
+}
+
+// Whether one unit converts to the other. Unlike `ratio`, this does no arithmetic.
+pub fn Units.links(self, from: Text, to: Text) -> Bool {
+  claim result == are_linked(@given, from, to)
+
+  proof linked_by_base(tables(@layers), @given, from, to)
+  @base_unit(from) == @base_unit(to)
+}
+
 // Returns how many times `measure` goes into `amount`, or none if nothing links their units.
 pub fn Units.ratio(self, amount: Amount, measure: Amount) -> Positive? {
   // A conversion is never guessed, and never missed.

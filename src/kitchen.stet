@@ -347,7 +347,6 @@ fn read_method(name: Str, section: Section, general: Units, all_names: Names) ->
   var lines = List<Use>(), conversions = List<(Place, Conversion)>()
   var mistakes = section.unreadable_lines()
   for at, (place, detail) in section.details {
-    invariant every line in section.unreadable { mistakes.has(line.mistake) }
     invariant (makes is not none) == any line in section.details[..at] { line.1 is :makes(_) }
     invariant (serves is not none) == any line in section.details[..at] { line.1 is :serves(_) }
 

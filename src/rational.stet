@@ -99,6 +99,7 @@ pub proof fn sum_of_ratios(x: Rational, a: Int, b: Int, y: Rational, c: Int, d: 
   require x.is_ratio(a, b), y.is_ratio(c, d)
   claim x.plus(y).is_ratio(a * d + c * b, b * d)
 
+  // Both are the ratio that the sum has before it's reduced.
   top = x.top * y.bottom + y.top * x.bottom
   cross(x.plus(y).top, x.plus(y).bottom, top, x.bottom * y.bottom, a * d + c * b, b * d)
 }
@@ -107,6 +108,7 @@ pub proof fn product_of_ratios(x: Rational, a: Int, b: Int, y: Rational, c: Int,
   require x.is_ratio(a, b), y.is_ratio(c, d)
   claim x.times(y).is_ratio(a * c, b * d)
 
+  // Both are the ratio that the product has before it's reduced.
   cross(x.times(y).top, x.times(y).bottom, x.top * y.top, x.bottom * y.bottom, a * c, b * d)
 }
 

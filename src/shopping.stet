@@ -118,6 +118,7 @@ pub fn for_groups(
 
   var finished = Map<Int, Batch>()
   for group in in_order {
+    // The lemmas below show that each group keeps this true.
     invariant are_right(known, finished), are_told(known, finished, found.all)
 
     if not groups.can_be_next(direct, group, finished) { panic("the groups are in order") }
@@ -354,9 +355,7 @@ fn equations_of(group: [Int], direct: [Inputs], finished: Map<Int, Batch>) -> Li
 
   positions = Map.of_pairs(List.filled_by(group.size, at => (group[at], at)))
   var equations = List<Equation>()
-  for at, member in group {
-    invariant equations.size == at
-
+  for member in group {
     equations.push(equation_of(direct[member], proof_only(group), positions, finished))
   }
 

@@ -161,9 +161,7 @@ fn Units.base_unit(self, unit: Text) -> Text {
   claim result == base(tables(@layers), unit)
 
   var found = unit
-  for at, layer in @layers {
-    invariant found == base(tables(@layers)[..at], unit)
-
+  for layer in @layers {
     if layer.sizes.get(found) is some(size) { found = size.unit }
   }
 

@@ -91,6 +91,7 @@ proof fn is_no_less(bought: Positive, served: Positive, kept: Int, whole: Int) {
   require 0 < kept <= whole, bought.is_ratio(served.top() * whole, served.bottom() * kept)
   claim bought.top() * served.bottom() >= served.top() * bought.bottom()
 
+  // The two products are equal, so the one with the smaller factor has the larger other one.
   (more, less) = (bought.top() * served.bottom(), served.top() * bought.bottom())
   prove more * kept == less * whole
   mul_nonnegative(served.top(), bought.bottom())

@@ -170,7 +170,6 @@ proof fn saves_too_little(
     had.times(value),
   )
   rational.grows_with(more.times(cost), value, needed, had.plus(less))
-  rational.times_commutes(value, had.plus(less))
   rational.at_most_chains(
     needed.times(value).plus(more.times(cost)),
     covered,

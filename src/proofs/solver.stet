@@ -132,7 +132,6 @@ proof fn net_of(x: Rational, y: Rational, taken: Rational, net: Rational) {
   claim (x == net.times(y).plus(taken.times(x))) == (x == y)
   claim net.times(y).plus(taken.times(x)).is_less_than(x) == y.is_less_than(x)
 
-  rational.identities(x)
   rational.distributes_right(taken, net, x)
   rational.plus_cancels(net.times(x), net.times(y), taken.times(x))
   rational.times_cancels(x, y, net)
@@ -226,8 +225,6 @@ proof fn one_more_replaced(
   index = rewritten.size
   prove every values: Values {
     if all_gain(rewritten, values) and before.gains(index, values) { after.gains(index, values) }
-  } by {
-    rational.at_most_chains(values.of(after.batches), values.of(before.batches), values.at(index))
   }
 
   prove every values: Values {

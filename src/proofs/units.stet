@@ -248,10 +248,6 @@ proof fn joins(
     rational.times_cancels(sizes.of_unit(left.unit), sizes.of(size), left.count.value())
     stays_true(was, now, left.unit, size, sizes)
   }
-
-  prove every island: Island {
-    if island.is_cut_off(given + [conversion]) { stays_on(now, island) }
-  }
 }
 
 proof fn moves(

@@ -109,7 +109,6 @@ pub proof fn move_scaled(
   take_out(rest, key, values)
   rational.distributes(factor, others, amount.times(values.at(key)))
   rational.times_regroups(factor, amount, values.at(key))
-  rational.times_commutes(factor, amount)
   rational.plus_regroups(total, factor.times(others), moved)
 }
 

@@ -1,6 +1,5 @@
 import unicode
-import ./helpers { ratio }
-import ./sections { Source }
+import ./helpers { kitchen_of, ratio }
 
 const pantry = """
   units
@@ -14,9 +13,7 @@ const pantry = """
     price 0 per l
   """
 
-fn costing_of(recipes: Str) -> Costing {
-  of(kitchen.read([Source { name: "f", text: "{pantry}\n{recipes}" }]))
-}
+fn costing_of(recipes: Str) -> Costing { of(kitchen_of("{pantry}\n{recipes}")) }
 
 fn first_breakdown(recipes: Str) -> Breakdown {
   :costed(found) = costing_of(recipes).recipes[0].outcome else panic("expected a cost")
@@ -122,7 +119,7 @@ fn Helping.line(self) -> Text { "{@count.text} each {@food.name_in_larder}" }
 // Returns a dish's cost, or none if it or the whole run is refused.
 fn cost_of_dish(lines: [Text]) -> Fraction? {
   text = "recipe dish\nserves 4\n1 kg beef\n{lines.join("\n")}\n{pantry}\n{larder}"
-  known = kitchen.read([Source { name: "f", text }]) catch _ { return none }
+  known = kitchen_of(text) catch _ { return none }
   if of(known).recipes[0].outcome is :costed(found) { found.total } else { none }
 }
 

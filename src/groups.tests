@@ -1,12 +1,11 @@
-import ./kitchen
+import ./helpers { kitchen_of }
 import ./problems { Problems }
-import ./sections { Source }
 
 // Recipes 0 and 1 use each other, 2 uses 1, and 3 uses nothing.
 const recipes = "recipe a\nmakes 2 l\n1 l b\nrecipe b\nmakes 2 l\n1 l a\nrecipe c\nmakes 1 l\n1 l b\nrecipe d\nmakes 1 l"
 
 fn direct_inputs() -> List<Inputs> {
-  known = kitchen.read([Source { name: "f", text: recipes }])
+  known = kitchen_of(recipes)
   var found = Problems()
   known.recipes.map(recipe => inputs.of(known, recipe, edit found))
 }

@@ -1,5 +1,4 @@
-import ./helpers { ratio }
-import ./sections { Source }
+import ./helpers { kitchen_of, ratio }
 
 const pantry = """
   units
@@ -16,7 +15,7 @@ const pantry = """
 
 // Returns the inputs of a recipe with these lines, and the causes of its problems.
 fn inputs_for(lines: Str) -> (Inputs, List<Cause>) {
-  known = kitchen.read([Source { name: "f", text: "{pantry}\nrecipe dish\nserves 1\n{lines}" }])
+  known = kitchen_of("{pantry}\nrecipe dish\nserves 1\n{lines}")
   var found = Problems()
   inputs = of(known, known.recipes[1], edit found)
   (inputs, inputs.problems.map(index => found.all[index].cause))

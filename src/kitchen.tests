@@ -1,6 +1,4 @@
-import ./helpers { ratio }
-
-fn read_text(text: Str) -> Kitchen { read([Source { name: "f", text }]) }
+import ./helpers { kitchen_of, ratio }
 
 fn listed(mistakes: [Mistake]) -> Text {
   mistakes.map(mistake => "{mistake.place.line}: {mistake.message}").join("\n")
@@ -8,30 +6,30 @@ fn listed(mistakes: [Mistake]) -> Text {
 
 // Returns what's said if the whole run stops.
 fn mistakes_in(text: Str) -> Text {
-  _ = read_text(text) catch mistakes { return listed(mistakes.all) }
+  _ = kitchen_of(text) catch mistakes { return listed(mistakes.all) }
   ""
 }
 
 fn mistakes_in_recipes(text: Str) -> Text {
-  listed(read_text(text).recipes.flat_map(recipe => copy recipe.mistakes()))
+  listed(kitchen_of(text).recipes.flat_map(recipe => copy recipe.mistakes()))
 }
 
 fn first_method(text: Str) -> Method {
-  :method(method) = read_text(text).recipes[0].body else panic("expected no mistakes")
+  :method(method) = kitchen_of(text).recipes[0].body else panic("expected no mistakes")
   method
 }
 
 fn one(unit: Str) -> Amount { Amount { count: ratio(1), unit } }
 
 test "names are found whatever their case, and however an accent was typed" {
-  kitchen = read_text("ingredient Crème\nrecipe Soup\nserves 2")
+  kitchen = kitchen_of("ingredient Crème\nrecipe Soup\nserves 2")
   expect kitchen.find("CRE\u{300}ME") == :ingredient(0)
   expect kitchen.find("soup") == :recipe(0)
   expect kitchen.find("soups") is none
 }
 
 test "general conversions apply everywhere, and an ingredient's own only to it" {
-  kitchen = read_text("ingredient egg\n1 each = 50 g\ningredient leek\nunits\n1 kg = 1000 g")
+  kitchen = kitchen_of("ingredient egg\n1 each = 50 g\ningredient leek\nunits\n1 kg = 1000 g")
   expect kitchen.ingredients[0].units.ratio(one("kg"), one("each")) == ratio(20)
   expect kitchen.ingredients[1].units.ratio(one("kg"), one("each")) is none
   expect kitchen.ingredients[1].units.ratio(one("kg"), one("g")) == ratio(1000)
@@ -63,7 +61,7 @@ test "a line under the wrong heading isn't ignored" {
 
 test "sold loose can stand anywhere under its ingredient, and marks no other" {
   lines = each("sold loose", "sold loose\nprice 1 per g", "price 1 per g\nsold loose\nyield 1")
-  kitchen = read_text("ingredient a\ningredient b\n{lines}\ningredient c")
+  kitchen = kitchen_of("ingredient a\ningredient b\n{lines}\ningredient c")
   expect kitchen.ingredients.map(ingredient => ingredient.is_sold_loose) == [false, true, false]
 }
 
@@ -129,7 +127,7 @@ test "a conversion with a name for a unit is one mistake, and only under a recip
 // Returns the numbers of the lines that are mistakes. These lines begin at 2.
 fn refused_lines(lines: Str) -> List<Int> {
   text = "recipe a\n{lines.replace(", ", "\n")}\nunits\n1 kg = 1000 g\n1 plate = 2 portion"
-  read_text(text).recipes[0].mistakes().map(mistake => mistake.place.line)
+  kitchen_of(text).recipes[0].mistakes().map(mistake => mistake.place.line)
 }
 
 test refused_lines {

@@ -1,5 +1,6 @@
 // These tests run the real main on a simulated machine.
 import server/scenarios { CommandResult, run_command, write_file }
+import ./helpers { kitchen_of, plan_of }
 
 const prices = "ingredient bones\nprice 2 per kg\n"
 const stock = "recipe stock\nmakes 4 l\nserves 7\n1 l stock\n3 kg bones\n"
@@ -66,7 +67,7 @@ test "a damaged file is refused or costed, with no panic" (position: u16, new_by
   var damaged = copy every_kind_of_line.bytes
   index = Int(position) % damaged.size
   if new_byte is some(byte) { damaged[index] = byte } else { damaged.truncate(index) }
-  known = kitchen.read([Source { name: "f", text: damaged.utf8_lossy() }]) catch mistakes {
+  known = kitchen_of(damaged.utf8_lossy()) catch mistakes {
     expect not mistakes.all.is_empty()
     return
   }
@@ -589,8 +590,8 @@ test "a damaged plan or kitchen is refused or planned, with no panic" (
   if new_byte is some(byte) { damaged[index] = byte } else { damaged.truncate(index) }
   text = damaged.utf8_lossy()
   planned = service.of(
-    kitchen.read([Source { name: "f", text: if is_in_plan { every_kind_of_line } else { text } }]),
-    plans.read(Source { name: "plan", text: if is_in_plan { text } else { plan } }),
+    kitchen_of(if is_in_plan { every_kind_of_line } else { text }),
+    plan_of(if is_in_plan { text } else { plan }),
   ) catch mistakes {
     expect not mistakes.all.is_empty()
     return

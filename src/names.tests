@@ -1,4 +1,4 @@
-import ./sections { Source }
+import ./helpers { source }
 
 const file = """
   units
@@ -16,7 +16,7 @@ const file = """
   """
 
 fn matches(unit: Str, recipe: Str) -> Bool {
-  of(sections.split([Source { name: "f", text: file }])).match_unit(unit, recipe)
+  of(sections.split([source("f", file)])).match_unit(unit, recipe)
 }
 
 test matches {

@@ -1,5 +1,4 @@
-import ./helpers { ratio }
-import ./sections { Source }
+import ./helpers { kitchen_of, ratio }
 
 const prices = """
   ingredient onion
@@ -18,7 +17,7 @@ const prices = """
 
 // Takes tenths of a pack of each ingredient.
 fn ordered(needed: [Int], on_shelves: [Int]) -> Text {
-  order = of(kitchen.read([Source { name: "f", text: prices }]), tenths(needed), tenths(on_shelves))
+  order = of(kitchen_of(prices), tenths(needed), tenths(on_shelves))
   items = order.items.map(item => {
     size = match item.packing {
       :packs(count, _) => count.exact_text()
@@ -51,7 +50,7 @@ test ordered {
 
 // Takes the packs of one ingredient.
 fn loose_item(index: Int, had: Fraction, needed: Fraction) -> Text {
-  known = kitchen.read([Source { name: "f", text: prices }])
+  known = kitchen_of(prices)
   item = item_of(known, index, had, Positive(needed)) else return "nothing"
   "{item.purchase.bought.exact_text()} = {item.purchase.cost.exact_text()}"
 }

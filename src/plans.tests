@@ -1,4 +1,4 @@
-fn plan_of(text: Str) -> Plan { read(Source { name: "plan", text }) }
+import ./helpers { plan_of }
 
 test "a plan keeps each line of either kind, with its place" {
   plan = plan_of("\u{feff}# Saturday\r\n30 portion soup\r\n\r\nhave 0 l stock\r\n10 portion SOUP")

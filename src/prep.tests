@@ -1,7 +1,5 @@
-import ./helpers { ratio }
-import ./kitchen
+import ./helpers { kitchen_of, ratio }
 import ./problems { Problems }
-import ./sections { Source }
 
 // Takes the litres that are wanted, and on the shelves, of each recipe. Each makes 1 l, and they're
 // named a, b, c and so on. Returns the litres to make of each, and then the kilograms of bones.
@@ -11,7 +9,7 @@ fn litres(recipes: [Str], wanted: [Int], on_shelves: [Int]) -> Text {
     text.add("recipe {"abcd"[at..at + 1]}\nmakes 1 l\n{lines.replace(", ", "\n")}\n")
   }
 
-  known = kitchen.read([Source { name: "f", text }])
+  known = kitchen_of(text)
   var found = Problems()
   direct = shopping.inputs_of_all(known, edit found)
   prep = least(known, direct, Inputs { batches: quantities(wanted) }, quantities(on_shelves))

@@ -1,9 +1,6 @@
-import ./kitchen
-import ./sections { Source }
+import ./helpers { kitchen_of }
 
-fn report_of(file: Str, style: Style) -> Text {
-  text(costing.of(kitchen.read([Source { name: "f", text: file }])), style)
-}
+fn report_of(file: Str, style: Style) -> Text { text(costing.of(kitchen_of(file)), style) }
 
 const bread = """
   ingredient flour

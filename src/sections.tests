@@ -1,4 +1,4 @@
-fn source(name: Str, text: Str) -> Source { Source { name, text } }
+import ./helpers { source }
 
 fn places_of_mistakes(sources: [Source]) -> Text {
   _ = split(sources) catch mistakes {

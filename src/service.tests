@@ -1,5 +1,4 @@
-import ./helpers { ratio }
-import ./sections { Source }
+import ./helpers { kitchen_of, plan_of, ratio }
 
 const files = """
   ingredient bones
@@ -20,8 +19,8 @@ const files = """
   """
 
 fn service_for(plan: Str) -> Service {
-  known = kitchen.read([Source { name: "f", text: files }])
-  of(known, plans.read(Source { name: "plan", text: plan }))
+  known = kitchen_of(files)
+  of(known, plan_of(plan))
 }
 
 // Returns the rows that are left out, and the places of each problem.
@@ -55,7 +54,7 @@ test "a recipe that the plan doesn't reach still sets the order of its problems"
   loops =
     "recipe a\nmakes 1 l\n1 l a\nrecipe b\nmakes 1 l\n1 l b\nrecipe c\nmakes 1 l\n1 l a\n1 l b"
   unused = "recipe unused\nserves 1\n1 l {each("a", "b")}"
-  known = kitchen.read([Source { name: "f", text: "{unused}\n{loops}" }])
-  coverage = of(known, plans.read(Source { name: "plan", text: "1 l c" })).coverage
+  known = kitchen_of("{unused}\n{loops}")
+  coverage = of(known, plan_of("1 l c")).coverage
   expect coverage is :partial(_, all) and all.size == 2 and all == costing.of(known).problems
 }

@@ -1,5 +1,4 @@
-import ./helpers { ratio }
-import ./sections { Source }
+import ./helpers { kitchen_of, plan_of, ratio }
 
 const files = """
   units
@@ -18,8 +17,8 @@ const files = """
 
 // Returns the packs of onions and the batches of stock, or the mistakes.
 fn counted(plan: Str) -> Text {
-  known = kitchen.read([Source { name: "f", text: files }])
-  shelves = of(known, plans.read(Source { name: "plan", text: plan }).on_shelves) catch mistakes {
+  known = kitchen_of(files)
+  shelves = of(known, plan_of(plan).on_shelves) catch mistakes {
     return mistakes.all.map(mistake => "{mistake.place.line}: {mistake.message}").join(", ")
   }
 

@@ -1,10 +1,10 @@
-import ./sections { Source }
+import ./helpers { kitchen_of }
 
 type Result = bones(Text) | stopped_by(List<Cause>)
 
 // Returns the kilograms of bones in a batch of each recipe, or what's in the way.
 fn results(recipes: Str) -> List<Result> {
-  known = kitchen.read([Source { name: "f", text: "ingredient bones\nprice 2 per kg\n{recipes}" }])
+  known = kitchen_of("ingredient bones\nprice 2 per kg\n{recipes}")
   var found = Problems()
   direct = inputs_of_all(known, edit found)
   batches = for_each_recipe(known, direct, edit found)

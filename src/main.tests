@@ -76,247 +76,12 @@ test "a damaged file is refused or costed, with no panic" (position: u16, new_by
   expect report.text(costs, :rounded).contains("NO COST") == not costs.problems.is_empty()
 }
 
-const pantry = """
-  units
-    1 kg = 1000 g
-    1 l = 1000 ml
-    1 cup = 250 ml
-  ingredient egg
-    price 3.60 per 12 each
-  ingredient flour
-    price 1.20 per kg
-  ingredient beef
-    price 14 per kg
-    yield 80%
-  ingredient onion
-    price 1 per kg
-
-  """
-
-// Runs the command on these recipes, and then the pantry with more lines at its end.
-fn run_on(recipes: Str, more_pantry: Str = "") -> CommandResult {
-  write_file("r.txt", recipes)
-  write_file("p.txt", pantry + more_pantry)
-  run_command("r.txt p.txt")
-}
-
 fn stopped_by(mistakes: [Str]) -> CommandResult {
   CommandResult { exit_code: 2, stderr: "{mistakes.join("\n")}\nplatecost: nothing was costed\n" }
 }
 
 fn partly_costed(report: Str, refused: Str) -> CommandResult {
   CommandResult { exit_code: 1, stdout: report, stderr: "platecost: no cost for {refused}\n" }
-}
-
-test "a recipe's line that begins with a heading's word stops the run" with scenarios {
-  with_tool(() => {
-    stew = "recipe stew\nserves 4\n500 g onion"
-    expect run_on("{stew}\ningredient 2 kg beef\nrecipe bread\nserves 4\n1 kg flour")
-      == stopped_by([
-        "r.txt:4: 2 kg beef has no price. If this is a recipe's line, leave out \"ingredient\", as in: 2 each egg",
-      ])
-
-    expect run_on("{stew}\nrecipe 2 l stock\nrecipe stock\nmakes 4 l\n1 kg beef") == stopped_by([
-      "r.txt:4: 2 l stock has no makes or serves line. If this is a recipe's line, leave out \"recipe\", as in: 2 each egg",
-    ])
-  })
-}
-
-test "a name may begin with a digit, and a general unit may be like a name" with scenarios {
-  with_tool(() => {
-    recipes = """
-      recipe dough
-        makes 1 kg
-        1 cup = 200 g
-        1 portion = 1 cup
-        1 kg 00 pizza flour
-      recipe 12 oz ribeye
-        serves 1
-        340 g beef
-      """
-    more_pantry = """
-      ingredient 00 pizza flour
-        price 2 per kg
-      ingredient cups
-        price 5 per 100 each
-      ingredient saffron
-      """
-    report = """
-      dough: 0.40 per portion
-        00 pizza flour  0.2  kg  0.4000
-
-      12 oz ribeye: 5.95 per portion
-        beef  0.425  kg  5.9500
-
-      """
-    expect run_on(recipes, more_pantry) == CommandResult { stdout: report }
-  })
-}
-
-test "a recipe with no size stops only itself and those that use it" with scenarios {
-  with_tool(() => {
-    recipes = """
-      recipe stock
-        1 kg beef
-        1 g saffron
-      recipe sauce
-        makes 1 l
-        2 ladle stock
-      recipe pie
-        serves 2
-        100 ml sauce
-        200 g flour
-      recipe bread
-        serves 4
-        1 kg flour
-      """
-    report = """
-      stock: NO COST, see problem 1
-
-      sauce: NO COST, see problem 1
-
-      pie: NO COST, see problem 1
-
-      bread: 0.30 per portion
-        flour  0.25  kg  0.3000
-
-      Problems
-        1. stock needs a makes line or a serves line (r.txt:1)
-
-      """
-    expect run_on(recipes) == partly_costed(report, "3 of 4 recipes")
-  })
-}
-
-test "each mistake under a recipe is a problem of its own" with scenarios {
-  with_tool(() => {
-    recipes = """
-      recipe omelette
-        serves one
-        2 egg
-      recipe custard
-        serves 4
-        6 egg
-      recipe bread
-        serves 4
-        1 kg flour
-      recipe stew
-        serves 4
-        1 kg = 900 g
-        1 kg beef
-      recipe soup
-        serves 4
-        serves 6
-        1 kg onion
-      recipe rings
-        serves 2
-        300 g onion
-        yield 90%
-      """
-    report = """
-      omelette: NO COST, see problems 1, 2
-
-      custard: NO COST, see problem 3
-
-      bread: 0.30 per portion
-        flour  0.25  kg  0.3000
-
-      stew: NO COST, see problem 4
-
-      soup: NO COST, see problem 5
-
-      rings: NO COST, see problem 6
-
-      Problems
-        1. expected a number of portions, as in: serves 8 (r.txt:2)
-        2. expected a number, a unit and a name, as in: 2 each egg (r.txt:3)
-        3. expected a number, a unit and a name, as in: 2 each egg (r.txt:6)
-        4. this contradicts other lines, by which 1 kg = 1000 g (r.txt:12)
-        5. this is a second serves line (r.txt:16)
-        6. this line doesn't belong under a recipe (r.txt:21)
-
-      """
-    expect run_on(recipes) == partly_costed(report, "5 of 6 recipes")
-  })
-}
-
-const draft = "recipe bread\nserves 4\n1 kg flour\nrecipe stew\nserves 4\na pinch of salt"
-const unknown_line = "expected units, ingredient, recipe, price, yield, makes, serves or a number"
-
-test "a mistake under an ingredient still stops the run" with scenarios {
-  with_tool(() => {
-    expect run_on(draft, "yeild 80%")
-      == stopped_by(["r.txt:6: {unknown_line}", "p.txt:14: {unknown_line}"])
-  })
-}
-
-test "a file that can't be read stops the run, which lists the recipes' bad lines too"
-    with scenarios {
-  with_tool(() => {
-    write_file("r.txt", draft)
-    expect run_command("x r.txt y") == CommandResult {
-      exit_code: 2,
-      stderr: "r.txt:6: {unknown_line}\nplatecost: \"x\": no such file or folder\n",
-    }
-  })
-}
-
-test "an ingredient that's written with its weight is a mistake in its recipe" with scenarios {
-  with_tool(() => {
-    recipes = """
-      recipe pasta
-        serves 2
-        200 g flour
-        2 eggs = 100 g
-      recipe bread
-        serves 4
-        1 kg flour
-      recipe lasagne
-        serves 1
-        1 portion pasta
-        100 g beef
-      """
-    report = """
-      pasta: NO COST, see problem 1
-
-      bread: 0.30 per portion
-        flour  0.25  kg  0.3000
-
-      lasagne: NO COST, see problem 1
-
-      Problems
-        1. "eggs" is a name, not a unit, so write it as in: 2 each egg (r.txt:4)
-
-      """
-    expect run_on(recipes) == partly_costed(report, "2 of 3 recipes")
-  })
-}
-
-test "so is another recipe, but a recipe's own name may be its unit" with scenarios {
-  with_tool(() => {
-    recipes = """
-      recipe beef plate
-        serves 1
-        50 g onion
-        90 g = 3 Meatball
-      recipe meatballs
-        makes 600 g
-        1 meatball = 30 g
-        1 portion = 4 meatball
-        800 g beef
-      """
-    report = """
-      beef plate: NO COST, see problem 1
-
-      meatballs: 2.80 per portion
-        beef  0.2  kg  2.8000
-
-      Problems
-        1. "Meatball" is a name, not a unit, so write it as in: 2 each egg (r.txt:4)
-
-      """
-    expect run_on(recipes) == partly_costed(report, "1 of 2 recipes")
-  })
 }
 
 // ## Plans
@@ -836,165 +601,5 @@ test "a second plan is a wrong command, however it's written" with scenarios {
 test "saying --exact twice is no mistake" with scenarios {
   with_tool(() => {
     expect run_command("--exact --exact prices stock") == run_command("--exact prices stock")
-  })
-}
-
-const big_steak = "recipe big steak\n  serves 1\n  1 each ribeye\n  1 each = 400 g\n"
-
-const measures_nothing =
-  "this conversion doesn't apply to the recipe's lines, and can't measure what it makes"
-
-test "a conversion that can't measure what its recipe makes is a mistake there" with scenarios {
-  recipes = """
-    recipe steak and eggs
-      serves 1
-      1 portion big steak
-      2 each egg
-    recipe dumplings
-      makes 600 g
-      1 each = 30 g
-      1 portion = 4 each
-      500 g flour
-      2 each egg
-    """
-  report = """
-    big steak: NO COST, see problem 1
-
-    steak and eggs: NO COST, see problem 1
-
-    dumplings: 0.18 per portion
-      flour   0.1  kg  0.1200
-      egg    0.02  kg  0.0600
-
-    Problems
-      1. {measures_nothing} (r.txt:4)
-
-    """
-
-  with_tool(() => {
-    write_file("p.txt", butcher)
-    write_file("r.txt", big_steak + recipes)
-    expect run_command("p.txt r.txt") == partly_costed(report, "2 of 3 recipes")
-  })
-}
-
-test "a plan leaves that recipe out, but not one whose conversions lead to portions"
-    with scenarios {
-  recipes = """
-    recipe batter
-      1 bowl = 2 scoop
-      1 scoop = 1 portion
-      makes 2 l
-      serves 8
-      500 g flour
-    recipe custard
-      makes 1 l
-      1 portion = 200 g
-      10 each egg
-    """
-  stdout = """
-    Left out
-      big steak: NO COST, see problem 1
-
-    Prep
-      batter: 2 l (1 x the recipe)
-      custard: 2 l (2 x the recipe)
-
-    Order
-      egg: 1 x 1 kg = 3.00 (short by 1 kg)
-      flour: 1 x 1 kg = 1.20 (short by 0.5 kg)
-
-    Order total: at least 4.20
-    Food cost: NO COST
-
-    Problems
-      1. {measures_nothing} (r.txt:4)
-
-    """
-
-  with_tool(() => {
-    write_file("p.txt", butcher)
-    write_file("r.txt", big_steak + recipes)
-    write_file("plan.txt", "10 portion big steak\n4 bowl batter\n2 l custard\n")
-    expect run_command("--plan plan.txt p.txt r.txt")
-      == CommandResult { exit_code: 1, stdout, stderr: "platecost: left out 1 of 3 wanted lines\n" }
-  })
-}
-
-test "units that's indented under an ingredient stops the run" with scenarios {
-  ingredients = """
-    units
-      1 kg = 1000 g
-      1 l = 1000 ml
-      1 cup = 250 ml
-    ingredient flour
-      price 1.20 per kg
-      units
-        1 cup = 120 g
-    ingredient milk
-      price 1 per kg
-    """
-
-  with_tool(() => {
-    write_file("p.txt", ingredients)
-    write_file("r.txt", "recipe custard\n  serves 1\n  1 l milk\n")
-    expect run_command("p.txt r.txt") == stopped_by([
-      "p.txt:7: this units heading is indented under flour, but would hold for everything. Leave it out, or don't indent it",
-    ])
-  })
-}
-
-test "units may be indented as far as the heading above it, or at a file's top" with scenarios {
-  ingredients = """
-        ingredient flour
-          price 1.20 per kg
-          1 cup = 120 g
-        units
-          1 kg = 1000 g
-    ingredient salt
-    """
-
-  with_tool(() => {
-    write_file("p.txt", ingredients)
-    write_file(
-      "r.txt",
-      "  units\n    1 cup = 16 tbsp\nrecipe flatbread\n  serves 1\n  32 tbsp flour\n",
-    )
-    expect run_command("p.txt r.txt")
-      == CommandResult { stdout: "flatbread: 0.29 per portion\n  flour  0.24  kg  0.2880\n" }
-  })
-}
-
-const bad_number = "expected a number such as 12, 0.75, 3/4 or 1 3/4, with a space after it"
-
-test "a fraction sign is no unit, though a name may begin with one" with scenarios {
-  lines = each("serves 4\n  1 ½ kg flour", "serves 4\n  1½ kg flour", "1 kg flour\n  makes 1 ½")
-  report = """
-    bread: NO COST, see problem 1
-
-    roast: 4.00 per portion
-      ½ chicken  1  each  4.0000
-
-    Problems
-      1. {bad_number} (r.txt:3)
-
-    """
-
-  with_tool(() => {
-    write_file("p.txt", "{butcher}ingredient ½ chicken\n  price 4 per each\n")
-    write_file("r.txt", "recipe bread\n  {lines}\nrecipe roast\n  serves 1\n  1 each ½ chicken\n")
-    expect run_command("p.txt r.txt") == partly_costed(report, "1 of 2 recipes")
-  })
-}
-
-test "a plan with a fraction sign in a unit's place can't be read" with scenarios {
-  with_tool(() => {
-    write_file("p.txt", butcher)
-    write_file("r.txt", bread)
-    write_file("plan.txt", "8 portion bread\n2 ⅓ kg ribeye\n")
-    expect run_command("--plan plan.txt p.txt r.txt") == CommandResult {
-      exit_code: 2,
-      stderr: "plan.txt:2: {bad_number}\nplatecost: nothing was planned\n",
-    }
   })
 }

@@ -86,264 +86,6 @@ fn partly_costed(report: Str, refused: Str) -> CommandResult {
 
 // ## Plans
 
-const suppliers = """
-  units
-    1 kg = 1000 g
-    1 l = 1000 ml
-  ingredient onion
-    price 12.50 per 10 kg
-    yield 80%
-    1 each = 150 g
-  ingredient bones
-    price 9 per 5 kg
-  ingredient butter
-    price 2.45 per 250 g
-  ingredient saffron
-  """
-
-const bistro = """
-  recipe soup
-    serves 8
-    2 kg onion
-    2 l stock
-    100 g butter
-  recipe tart
-    serves 6
-    600 g onion
-    125 g butter
-  recipe stock
-    makes 10 l
-    5 kg bones
-    4 each onion
-  recipe salad
-    serves 1
-    1 each onion
-  """
-
-const two_stocks = """
-  recipe brown
-    makes 10 l
-    5 kg bones
-    2 l white
-  recipe white
-    makes 4 l
-    1 kg onion
-    1 l brown
-  """
-
-const troubled = """
-  recipe draft
-    1 kg onion
-  recipe paella
-    serves 4
-    1 kg onion
-    1 g saffron
-  recipe glaze
-    makes 1 l
-    1 kg bones
-    1 l glaze
-  recipe tart
-    serves 6
-    600 g onion
-    125 g butter
-  """
-
-fn run_plan(recipes: Str, plan: Str, flags: Str = "") -> CommandResult {
-  write_file("p.txt", suppliers)
-  write_file("r.txt", recipes)
-  write_file("plan.txt", plan)
-  run_command("{flags} --plan plan.txt p.txt r.txt")
-}
-
-fn not_planned(mistakes: [Str]) -> CommandResult {
-  CommandResult { exit_code: 2, stderr: "{mistakes.join("\n")}\nplatecost: nothing was planned\n" }
-}
-
-test "a plan gives a prep list and an order" with scenarios {
-  plan = "40 portions soup\n12 portion tart\n"
-  stdout = """
-    Prep
-      tart: 12 portion (2 x the recipe)
-      stock: 10 l (1 x the recipe)
-      soup: 40 portion (5 x the recipe)
-
-    Order
-      onion: 2 x 10 kg = 25.00 (short by 14.75 kg)
-      bones: 1 x 5 kg = 9.00 (short by 5 kg)
-      butter: 3 x 250 g = 7.35 (short by 750 g)
-
-    Order total: 41.35
-    Food cost: 34.79
-
-    """
-
-  with_tool(() => { expect run_plan(bistro, plan) == CommandResult { stdout } })
-}
-
-test "a plan's lines add up, and the shelves come off" with scenarios {
-  plan = """
-    # Saturday
-    30 portion soup
-    10 portion SOUP
-    500 g butter  # for the tables
-
-    have 4000 ml stock
-    have 2 kg onion
-    have 20 each onion
-    have 0 kg bones
-    have 1 kg butter
-    """
-
-  stdout = """
-    Prep
-      stock: 6 l (0.6 x the recipe)
-      soup: 40 portion (5 x the recipe)
-
-    Order
-      onion: 1 x 10 kg = 12.50 (short by 7.95 kg)
-      bones: 1 x 5 kg = 9.00 (short by 3 kg)
-
-    Order total: 21.50
-    Food cost: 35.36
-
-    """
-
-  with_tool(() => { expect run_plan(bistro, plan) == CommandResult { stdout } })
-}
-
-test "an exact plan for a stock that reuses itself" with scenarios {
-  plan = "12 l master stock\nhave 2 l master stock\n"
-  stdout = """
-    Prep
-      master stock: 100/9 l (10/9 x the recipe)
-
-    Order
-      bones: 2 x 5 kg = 18 (short by 20/3 kg)
-
-    Order total: 18
-    Food cost: 72/5
-
-    """
-
-  with_tool(() => {
-    expect run_plan(
-      "recipe master stock\n  makes 10 l\n  6 kg bones\n  1 l master stock\n",
-      plan,
-      "--exact",
-    ) == CommandResult { stdout }
-  })
-}
-
-test "the shelves cover some of a loop's member" with scenarios {
-  plan = "20 l brown\n1 l white\nhave 3 l white\n"
-  stdout = """
-    Prep
-      brown: 20.5263 l (2.0526 x the recipe)
-      white: 2.1053 l (0.5263 x the recipe)
-
-    Order
-      bones: 3 x 5 kg = 27.00 (short by 10.2632 kg)
-      onion: 1 x 10 kg = 12.50 (short by 0.6579 kg)
-
-    Order total: 39.50
-    Food cost: 21.24
-
-    """
-
-  with_tool(() => {
-    expect run_plan(two_stocks, plan) == CommandResult { stdout }
-  })
-}
-
-test "the shelves cover all of a loop's member" with scenarios {
-  plan = "20 l brown\n1 l white\nhave 50 l white\n"
-  stdout = """
-    Prep
-      brown: 20 l (2 x the recipe)
-
-    Order
-      bones: 2 x 5 kg = 18.00 (short by 10 kg)
-
-    Order total: 18.00
-    Food cost: 21.24
-
-    """
-
-  with_tool(() => {
-    expect run_plan(two_stocks, plan) == CommandResult { stdout }
-  })
-}
-
-test "a plan needs nothing, and its problems stop no wanted line" with scenarios {
-  plan = "12 portion tart\nhave 12 portion tart\nhave 2 l draft\nhave 5 g saffron\n"
-  stdout = """
-    Prep
-      nothing
-
-    Order
-      nothing
-
-    Order total: 0.00
-    Food cost: 4.33
-
-    """
-
-  with_tool(() => { expect run_plan(troubled, plan) == CommandResult { stdout } })
-}
-
-test "wanted lines are left out, whatever is on the shelves" with scenarios {
-  plan = "1 l glaze\n12 portion tart\n8 portion Paella\n2 kg lemon\nhave 5 l glaze\n"
-  stdout = """
-    Left out
-      glaze: NO COST, see problem 1
-      Paella: NO COST, see problem 2
-      lemon: NO COST, see problem 3
-
-    Prep
-      tart: 12 portion (2 x the recipe)
-
-    Order
-      onion: 1 x 10 kg = 12.50 (short by 1.5 kg)
-      butter: 1 x 250 g = 2.45 (short by 250 g)
-
-    Order total: at least 14.95
-    Food cost: NO COST
-
-    Problems
-      1. impossible loop, which consumes as much as it makes, or more: "glaze" (r.txt:7)
-      2. no price for "saffron" (r.txt:6)
-      3. no price or recipe for "lemon" (plan.txt:4)
-
-    """
-
-  with_tool(() => {
-    expect run_plan(troubled, plan)
-      == CommandResult { exit_code: 1, stdout, stderr: "platecost: left out 3 of 4 wanted lines\n" }
-  })
-}
-
-test "a plan that can't be used gives exit code 2, and no lists" with scenarios {
-  with_tool(() => {
-    expect run_plan(bistro, "40 portion soup\nhave 3 l onion\n")
-      == not_planned(["plan.txt:2: no conversion from l to kg for \"onion\""])
-    expect run_plan(bistro, "have 1 kg leek\n40 portion soup")
-      == not_planned(["plan.txt:1: no price or recipe for \"leek\""])
-    expect run_plan(bistro, "40 portion soup\n2 eggs = 100 g")
-      == not_planned(["plan.txt:2: expected a line such as: 40 portion soup, or: have 3 kg onion"])
-    expect run_plan(bistro, each("", "# Saturday", "have 1 kg onion"))
-      == CommandResult { exit_code: 2, stderr: "platecost: plan.txt wants nothing\n" }
-    expect run_command("--plan x p.txt r.txt")
-      == CommandResult { exit_code: 2, stderr: "platecost: \"x\": no such file or folder\n" }
-  })
-}
-
-test "what stops the costs stops a plan too" with scenarios {
-  with_tool(() => {
-    result = run_plan(each("", "recipe onion\nserves 1", "units\n1 kg"), "1 kg onion")
-    expect result.exit_code == 2 and result == run_command("p.txt r.txt")
-  })
-}
-
 test "a damaged plan or kitchen is refused or planned, with no panic" (
   is_in_plan: Bool,
   position: u16,

@@ -29,6 +29,16 @@ pub const price_list = """
     price 3 per kg
     1 each = 50 g
 
+  # These come in packs.
+  ingredient leek
+    price 12.50 per 10 kg
+    yield 80%
+    1 each = 150 g
+  ingredient veal
+    price 9 per 5 kg
+  ingredient butter
+    price 2.45 per 250 g
+
   # This has no price.
   ingredient saffron
 

@@ -17,9 +17,6 @@ pub const price_list = """
   ingredient beef
     price 14 per kg
     yield 80%
-  ingredient egg
-    price 3.60 per 12 each
-    sold loose
 
   # These have a weight per piece.
   ingredient ribeye
@@ -39,8 +36,26 @@ pub const price_list = """
   ingredient butter
     price 2.45 per 250 g
 
-  # This has no price.
+  # These are sold loose, which each says in its own way.
+  ingredient egg
+    price 3.60 per 12 each
+    sold loose
+  ingredient gruyère
+    price 24 per kg
+    yield 95%
+    sold loose
+  ingredient shallot
+    Sold Loose
+    price 12.50 per 10 kg
+    yield 80%
+  ingredient chives
+    price 1.50 per 100 g
+    sold loose  # cut to order
+
+  # These have no price.
   ingredient saffron
+  ingredient truffle
+    sold loose
 
   """
 

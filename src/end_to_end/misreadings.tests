@@ -244,3 +244,35 @@ test "a plan with a fraction sign in a unit's place can't be read" with scenario
   expect run_on("recipe bread\n  serves 4\n  1 kg flour\n", "8 portion bread\n2 ⅓ kg ribeye\n")
     == stopped("nothing was planned", ["plan.txt:2: {bad_number}"])
 }
+
+// ## What README.md warns of, since it can't be refused
+
+test "a slash is a fraction, a point is a decimal point, and # may begin a comment" with scenarios {
+  prices = """
+    units
+      1 kg = 1000 g
+    ingredient flour #2
+      price 0.804 per 4/5 kg
+    ingredient salt
+      price 0.02 per kg
+    ingredient water
+      price 0 per l
+    """
+  recipes = """
+    recipe loaf
+      serves 1
+      1 kg flour #2
+      1.500 g salt # 1
+      #10 can beef
+      1/2 l water
+    """
+  report = """
+    loaf: 1.01 per portion
+      flour #2       1  kg   1.0050
+      salt      0.0015  kg  <0.0001
+      water        0.5  l    0.0000
+
+    """
+
+  expect run_on(recipes, prices: prices) == complete(report)
+}

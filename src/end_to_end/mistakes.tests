@@ -89,6 +89,38 @@ test "each mistake under a recipe is a problem of its own" with scenarios {
     == partial(report, "no cost for 5 of 6 recipes")
 }
 
+test "only a conversion that can't measure its recipe waits for the other mistakes" with scenarios {
+  recipes = """
+    recipe draft
+      1 cup = 200 g
+      1 cup = 300 g
+      yield 90%
+      2 cup = 400 g
+      2 onions = 300 g
+    recipe broth
+      makes 2 l
+      serves 6
+      1 portion = 250 ml
+      1 tray = 6 bun
+      1 kg bones
+    """
+  report = """
+    draft: NO COST, see problems 1, 2, 3, 4
+
+    broth: NO COST, see problem 5
+
+    Problems
+      1. draft needs a makes line or a serves line (r.txt:1)
+      2. this contradicts other lines, by which 1 cup = 200 g (r.txt:3)
+      3. this line doesn't belong under a recipe (r.txt:4)
+      4. "onions" is a name, not a unit, so write it as in: 2 each egg (r.txt:6)
+      5. this contradicts other lines, by which 2 l = 8 portion (r.txt:9)
+
+    """
+
+  expect run_on(recipes) == partial(report, "no cost for 2 of 2 recipes")
+}
+
 // ## Anywhere else
 
 const draft = "recipe bread\nserves 4\n1 kg flour\nrecipe stew\nserves 4\na pinch of salt"
@@ -98,6 +130,20 @@ test "a mistake under an ingredient stops the run" with scenarios {
   prices = "ingredient flour\nprice 1.20 per kg\nyeild 80%"
   expect run_on(draft, prices: prices, arguments: "r.txt p.txt")
     == stopped("nothing was costed", ["r.txt:6: {unknown_line}", "p.txt:3: {unknown_line}"])
+}
+
+test "a name that's defined twice stops the run" with scenarios {
+  recipes = """
+    recipe broth
+      serves 4
+      1 kg bones
+    recipe Onion
+      serves 1
+      1 kg bones
+    """
+
+  expect run_on(recipes)
+    == stopped("nothing was costed", ["r.txt:4: Onion is already defined at p.txt:6"])
 }
 
 test "a file that can't be read stops the run, which lists the recipes' bad lines too"

@@ -157,6 +157,37 @@ test "the shelves cover all of a loop's member" with scenarios {
   expect run_on(two_stocks, plan) == complete(report)
 }
 
+test "a recipe waits for what it uses through one that needs no prep" with scenarios {
+  plan = "2 portions pie\n2 l stock\nhave 5 l sauce\n"
+  recipes = """
+    recipe pie
+      serves 4
+      5 each egg
+      1 l sauce
+    recipe sauce
+      makes 1 l
+      2 l stock
+    recipe stock
+      makes 4 l
+      3 kg bones
+    """
+  report = """
+    Prep
+      stock: 2 l (0.5 x the recipe)
+      pie: 2 portion (0.5 x the recipe)
+
+    Order
+      bones: 2 x 1 kg = 4.00 (short by 1.5 kg)
+      egg: 2.5 each = 0.75 (short by 2.5 each)
+
+    Order total: 4.75
+    Food cost: 5.25
+
+    """
+
+  expect run_on(recipes, plan) == complete(report)
+}
+
 // ## Lines that are left out
 
 test "a plan needs nothing, and its problems stop no wanted line" with scenarios {
@@ -202,6 +233,34 @@ test "wanted lines are left out, whatever is on the shelves" with scenarios {
     """
 
   expect run_on(troubled, plan) == partial(report, "left out 3 of 4 wanted lines")
+}
+
+test "each wanted line is judged by itself, and a problem gives all its places" with scenarios {
+  plan = "3 each Onion\n2 kg onion\n"
+  recipes = """
+    recipe salad
+      serves 1
+      1 each onion
+    """
+  report = """
+    Left out
+      Onion: NO COST, see problem 1
+
+    Prep
+      nothing
+
+    Order
+      onion: 3 x 1 kg = 3.00 (short by 2.5 kg)
+
+    Order total: at least 3.00
+    Food cost: NO COST
+
+    Problems
+      1. no conversion from each to kg for "onion" (r.txt:3, plan.txt:1)
+
+    """
+
+  expect run_on(recipes, plan) == partial(report, "left out 1 of 2 wanted lines")
 }
 
 // ## Plans that are refused

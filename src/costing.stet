@@ -2,6 +2,7 @@
 part proofs/costing
 
 import ./fraction { Fraction, Positive }
+import ./groups
 import ./inputs
 import ./kitchen { Kitchen, Method, Recipe, Use }
 import ./menus { Menu, Route }
@@ -204,24 +205,29 @@ pub fn of(known: Kitchen) -> Costing {
 
   var found = Problems(), recipes = List<RecipeCost>()
   direct = shopping.inputs_of_all(known, edit found)
-  batches = shopping.for_each_recipe(known, direct, edit found)
-  spec all = batches
+  var unpriced = shopping.for_groups(known, direct, groups.in_order(direct), edit found)
+  spec batches = unpriced
   spec noted = found.all
-  for index, batch in take batches {
+  for index, recipe in known.recipes {
     invariant recipes.size == index, problems.are_kept(noted, found.all)
-    invariant are_outcomes(known, all, recipes)  // The lemmas below start from this.
+    invariant are_outcomes(known, batches, recipes)  // The lemmas below start from this.
+    invariant every later: Int {
+      later < index or identical(unpriced.get(later), batches.get(later))
+    }
 
-    recipe = known.recipes[index]
+    // Each shopping list is freed once it's priced, which saves a large kitchen some memory.
+    batch = unpriced.swap_remove(index) else panic("every recipe is in a group")
     recipes.push(RecipeCost {
       name: recipe.name,
       outcome: outcome_of(known, recipe, batch, edit found),
     })
   }
 
-  proof tells_of_every_gap(known, all, recipes, noted, found.all)
-  proof tells_of_every_mistake(known, all, recipes, noted, found.all)
-  proof can_balance(known, all, recipes)
-  proof has_the_only_cost(known, all, recipes)
+  proof tells_of_every_gap(known, batches, recipes, noted, found.all)
+  proof tells_of_every_mistake(known, batches, recipes, noted, found.all)
+  proof costs_what_is_sound(known, batches, recipes)
+  proof can_balance(known, batches, recipes)
+  proof has_the_only_cost(known, batches, recipes)
   Costing { recipes, problems: found.all }
 }
 

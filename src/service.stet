@@ -153,8 +153,7 @@ pub fn of(known: Kitchen, plan: Plan) -> Service {
   // minutes to solve, so only those behind the wanted lines are.
   needed = groups.behind(direct, each_line.flat_map(line => line.recipes_used))
   batches = shopping.for_groups(known, direct, needed, edit found)
-  proof tell_the_truth(known, batches, found.all)
-  (planned, left_out) = sort_out(known, plan.wanted, each_line, batches)
+  (planned, left_out) = sort_out(known, plan.wanted, each_line, batches, found.all)
 
   wanted = inputs.of_lines(known, planned, edit found)
   work = prep.least(known, direct, wanted, on_shelves.batches)
@@ -192,8 +191,10 @@ fn sort_out(
   lines: [Use],
   each_line: [Inputs],
   batches: Map<Int, Batch>,
+  _all: [Problem],
 ) -> (List<Use>, List<LeftOut>) {
-  proved require stand_for_each(_known, lines, each_line), are_verdicts(_known, batches)
+  proved require stand_for_each(_known, lines, each_line)
+  proved require shopping.are_right(_known, batches), shopping.are_told(_known, batches, _all)
   claim is_permutation(result.0 + lines_in(result.1), lines)
   claim if result.1.is_empty() { identical(result.0, lines) }
   claim every line in result.0 { has_no_problem(_known, line) }
@@ -204,7 +205,7 @@ fn sort_out(
     invariant is_permutation(planned + lines_in(left_out), lines[..at])
 
     reasons = problems_of(each_line[at], batches)
-    proof is_judged(_known, line, each_line[at], batches)
+    proof is_judged(_known, line, each_line[at], batches, _all)
     if reasons.is_empty() {
       planned.push(line)
     } else {
@@ -246,12 +247,12 @@ fn renumbered(left_out: [LeftOut], all: [Problem]) -> Coverage {
 }
 
 fn food_cost(known: Kitchen, _lines: [Use], wanted: Inputs, batches: Map<Int, Batch>) -> Fraction {
-  proved require wanted.stand_for(known, _lines), are_forced(known, batches)
+  proved require wanted.stand_for(known, _lines), shopping.are_right(known, batches)
   claim is_cost_of(result, known, _lines)
 
   var packs = wanted.packs
   spec prices = costing.pack_prices(known)
-  spec costs = costs_of(known, batches, prices)
+  spec costs = shopping.costs_of(known, batches, prices)
   spec var rest = SpecMap.of(wanted.batches)
   for recipe, count in wanted.batches {
     invariant worth.are_same(rest, _rest)

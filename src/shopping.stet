@@ -5,7 +5,7 @@ import ./fraction { Positive }
 import ./groups
 import ./inputs { Inputs }
 import ./kitchen { Kitchen }
-import ./menus { Menu, lines_of, uses_recipe }
+import ./menus { Menu, Route, lines_of, uses_recipe }
 import ./problems { Cause, Problem, Problems }
 import ./rational { Rational }
 import ./solver { Equation, Quantities }
@@ -55,54 +55,78 @@ pub spec fn Batch.is_forced(self, known: Kitchen, recipe: Int) -> Bool {
   }
 }
 
-// Returns a Batch for each of the kitchen's recipes.
-pub fn for_each_recipe(known: Kitchen, direct: [Inputs], edit found: Problems) -> List<Batch> {
-  proved require stand_for_all(known, direct), tell_of_all(known, direct, found.all)
-  claim result.size == known.recipes.size, problems.are_kept(old found.all, found.all)
+// ## What costs and plans both know of the finished recipes
 
-  claim every batch in result { has_a_reason(batch) }
+pub spec fn are_right(known: Kitchen, finished: Map<Int, Batch>) -> Bool {
+  all_inherit(known, finished)
+    and all_balance(known, finished)
+    and every recipe, batch in finished { is_right(batch, known, recipe) }
+}
 
-  // A gap or a mistake blocks its recipe, and whatever uses that.
-  claim every recipe, batch in result { batch.tells_of_gaps(known, recipe, found.all) }
-  claim every recipe, batch in result { batch.tells_of_mistakes(known, recipe, found.all) }
-  claim every user, batch in result {
-    every used: Int {
+// A gap or a mistake blocks its recipe.
+pub spec fn are_told(known: Kitchen, finished: Map<Int, Batch>, all: [Problem]) -> Bool {
+  every recipe, batch in finished {
+    batch.tells_of_gaps(known, recipe, all) and batch.tells_of_mistakes(known, recipe, all)
+  }
+}
+
+// Nothing is blocked without a reason, and what blocks a recipe blocks whatever uses it.
+pub spec fn all_inherit(known: Kitchen, finished: Map<Int, Batch>) -> Bool {
+  opaque
+  every user, batch in finished {
+    0 <= user < known.recipes.size and has_a_reason(batch) and every used: Int {
       if uses_recipe(known, user, used) {
-        0 <= used < result.size and batch.inherits_from(result[used])
+        finished.has(used) and batch.inherits_from(finished[used])
       }
     }
   }
+}
 
-  // A batch costs just what goes into it, at any prices, and no other cost would do.
-  claim every valuation: Valuation {
-    if every recipe, batch in result {
-      valuation.batches.at(recipe) == batch.cost(valuation.packs)
-    } {
-      every recipe, batch in result {
+// A batch costs just what goes into it, at any prices.
+pub spec fn all_balance(known: Kitchen, finished: Map<Int, Batch>) -> Bool {
+  opaque
+  every valuation: Valuation {
+    if are_priced(finished, valuation) {
+      every recipe, batch in finished {
         batch is :blocked(_) or menus.balances(known, recipe, valuation)
       }
     }
   }
-
-  claim every recipe, batch in result { batch is :blocked(_) or batch.is_forced(known, recipe) }
-
-  // What's impossible is refused, and what's sound isn't.
-  claim every recipe, batch in result {
-    batch is :blocked(_) or not menus.is_impossible(known, recipe)
-  }
-
-  claim every menu: Menu {
-    if menu.is_sound(known) {
-      every recipe in menu.recipes { result[recipe] is :needs(_) }
-    }
-  }
-
-  finished = for_groups(known, direct, groups.in_order(direct), edit found)
-  spec all = finished
-  batches = in_a_list(finished, direct.size)
-  proof all_finished(known, all, batches)
-  batches
 }
+
+pub spec fn are_priced(finished: Map<Int, Batch>, valuation: Valuation) -> Bool {
+  every recipe, batch in finished { valuation.batches.at(recipe) == batch.cost(valuation.packs) }
+}
+
+// No other cost would do, and what's impossible is blocked. What's sound buys something, so it
+// isn't.
+spec fn is_right(batch: Batch, known: Kitchen, recipe: Int) -> Bool {
+  (batch is :blocked(_)
+      or (batch.is_forced(known, recipe) and not menus.is_impossible(known, recipe)))
+    and if is_sound(known, recipe) { batch.cost(ones(known)) != rational.zero() }
+}
+
+pub spec fn is_sound(known: Kitchen, recipe: Int) -> Bool {
+  opaque
+  any menu: Menu { menu.is_sound(known) and menu.recipes.has(recipe) }
+}
+
+// What a batch of each costs at these prices.
+pub spec fn costs_of(known: Kitchen, finished: Map<Int, Batch>, prices: Values) -> Values {
+  opaque
+
+  claim every recipe, batch in finished {
+    if 0 <= recipe < known.recipes.size { result.at(recipe) == batch.cost(prices) }
+  }
+
+  Values {
+    list: range_list(0, known.recipes.size).map(recipe => {
+      if finished.get(recipe) is some(batch) { batch.cost(prices) } else { rational.zero() }
+    }),
+  }
+}
+
+// ## Solving
 
 // Returns a Batch for each member of these groups, and solves no others. Each group has to come
 // after those that it uses.
@@ -164,26 +188,6 @@ fn finish(edit finished: Map<Int, Batch>, group: [Int], take batches: List<Batch
 
     finished[group[at]] = batch
   }
-}
-
-fn in_a_list(take finished: Map<Int, Batch>, size: Size) -> List<Batch> {
-  claim result.size == size
-  claim every recipe, batch in result {
-    (old finished).has(recipe) and identical((old finished)[recipe], batch)
-  }
-
-  var batches = List<Batch>()
-  for recipe in 0..size {
-    invariant batches.size == recipe
-
-    invariant every later: Int {
-      later < recipe or identical(finished.get(later), (old finished).get(later))
-    }
-
-    batches.push(finished.swap_remove(recipe) else panic("every recipe is in a group"))
-  }
-
-  batches
 }
 
 // Whether a member has no problem of its own, and each recipe that it uses is in its group or

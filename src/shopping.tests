@@ -7,8 +7,8 @@ fn results(recipes: Str) -> List<Result> {
   known = kitchen_of("ingredient bones\nprice 2 per kg\n{recipes}")
   var found = Problems()
   direct = inputs_of_all(known, edit found)
-  batches = for_each_recipe(known, direct, edit found)
-  batches.map(batch => match batch {
+  batches = for_groups(known, direct, groups.in_order(direct), edit found)
+  List.filled_by(direct.size, at => match batches[at] {
     :needs(packs) => :bones(packs.get(0)?.exact_text() else "none")
     :blocked(indexes) => :stopped_by(indexes.keys().sorted().map(index => found.all[index].cause))
   })

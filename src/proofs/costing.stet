@@ -46,44 +46,23 @@ spec fn Outcome.is_of(self, known: Kitchen, recipe: Recipe, batch: Batch) -> Boo
   }
 }
 
-spec fn are_outcomes(known: Kitchen, batches: [Batch], costs: [RecipeCost]) -> Bool {
-  costs.size <= batches.size == known.recipes.size and every dish, cost in costs {
+spec fn are_outcomes(known: Kitchen, batches: Map<Int, Batch>, costs: [RecipeCost]) -> Bool {
+  costs.size <= known.recipes.size and every dish, cost in costs {
     cost.name == known.recipes[dish].name
+      and batches.has(dish)
       and cost.outcome.is_of(known, known.recipes[dish], batches[dish])
   }
 }
 
-spec fn all_inherit(known: Kitchen, batches: [Batch]) -> Bool {
-  every user, batch in batches {
-    every used: Int {
-      if menus.uses_recipe(known, user, used) {
-        0 <= used < batches.size and batch.inherits_from(batches[used])
-      }
-    }
-  }
-}
-
-proof fn inherits_along(known: Kitchen, batches: [Batch], route: Route, step: Int) {
-  require all_inherit(known, batches),
-    0 <= step < route.recipes.size,
-    0 <= route.recipes[0] < batches.size
-  require route.leads(known, route.recipes[0], route.recipes[route.recipes.size - 1])
-  decreases step
-  claim 0 <= route.recipes[step] < batches.size
-    and batches[route.recipes[0]].inherits_from(batches[route.recipes[step]])
-
-  if step > 0 { inherits_along(known, batches, route, step - 1) }
-}
-
 proof fn tells_of_every_gap(
   known: Kitchen,
-  batches: [Batch],
+  batches: Map<Int, Batch>,
   costs: [RecipeCost],
   noted: [Problem],
   all: [Problem],
 ) {
   require are_outcomes(known, batches, costs),
-    all_inherit(known, batches),
+    shopping.are_right(known, batches),
     problems.are_kept(noted, all)
   require every recipe, batch in batches { batch.tells_of_gaps(known, recipe, noted) }
   claim every dish, cost in costs {
@@ -95,7 +74,7 @@ proof fn tells_of_every_gap(
       }
     }
   } by {
-    inherits_along(known, batches, route, route.recipes.size - 1)
+    shopping.inherits_along(known, batches, route, route.recipes.size - 1)
     shopping.still_tells(batches[below], known, below, noted, all)
     unfold batches[below].tells_of_gaps(known, below, all)
   }
@@ -103,13 +82,13 @@ proof fn tells_of_every_gap(
 
 proof fn tells_of_every_mistake(
   known: Kitchen,
-  batches: [Batch],
+  batches: Map<Int, Batch>,
   costs: [RecipeCost],
   noted: [Problem],
   all: [Problem],
 ) {
   require are_outcomes(known, batches, costs),
-    all_inherit(known, batches),
+    shopping.are_right(known, batches),
     problems.are_kept(noted, all)
   require every recipe, batch in batches { batch.tells_of_mistakes(known, recipe, noted) }
   claim every dish, cost in costs {
@@ -121,24 +100,30 @@ proof fn tells_of_every_mistake(
       }
     }
   } by {
-    inherits_along(known, batches, route, route.recipes.size - 1)
+    shopping.inherits_along(known, batches, route, route.recipes.size - 1)
     shopping.still_tells_of_mistakes(batches[below], known, below, noted, all)
     unfold batches[below].tells_of_mistakes(known, below, all)
   }
 }
 
-proof fn can_balance(known: Kitchen, batches: [Batch], costs: [RecipeCost]) {
-  require are_outcomes(known, batches, costs), all_inherit(known, batches)
-  require every valuation: Valuation {
-    if every recipe, batch in batches {
-      valuation.batches.at(recipe) == batch.cost(valuation.packs)
-    } {
-      every recipe, batch in batches {
-        batch is :blocked(_) or menus.balances(known, recipe, valuation)
+proof fn costs_what_is_sound(known: Kitchen, batches: Map<Int, Batch>, costs: [RecipeCost]) {
+  require are_outcomes(known, batches, costs), shopping.are_right(known, batches)
+  require costs.size == known.recipes.size
+  claim every menu: Menu {
+    if menu.is_sound(known) {
+      every dish in menu.recipes {
+        costs[dish].outcome is :costed(_) or has_unknown_portion(known.recipes[dish])
       }
     }
+  } by {
+    prove every dish in menu.recipes { shopping.is_sound(known, dish) } by {
+      unfold shopping.is_sound(known, dish)
+    }
   }
+}
 
+proof fn can_balance(known: Kitchen, batches: Map<Int, Batch>, costs: [RecipeCost]) {
+  require are_outcomes(known, batches, costs), shopping.are_right(known, batches)
   claim every prices: Values {
     any menu: Menu, valuation: Valuation {
       menu.is_closed(known)
@@ -148,23 +133,21 @@ proof fn can_balance(known: Kitchen, batches: [Batch], costs: [RecipeCost]) {
     }
   } by {
     listed = Menu {
-      recipes: range_list(0, batches.size).filter(recipe => batches.get(recipe) is some(:needs(_))),
+      recipes: range_list(0, known.recipes.size)
+        .filter(recipe => batches.get(recipe) is some(:needs(_))),
     }
 
-    priced = Valuation {
-      packs: prices,
-      batches: Values { list: batches.map(batch => batch.cost(prices)) },
-    }
-
+    priced = Valuation { packs: prices, batches: shopping.costs_of(known, batches, prices) }
+    unfold shopping.all_inherit(known, batches)
+    unfold shopping.all_balance(known, batches)
     prove every recipe, batch in batches { listed.recipes.has(recipe) == (batch is :needs(_)) }
-    prove every recipe, batch in batches { priced.batches.at(recipe) == batch.cost(prices) }
+    prove shopping.are_priced(batches, priced)
     prove listed.is_closed(known), listed.balances(known, priced)
   }
 }
 
-proof fn has_the_only_cost(known: Kitchen, batches: [Batch], costs: [RecipeCost]) {
-  require are_outcomes(known, batches, costs)
-  require every recipe, batch in batches { batch is :blocked(_) or batch.is_forced(known, recipe) }
+proof fn has_the_only_cost(known: Kitchen, batches: Map<Int, Batch>, costs: [RecipeCost]) {
+  require are_outcomes(known, batches, costs), shopping.are_right(known, batches)
   claim every dish, cost in costs {
     every menu: Menu, valuation: Valuation {
       if cost.outcome is :costed(found)

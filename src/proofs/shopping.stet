@@ -3,7 +3,7 @@ part of shopping
 
 // ## What solve_group returns
 
-pub spec fn has_a_reason(batch: Batch) -> Bool {
+spec fn has_a_reason(batch: Batch) -> Bool {
   if batch is :blocked(reasons) { not reasons.is_empty() }
 }
 
@@ -172,38 +172,6 @@ pub spec fn tell_of_all(known: Kitchen, direct: [Inputs], all: [Problem]) -> Boo
   }
 }
 
-pub spec fn are_told(known: Kitchen, finished: Map<Int, Batch>, all: [Problem]) -> Bool {
-  every recipe, batch in finished {
-    batch.tells_of_gaps(known, recipe, all) and batch.tells_of_mistakes(known, recipe, all)
-  }
-}
-
-spec fn all_inherit(known: Kitchen, finished: Map<Int, Batch>) -> Bool {
-  opaque
-  every user, batch in finished {
-    0 <= user < known.recipes.size and has_a_reason(batch) and every used: Int {
-      if uses_recipe(known, user, used) {
-        finished.has(used) and batch.inherits_from(finished[used])
-      }
-    }
-  }
-}
-
-spec fn are_priced(finished: Map<Int, Batch>, valuation: Valuation) -> Bool {
-  every recipe, batch in finished { valuation.batches.at(recipe) == batch.cost(valuation.packs) }
-}
-
-spec fn all_balance(known: Kitchen, finished: Map<Int, Batch>) -> Bool {
-  opaque
-  every valuation: Valuation {
-    if are_priced(finished, valuation) {
-      every recipe, batch in finished {
-        batch is :blocked(_) or menus.balances(known, recipe, valuation)
-      }
-    }
-  }
-}
-
 // Every ingredient at 1 a pack.
 spec fn ones(known: Kitchen) -> Values {
   opaque
@@ -211,23 +179,6 @@ spec fn ones(known: Kitchen) -> Values {
   claim every bought in 0..known.ingredients.size { result.at(bought) != rational.zero() }
 
   Values { list: known.ingredients.map(_ => rational.one()) }
-}
-
-pub spec fn is_sound(known: Kitchen, recipe: Int) -> Bool {
-  opaque
-  any menu: Menu { menu.is_sound(known) and menu.recipes.has(recipe) }
-}
-
-spec fn is_right(batch: Batch, known: Kitchen, recipe: Int) -> Bool {
-  (batch is :blocked(_)
-      or (batch.is_forced(known, recipe) and not menus.is_impossible(known, recipe)))
-    and if is_sound(known, recipe) { batch.cost(ones(known)) != rational.zero() }
-}
-
-pub spec fn are_right(known: Kitchen, finished: Map<Int, Batch>) -> Bool {
-  all_inherit(known, finished)
-    and all_balance(known, finished)
-    and every recipe, batch in finished { is_right(batch, known, recipe) }
 }
 
 // ## Gaps and mistakes are told of
@@ -667,42 +618,17 @@ proof fn one_more_group(
   }
 }
 
-proof fn all_finished(known: Kitchen, finished: Map<Int, Batch>, batches: [Batch]) {
-  require are_right(known, finished), batches.size == known.recipes.size
-  require every recipe, batch in batches {
-    finished.has(recipe) and identical(finished[recipe], batch)
-  }
+// ## Along a route
 
-  claim every user, batch in batches {
-    every used: Int {
-      if uses_recipe(known, user, used) {
-        0 <= used < batches.size and batch.inherits_from(batches[used])
-      }
-    }
-  }
+// Whatever is behind a finished recipe is finished too, and all that blocks it blocks that recipe.
+pub proof fn inherits_along(known: Kitchen, finished: Map<Int, Batch>, route: Route, step: Int) {
+  require all_inherit(known, finished), 0 <= step < route.recipes.size
+  require finished.has(route.recipes[0])
+  require route.leads(known, route.recipes[0], route.recipes[route.recipes.size - 1])
+  decreases step
+  claim finished.has(route.recipes[step])
+    and finished[route.recipes[0]].inherits_from(finished[route.recipes[step]])
 
-  claim every valuation: Valuation {
-    if every recipe, batch in batches {
-      valuation.batches.at(recipe) == batch.cost(valuation.packs)
-    } {
-      every recipe, batch in batches {
-        batch is :blocked(_) or menus.balances(known, recipe, valuation)
-      }
-    }
-  } by {
-    prove are_priced(finished, valuation)
-    unfold all_balance(known, finished)
-  }
-
-  claim every menu: Menu {
-    if menu.is_sound(known) {
-      every recipe in menu.recipes { batches[recipe] is :needs(_) }
-    }
-  } by {
-    prove every recipe in menu.recipes { is_sound(known, recipe) } by {
-      unfold is_sound(known, recipe)
-    }
-  }
-
+  if step > 0 { inherits_along(known, finished, route, step - 1) }
   unfold all_inherit(known, finished)
 }

@@ -3,13 +3,12 @@ part proofs/costing
 
 import ./fraction { Fraction, Positive }
 import ./groups
-import ./inputs
+import ./inputs { Fault }
 import ./kitchen { Kitchen, Method, Recipe, Use }
 import ./menus { Menu, Route }
 import ./notation { portion }
 import ./problems { Problem, Problems }
 import ./rational { Rational }
-import ./sections { Mistake }
 import ./shopping { Batch }
 import ./solver { Quantities }
 import ./units { Amount, Sizes }
@@ -85,15 +84,9 @@ spec fn Breakdown.is_of(self, known: Kitchen, packs: Quantities, share: Rational
     }
 }
 
-// Whether it's a refusal, with a problem that says what this line lacks.
-spec fn Outcome.tells_of(self, known: Kitchen, line: Use, all: [Problem]) -> Bool {
-  self is :refused(reasons)
-    and any reason in reasons { inputs.is_told_at(known, line, reason, all) }
-}
-
-// Whether it's a refusal, with this mistake among its problems.
-spec fn Outcome.tells_of_mistake(self, mistake: Mistake, all: [Problem]) -> Bool {
-  self is :refused(reasons) and any reason in reasons { inputs.is_mistake_at(mistake, reason, all) }
+// Whether it's a refusal, with a problem that tells of this gap or mistake.
+spec fn Outcome.tells_of(self, known: Kitchen, fault: Fault, all: [Problem]) -> Bool {
+  self is :refused(reasons) and any reason in reasons { fault.is_told_at(known, reason, all) }
 }
 
 // Whether it's a refusal, with a problem that says that this recipe's portion doesn't convert.
@@ -119,7 +112,8 @@ pub fn of(known: Kitchen) -> Costing {
     every route: Route, below: Int {
       if route.leads(known, dish, below) {
         every line in menus.lines_of(known, below) {
-          inputs.is_complete(known, line) or cost.outcome.tells_of(known, line, result.problems)
+          inputs.is_complete(known, line)
+            or cost.outcome.tells_of(known, :gap(line), result.problems)
         }
       }
     }
@@ -137,7 +131,7 @@ pub fn of(known: Kitchen) -> Costing {
     every route: Route, below: Int {
       if route.leads(known, dish, below) {
         every mistake in menus.mistakes_of(known, below) {
-          cost.outcome.tells_of_mistake(mistake, result.problems)
+          cost.outcome.tells_of(known, :mistake(mistake), result.problems)
         }
       }
     }
@@ -223,8 +217,7 @@ pub fn of(known: Kitchen) -> Costing {
     })
   }
 
-  proof tells_of_every_gap(known, batches, recipes, noted, found.all)
-  proof tells_of_every_mistake(known, batches, recipes, noted, found.all)
+  proof refuses_every_fault(known, batches, recipes, noted, found.all)
   proof costs_what_is_sound(known, batches, recipes)
   proof can_balance(known, batches, recipes)
   proof has_the_only_cost(known, batches, recipes)

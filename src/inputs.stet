@@ -135,45 +135,54 @@ pub spec fn Inputs.are_of(self, known: Kitchen, recipe: Recipe) -> Bool {
   }
 }
 
-// Whether the problem at this index says what a line lacks.
-pub spec fn is_told_at(known: Kitchen, line: Use, index: Int, all: [Problem]) -> Bool {
-  0 <= index < all.size and explains(known, line, all[index].cause)
-}
+// What the chef has to hear of: a line that isn't complete, which is a gap, or a mistake.
+pub spec type Fault = gap(Use) | mistake(Mistake)
 
-// Whether each line that isn't complete has a problem among these that says why.
-pub spec fn Inputs.tell_of(self, known: Kitchen, lines: [Use], all: [Problem]) -> Bool {
-  opaque
-  every line in lines {
-    is_complete(known, line) or any index in @problems { is_told_at(known, line, index, all) }
+// Whether a recipe with these lines and mistakes has this fault.
+pub spec fn Fault.is_in(self, known: Kitchen, lines: [Use], mistakes: [Mistake]) -> Bool {
+  match self {
+    :gap(line) => not is_complete(known, line) and any each in lines { identical(each, line) }
+    :mistake(mistake) => any each in mistakes { identical(each, mistake) }
   }
 }
 
-// Whether the problem at this index is the mistake.
-pub spec fn is_mistake_at(mistake: Mistake, index: Int, all: [Problem]) -> Bool {
-  0 <= index < all.size and all[index].cause is :mistake(told) and told == mistake
+// Whether the problem at this index says what the line lacks, or is the mistake.
+pub spec fn Fault.is_told_at(self, known: Kitchen, index: Int, all: [Problem]) -> Bool {
+  0 <= index < all.size and match self {
+    :gap(line) => explains(known, line, all[index].cause)
+    :mistake(mistake) => all[index].cause is :mistake(told) and told == mistake
+  }
 }
 
-// Whether each of these mistakes is among its problems.
-pub spec fn Inputs.tell_of_mistakes(self, mistakes: [Mistake], all: [Problem]) -> Bool {
+// Whether each gap in these lines, and each of these mistakes, is among its problems.
+pub spec fn Inputs.tell_of_faults(
+  self,
+  known: Kitchen,
+  lines: [Use],
+  mistakes: [Mistake],
+  all: [Problem],
+) -> Bool {
   opaque
-  every mistake in mistakes {
-    any index in @problems { is_mistake_at(mistake, index, all) }
+  every fault: Fault {
+    if fault.is_in(known, lines, mistakes) {
+      any index in @problems { fault.is_told_at(known, index, all) }
+    }
   }
 }
 
 pub fn of(known: Kitchen, recipe: Recipe, edit found: Problems) -> Inputs {
-  claim result.are_of(known, recipe), result.tell_of(known, recipe.lines(), found.all)
-  claim result.tell_of_mistakes(recipe.mistakes(), found.all)
+  claim result.are_of(known, recipe)
+  claim result.tell_of_faults(known, recipe.lines(), recipe.mistakes(), found.all)
   claim problems.are_kept(old found.all, found.all)
 
   match recipe.body {
     :method(method) => of_lines(known, method.lines, edit found)
-    :mistaken(mistakes) => of_mistakes(mistakes, edit found)
+    :mistaken(mistakes) => of_mistakes(known, mistakes, edit found)
   }
 }
 
-fn of_mistakes(mistakes: Mistakes, edit found: Problems) -> Inputs {
-  claim result.tell_of_mistakes(mistakes.all, found.all),
+fn of_mistakes(_known: Kitchen, mistakes: Mistakes, edit found: Problems) -> Inputs {
+  claim result.tell_of_faults(_known, [], mistakes.all, found.all),
     problems.are_kept(old found.all, found.all)
   claim result.problems.size == mistakes.all.size
   claim result.packs.is_empty(), result.batches.is_empty(), result.recipes_used.is_empty()
@@ -186,7 +195,7 @@ fn of_mistakes(mistakes: Mistakes, edit found: Problems) -> Inputs {
 
 pub fn of_lines(known: Kitchen, lines: [Use], edit found: Problems) -> Inputs {
   claim result.problems.is_empty() == every line in lines { is_complete(known, line) }
-  claim result.stand_for(known, lines), result.tell_of(known, lines, found.all)
+  claim result.stand_for(known, lines), result.tell_of_faults(known, lines, [], found.all)
   claim problems.are_kept(old found.all, found.all)
 
   var inputs = Inputs {}
@@ -194,7 +203,7 @@ pub fn of_lines(known: Kitchen, lines: [Use], edit found: Problems) -> Inputs {
   for at, line in lines {
     // Each line so far is in the inputs, or else is told of.
     invariant inputs.stand_for(known, lines[..at])
-    invariant inputs.tell_of(known, lines[..at], found.all)
+    invariant inputs.tell_of_faults(known, lines[..at], [], found.all)
 
     spec before = inputs
     if known.find(line.name) is some(:recipe(used)) { inputs.recipes_used.push(used) }

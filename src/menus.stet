@@ -1,7 +1,7 @@
 // Words for claims about a whole kitchen, whose recipes go by their indexes. None of this runs.
 part proofs/menus
 
-import ./inputs
+import ./inputs { Fault }
 import ./kitchen { Kitchen, Use }
 import ./rational { Rational }
 import ./sections { Mistake }
@@ -13,6 +13,10 @@ pub spec fn lines_of(known: Kitchen, recipe: Int) -> [Use] {
 
 pub spec fn mistakes_of(known: Kitchen, recipe: Int) -> [Mistake] {
   if 0 <= recipe < known.recipes.size { known.recipes[recipe].mistakes() } else { [] }
+}
+
+pub spec fn has_fault(known: Kitchen, recipe: Int, fault: Fault) -> Bool {
+  fault.is_in(known, lines_of(known, recipe), mistakes_of(known, recipe))
 }
 
 pub spec fn uses_recipe(known: Kitchen, user: Int, used: Int) -> Bool {

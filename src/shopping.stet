@@ -3,7 +3,7 @@ part proofs/equations, proofs/shopping
 
 import ./fraction { Positive }
 import ./groups
-import ./inputs { Inputs }
+import ./inputs { Fault, Inputs }
 import ./kitchen { Kitchen }
 import ./menus { Menu, Route, lines_of, uses_recipe }
 import ./problems { Cause, Problem, Problems }
@@ -18,27 +18,21 @@ pub spec fn Batch.cost(self, prices: Values) -> Rational {
   if self is :needs(packs) { prices.of(packs) } else { rational.zero() }
 }
 
-// Whether each line that isn't complete blocks the batch, with a problem that says what it lacks.
-pub spec fn Batch.tells_of_gaps(self, known: Kitchen, recipe: Int, all: [Problem]) -> Bool {
-  opaque
-  every line in lines_of(known, recipe) {
-    inputs.is_complete(known, line)
-      or (self is :blocked(reasons)
-        and any reason in reasons { inputs.is_told_at(known, line, reason, all) })
-  }
+// Whether it's blocked, by a problem that tells of this fault.
+pub spec fn Batch.tells_of(self, known: Kitchen, fault: Fault, all: [Problem]) -> Bool {
+  self is :blocked(reasons) and any reason in reasons { fault.is_told_at(known, reason, all) }
 }
 
-// Whether each of the recipe's mistakes blocks the batch, as a problem.
-pub spec fn Batch.tells_of_mistakes(self, known: Kitchen, recipe: Int, all: [Problem]) -> Bool {
+// Whether each of the recipe's own gaps and mistakes blocks the batch.
+spec fn Batch.tells_of_faults(self, known: Kitchen, recipe: Int, all: [Problem]) -> Bool {
   opaque
-  every mistake in menus.mistakes_of(known, recipe) {
-    self is :blocked(reasons)
-      and any reason in reasons { inputs.is_mistake_at(mistake, reason, all) }
+  every fault: Fault {
+    if menus.has_fault(known, recipe, fault) { @tells_of(known, fault, all) }
   }
 }
 
 // Whether all that blocks a recipe that it uses blocks this one too.
-pub spec fn Batch.inherits_from(self, used: Batch) -> Bool {
+spec fn Batch.inherits_from(self, used: Batch) -> Bool {
   if used is :blocked(inherited) {
     self is :blocked(reasons) and every reason in inherited { reasons.has(reason) }
   }
@@ -65,9 +59,7 @@ pub spec fn are_right(known: Kitchen, finished: Map<Int, Batch>) -> Bool {
 
 // A gap or a mistake blocks its recipe.
 pub spec fn are_told(known: Kitchen, finished: Map<Int, Batch>, all: [Problem]) -> Bool {
-  every recipe, batch in finished {
-    batch.tells_of_gaps(known, recipe, all) and batch.tells_of_mistakes(known, recipe, all)
-  }
+  every recipe, batch in finished { batch.tells_of_faults(known, recipe, all) }
 }
 
 // Nothing is blocked without a reason, and what blocks a recipe blocks whatever uses it.

@@ -54,55 +54,24 @@ spec fn are_outcomes(known: Kitchen, batches: Map<Int, Batch>, costs: [RecipeCos
   }
 }
 
-proof fn tells_of_every_gap(
+proof fn refuses_every_fault(
   known: Kitchen,
   batches: Map<Int, Batch>,
   costs: [RecipeCost],
   noted: [Problem],
   all: [Problem],
 ) {
-  require are_outcomes(known, batches, costs),
-    shopping.are_right(known, batches),
-    problems.are_kept(noted, all)
-  require every recipe, batch in batches { batch.tells_of_gaps(known, recipe, noted) }
+  require are_outcomes(known, batches, costs), problems.are_kept(noted, all)
+  require shopping.are_right(known, batches), shopping.are_told(known, batches, noted)
   claim every dish, cost in costs {
-    every route: Route, below: Int {
-      if route.leads(known, dish, below) {
-        every line in menus.lines_of(known, below) {
-          inputs.is_complete(known, line) or cost.outcome.tells_of(known, line, all)
-        }
+    every route: Route, below: Int, fault: Fault {
+      if route.leads(known, dish, below) and menus.has_fault(known, below, fault) {
+        cost.outcome.tells_of(known, fault, all)
       }
     }
   } by {
-    shopping.inherits_along(known, batches, route, route.recipes.size - 1)
-    shopping.still_tells(batches[below], known, below, noted, all)
-    unfold batches[below].tells_of_gaps(known, below, all)
-  }
-}
-
-proof fn tells_of_every_mistake(
-  known: Kitchen,
-  batches: Map<Int, Batch>,
-  costs: [RecipeCost],
-  noted: [Problem],
-  all: [Problem],
-) {
-  require are_outcomes(known, batches, costs),
-    shopping.are_right(known, batches),
-    problems.are_kept(noted, all)
-  require every recipe, batch in batches { batch.tells_of_mistakes(known, recipe, noted) }
-  claim every dish, cost in costs {
-    every route: Route, below: Int {
-      if route.leads(known, dish, below) {
-        every mistake in menus.mistakes_of(known, below) {
-          cost.outcome.tells_of_mistake(mistake, all)
-        }
-      }
-    }
-  } by {
-    shopping.inherits_along(known, batches, route, route.recipes.size - 1)
-    shopping.still_tells_of_mistakes(batches[below], known, below, noted, all)
-    unfold batches[below].tells_of_mistakes(known, below, all)
+    shopping.tells_of_every_fault(known, batches, noted)
+    prove batches[dish].tells_of(known, fault, noted)
   }
 }
 

@@ -4,7 +4,7 @@ part of inputs
 proof fn no_lines(known: Kitchen, inputs: Inputs, lines: [Use], all: [Problem]) {
   require lines.size == 0, inputs.recipes_used.is_empty(), inputs.problems.is_empty()
   require inputs.packs.is_empty(), inputs.batches.is_empty()
-  claim inputs.stand_for(known, lines), inputs.tell_of(known, lines, all)
+  claim inputs.stand_for(known, lines), inputs.tell_of_faults(known, lines, [], all)
 
   prove every valuation: Valuation {
     valuation.of(inputs.packs, inputs.batches) == rational.zero()

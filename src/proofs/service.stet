@@ -33,7 +33,19 @@ spec fn blocks_nothing(batches: Map<Int, Batch>, used: Int) -> Bool {
 spec fn is_faultless(known: Kitchen, recipe: Int) -> Bool {
   inputs.are_complete(known, menus.lines_of(known, recipe))
     and menus.mistakes_of(known, recipe).is_empty()
-    and not menus.is_impossible(known, recipe)
+}
+
+proof fn has_no_fault(known: Kitchen, recipe: Int) {
+  require every fault: inputs.Fault { not menus.has_fault(known, recipe, fault) }
+  claim is_faultless(known, recipe)
+
+  prove every line in menus.lines_of(known, recipe) { inputs.is_complete(known, line) } by {
+    prove not menus.has_fault(known, recipe, :gap(line))
+  }
+
+  if menus.mistakes_of(known, recipe).first() is some(mistake) {
+    prove menus.has_fault(known, recipe, :mistake(mistake))
+  }
 }
 
 proof fn is_judged(
@@ -59,9 +71,9 @@ proof fn is_judged(
     prove every route: Route, below: Int {
       if route.leads(known, dish, below) { is_faultless(known, below) }
     } by {
-      shopping.inherits_along(known, batches, route, route.recipes.size - 1)
-      unfold batches[below].tells_of_gaps(known, below, all)
-      unfold batches[below].tells_of_mistakes(known, below, all)
+      shopping.tells_of_every_fault(known, batches, all)
+      prove every fault: inputs.Fault { not menus.has_fault(known, below, fault) }
+      has_no_fault(known, below)
     }
   }
 }

@@ -167,8 +167,7 @@ spec fn is_joined(
 
 pub spec fn tell_of_all(known: Kitchen, direct: [Inputs], all: [Problem]) -> Bool {
   every recipe, each in direct {
-    each.tell_of(known, lines_of(known, recipe), all)
-      and each.tell_of_mistakes(menus.mistakes_of(known, recipe), all)
+    each.tell_of_faults(known, lines_of(known, recipe), menus.mistakes_of(known, recipe), all)
   }
 }
 
@@ -188,26 +187,9 @@ proof fn all_still_told(known: Kitchen, direct: [Inputs], noted: [Problem], all:
   claim tell_of_all(known, direct, all)
 }
 
-pub proof fn still_tells(
-  batch: Batch,
-  known: Kitchen,
-  recipe: Int,
-  noted: [Problem],
-  all: [Problem],
-) {
-  require batch.tells_of_gaps(known, recipe, noted), problems.are_kept(noted, all)
-  claim batch.tells_of_gaps(known, recipe, all)
-}
-
-pub proof fn still_tells_of_mistakes(
-  batch: Batch,
-  known: Kitchen,
-  recipe: Int,
-  noted: [Problem],
-  all: [Problem],
-) {
-  require batch.tells_of_mistakes(known, recipe, noted), problems.are_kept(noted, all)
-  claim batch.tells_of_mistakes(known, recipe, all)
+proof fn still_tells(batch: Batch, known: Kitchen, recipe: Int, noted: [Problem], all: [Problem]) {
+  require batch.tells_of_faults(known, recipe, noted), problems.are_kept(noted, all)
+  claim batch.tells_of_faults(known, recipe, all)
 }
 
 proof fn one_more_told(
@@ -228,21 +210,14 @@ proof fn one_more_told(
   claim are_told(known, after, all), tell_of_all(known, direct, all)
 
   all_still_told(known, direct, noted, all)
-  prove every recipe, batch in before {
-    batch.tells_of_gaps(known, recipe, all) and batch.tells_of_mistakes(known, recipe, all)
-  } by {
+  prove every recipe, batch in before { batch.tells_of_faults(known, recipe, all) } by {
     still_tells(batch, known, recipe, noted, all)
-    still_tells_of_mistakes(batch, known, recipe, noted, all)
   }
 
-  prove every at, batch in batches { batch.tells_of_gaps(known, group[at], all) } by {
+  prove every at, batch in batches { batch.tells_of_faults(known, group[at], all) } by {
     prove 0 <= group[at] < direct.size
-    unfold direct[group[at]].tell_of(known, lines_of(known, group[at]), all)
-  }
-
-  prove every at, batch in batches { batch.tells_of_mistakes(known, group[at], all) } by {
-    prove 0 <= group[at] < direct.size
-    unfold direct[group[at]].tell_of_mistakes(menus.mistakes_of(known, group[at]), all)
+    (lines, mistakes) = (lines_of(known, group[at]), menus.mistakes_of(known, group[at]))
+    unfold direct[group[at]].tell_of_faults(known, lines, mistakes, all)
   }
 }
 
@@ -621,7 +596,7 @@ proof fn one_more_group(
 // ## Along a route
 
 // Whatever is behind a finished recipe is finished too, and all that blocks it blocks that recipe.
-pub proof fn inherits_along(known: Kitchen, finished: Map<Int, Batch>, route: Route, step: Int) {
+proof fn inherits_along(known: Kitchen, finished: Map<Int, Batch>, route: Route, step: Int) {
   require all_inherit(known, finished), 0 <= step < route.recipes.size
   require finished.has(route.recipes[0])
   require route.leads(known, route.recipes[0], route.recipes[route.recipes.size - 1])
@@ -631,4 +606,19 @@ pub proof fn inherits_along(known: Kitchen, finished: Map<Int, Batch>, route: Ro
 
   if step > 0 { inherits_along(known, finished, route, step - 1) }
   unfold all_inherit(known, finished)
+}
+
+// A fault blocks every finished recipe that it's behind, however deep.
+pub proof fn tells_of_every_fault(known: Kitchen, finished: Map<Int, Batch>, all: [Problem]) {
+  require are_right(known, finished), are_told(known, finished, all)
+  claim every dish, batch in finished {
+    every route: Route, below: Int, fault: Fault {
+      if route.leads(known, dish, below) and menus.has_fault(known, below, fault) {
+        batch.tells_of(known, fault, all)
+      }
+    }
+  } by {
+    inherits_along(known, finished, route, route.recipes.size - 1)
+    unfold finished[below].tells_of_faults(known, below, all)
+  }
 }

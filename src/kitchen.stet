@@ -343,81 +343,105 @@ fn read_method(name: Str, section: Section, general: Units, all_names: Names) ->
       })
   }
 
-  var makes: Amount? = none, serves: (Place, Amount)? = none
-  var lines = List<Use>(), conversions = List<(Place, Conversion)>()
-  var mistakes = section.unreadable_lines()
-  for at, (place, detail) in section.details {
-    invariant (makes is not none) == any line in section.details[..at] { line.1 is :makes(_) }
-    invariant (serves is not none) == any line in section.details[..at] { line.1 is :serves(_) }
+  sorted = sort_lines(name, section, all_names)
+  conversions = sorted.conversions_with_serves()
+  (known, contradictions) = accept_conversions(general, conversions)
 
-    // The rest holds until there's a mistake.
-    invariant if mistakes.is_empty() {
-      identical(conversions.map(line => line.1), conversions_in(section.details[..at]))
-    }
-
-    invariant if mistakes.is_empty() {
-      every step, line in section.details[..at] {
-        is_allowed(line.1, section.details[..step], name, all_names)
-      }
-    }
-
-    invariant if mistakes.is_empty() {
-      every line in section.details[..at] {
-        if line.1 is :makes(amount) { makes is some(kept) and identical(kept, amount) }
-      }
-    }
-
-    invariant if mistakes.is_empty() {
-      every line in section.details[..at] {
-        if line.1 is :serves(count) {
-          serves is some((_, portions))
-            and identical(portions.count, count)
-            and portions.unit == portion
-        }
-      }
-    }
-
-    {
-      match detail {
-        :makes(amount) => set_once(edit makes, amount, place, "makes")
-        :serves(count) =>
-          set_once(edit serves, (place, Amount { count, unit: portion }), place, "serves")
-        :takes(amount, used) => lines.push(Use { place, amount, name: used })
-        :conversion(conversion) => {
-          check_is_unit(conversion.left.unit, place, name, all_names)
-          check_is_unit(conversion.right.unit, place, name, all_names)
-          conversions.push((place, conversion))
-        }
-        :price(_) | :trim_yield(_) | :sold_loose => fail misplaced(place, "a recipe")
-      }
-    } catch mistake {
-      mistakes.push(mistake)
-    }
-  }
-
-  batch = makes else serves.map(((_, portions)) => portions) else {
-    // A line that can't be read may have been its size.
-    if section.unreadable.is_empty() {
-      message = "{name} needs a makes line or a serves line"
-      mistakes.push(Mistake { place: section.place, message })
-    }
-
-    fail in_order(mistakes + contradictions(general, conversions))
-  }
-
-  if serves is some((place, portions)) {
-    conversions.push((place, Conversion { left: batch, right: portions }))
-  }
-
-  known = extend_units(general, conversions) catch _ {
-    fail in_order(mistakes + contradictions(general, conversions))
-  }
-
+  // These are all listed together.
+  mistakes = sorted.mistakes + missing_size(name, section, sorted) + contradictions
   if not mistakes.is_empty() { fail in_order(mistakes) }
+
+  // Any of those hides this one, since a line that was refused may have been the missing link.
+  batch = sorted.batch() else panic("a recipe with no size has a mistake")
   check_all_measure(known, batch, conversions)
-  own = conversions.map(line => line.1)
-  mentions_portions = batch.unit == portion or leads_to_portions(known, own)
-  Method { makes: batch, lines, units: known, mentions_portions }
+
+  mentions_portions = batch.unit == portion or leads_to_portions(known, conversions)
+  Method { makes: batch, lines: sorted.uses, units: known, mentions_portions }
+}
+
+// A recipe's lines, by kind. One that's refused is only among the mistakes.
+type SortedLines {
+  makes: Amount? = none,
+  serves: (Place, Amount)? = none,
+  uses: List<Use> = [],
+  conversions: List<(Place, Conversion)> = [],
+  mistakes: List<Mistake>,
+}
+
+// Whether each of these lines is allowed, and is kept as it was written.
+spec fn SortedLines.stand_for(
+  self,
+  details: [(Place, Detail)],
+  recipe: Str,
+  all_names: Names,
+) -> Bool {
+  identical(@uses, uses_in(details))
+    and identical(@conversions.map(line => line.1), conversions_in(details))
+    and (every at, line in details { is_allowed(line.1, details[..at], recipe, all_names) })
+    and (every line in details {
+      if line.1 is :makes(amount) { @makes is some(kept) and identical(kept, amount) }
+    })
+    and every line in details {
+      if line.1 is :serves(count) {
+        @serves is some((_, portions))
+          and identical(portions.count, count)
+          and portions.unit == portion
+      }
+    }
+}
+
+// Whether it has just the kinds of size that these lines give.
+spec fn SortedLines.have_sizes_of(self, details: [(Place, Detail)]) -> Bool {
+  (@makes is not none) == (any line in details { line.1 is :makes(_) })
+    and (@serves is not none) == any line in details { line.1 is :serves(_) }
+}
+
+fn sort_lines(name: Str, section: Section, all_names: Names) -> SortedLines {
+  claim every line in section.unreadable { result.mistakes.has(line.mistake) }
+  claim result.have_sizes_of(section.details)
+  claim if result.mistakes.is_empty() { result.stand_for(section.details, name, all_names) }
+
+  var sorted = SortedLines { mistakes: section.unreadable_lines() }
+  for at, (place, detail) in section.details {
+    invariant sorted.have_sizes_of(section.details[..at])
+    invariant if sorted.mistakes.is_empty() {
+      sorted.stand_for(section.details[..at], name, all_names)
+    }
+
+    sorted.add(place, detail, name, all_names) catch mistake { sorted.mistakes.push(mistake) }
+  }
+
+  sorted
+}
+
+fn SortedLines.add(edit self, place: Place, detail: Detail, recipe: Str, all_names: Names) {
+  match detail {
+    :makes(amount) => set_once(edit @makes, amount, place, "makes")
+    :serves(count) =>
+      set_once(edit @serves, (place, Amount { count, unit: portion }), place, "serves")
+    :takes(amount, name) => @uses.push(Use { place, amount, name })
+    :conversion(conversion) => {
+      check_is_unit(conversion.left.unit, place, recipe, all_names)
+      check_is_unit(conversion.right.unit, place, recipe, all_names)
+      @conversions.push((place, conversion))
+    }
+    :price(_) | :trim_yield(_) | :sold_loose => fail misplaced(place, "a recipe")
+  }
+}
+
+fn SortedLines.batch(self) -> Amount? { @makes else @serves.map(((_, portions)) => portions) }
+
+// A serves line converts the batch to portions. It comes last, so that it's judged by all the
+// others.
+fn SortedLines.conversions_with_serves(self) -> List<(Place, Conversion)> {
+  (place, portions) = @serves else return @conversions
+  @conversions + [(place, Conversion { left: @makes else portions, right: portions })]
+}
+
+// A line that can't be read hides this mistake, since it may have been the size.
+fn missing_size(name: Str, section: Section, sorted: SortedLines) -> List<Mistake> {
+  if sorted.batch() is not none or not section.unreadable.is_empty() { return [] }
+  [Mistake { place: section.place, message: "{name} needs a makes line or a serves line" }]
 }
 
 fn check_is_unit(unit: Str, place: Place, recipe: Str, all_names: Names) {
@@ -433,17 +457,34 @@ fn in_order(mistakes: [Mistake]) -> Mistakes {
   Mistakes { all: mistakes.sorted_by(mistake => mistake.place.line) }
 }
 
-// Each conversion is judged by those before it that were accepted.
-fn contradictions(general: Units, conversions: [(Place, Conversion)]) -> List<Mistake> {
-  var known = general, found = List<Mistake>()
-  for line in conversions {
+// Returns the units with each conversion that agrees with the accepted ones before it, and a
+// mistake for each that doesn't.
+fn accept_conversions(
+  general: Units,
+  conversions: [(Place, Conversion)],
+) -> (Units, List<Mistake>) {
+  claim if result.1.is_empty() {
+    identical(result.0.given, general.given + conversions.map(line => line.1))
+  }
+
+  // Each extension adds a layer to search, so they're only taken one by one if some disagree.
+  (extend_units(general, conversions), []) catch _ { accept_one_by_one(general, conversions) }
+}
+
+fn accept_one_by_one(general: Units, conversions: [(Place, Conversion)]) -> (Units, List<Mistake>) {
+  var known = general, refused = List<Mistake>()
+  for at, line in conversions {
+    invariant if refused.is_empty() {
+      identical(known.given, general.given + conversions[..at].map(done => done.1))
+    }
+
     known = extend_units(known, [line]) catch mistake {
-      found.push(mistake)
+      refused.push(mistake)
       continue
     }
   }
 
-  found
+  (known, refused)
 }
 
 // A recipe's conversions never apply to its lines, so one that can't measure it would be ignored.
@@ -465,10 +506,12 @@ fn check_all_measure(known: Units, batch: Amount, conversions: [(Place, Conversi
 }
 
 // A conversion links its two sides, so it's enough to try one of them.
-fn leads_to_portions(known: Units, conversions: [Conversion]) -> Bool {
-  claim result == any own in conversions { units.are_linked(known.given, own.left.unit, portion) }
+fn leads_to_portions(known: Units, conversions: [(Place, Conversion)]) -> Bool {
+  claim result == any own in conversions.map(line => line.1) {
+    units.are_linked(known.given, own.left.unit, portion)
+  }
 
-  conversions.any(own => known.links(own.left.unit, portion))
+  conversions.any(((_, own)) => known.links(own.left.unit, portion))
 }
 
 fn set_once<T>(edit slot: T?, take value: T, place: Place, keyword: Str) {

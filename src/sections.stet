@@ -36,50 +36,56 @@ pub data Mistakes { all: List<Mistake> } where not all.is_empty()
 // recipe. This fails if there's one anywhere else, or a heading that may be meant as part of the
 // section above it, and then lists the recipes' too.
 pub fn split(sources: [Source]) -> List<Section> {
-  var sections = List<Section>(), mistakes = List<Mistake>(), are_all_in_recipes = true
+  var sections = List<Section>(), mistakes = List<Mistake>(), is_stopped = false
   for source in sources {
-    first_section = sections.size
+    var in_file = List<Section>()
     for index, text in source.lines() {
-      place = Place { file: source.name, line: index + 1 }
-      line = notation.parse_line(text) catch error {
-        mistake = Mistake { place, message: error.message }
+      add_line(edit in_file, Place { file: source.name, line: index + 1 }, text) catch mistake {
         mistakes.push(mistake)
-        if sections.size > first_section {
-          edit section = sections[sections.size - 1]
-          section.unreadable.push(UnreadableLine { keyword: notation.keyword_of(text), mistake })
-          if section.heading is :recipe(_) { continue }
-        }
-
-        are_all_in_recipes = false
-        continue
-      }
-
-      match line {
-        :blank => {}
-        :heading(heading) => {
-          section = Section { place, heading, indent: notation.indent_of(text) }
-          if sections[first_section..].last() is some(above)
-              and section.nesting_under(above) is some(mistake) {
-            mistakes.push(mistake)
-            are_all_in_recipes = false
-          }
-
-          sections.push(section)
-        }
-        :detail(detail) if sections.size > first_section =>
-          sections[sections.size - 1].details.push((place, detail))
-        :detail(_) => {
-          message = "expected a heading above this line: units, ingredient or recipe"
-          mistakes.push(Mistake { place, message })
-          are_all_in_recipes = false
-        }
+        if not ends_in_recipe(in_file) { is_stopped = true }
       }
     }
+
+    sections.append(in_file)
   }
 
   doubts = sections.filter_map(section => section.doubt_of_heading())
-  if not doubts.is_empty() or not are_all_in_recipes { fail Mistakes { all: doubts + mistakes } }
+  if is_stopped or not doubts.is_empty() { fail Mistakes { all: doubts + mistakes } }
   sections
+}
+
+// Fails if the line has a mistake, which is then in the last section, or else above the first.
+fn add_line(edit in_file: List<Section>, place: Place, text: Str) {
+  line = notation.parse_line(text) catch error {
+    mistake = Mistake { place, message: error.message }
+    if edit in_file.last() is some(section) {
+      section.unreadable.push(UnreadableLine { keyword: notation.keyword_of(text), mistake })
+    }
+
+    fail mistake
+  }
+
+  match line {
+    :blank => {}
+    :heading(heading) => {
+      section = Section { place, heading, indent: notation.indent_of(text) }
+      nesting = if in_file.last() is some(above) { section.nesting_under(above) } else { none }
+      in_file.push(section)
+      if nesting is some(mistake) { fail mistake }
+    }
+    :detail(detail) => {
+      edit section = in_file.last() else fail Mistake {
+        place,
+        message: "expected a heading above this line: units, ingredient or recipe",
+      }
+
+      section.details.push((place, detail))
+    }
+  }
+}
+
+fn ends_in_recipe(in_file: [Section]) -> Bool {
+  in_file.last() is some(section) and section.heading is :recipe(_)
 }
 
 // Conversions under units hold for everything, even if they're laid out as one thing's own.

@@ -8,9 +8,9 @@ import ./kitchen { Kitchen, Method, Recipe, Use }
 import ./menus { Menu, Route }
 import ./notation { portion }
 import ./problems { Problem, Problems }
+import ./quantities { Quantities }
 import ./rational { Rational }
 import ./shopping { Batch }
-import ./solver { Quantities }
 import ./units { Amount, Sizes }
 import ./worth { Valuation, Values }
 

@@ -6,9 +6,9 @@ import ./fraction { Positive }
 import ./kitchen { Kitchen, Recipe, Use }
 import ./notation { Yield }
 import ./problems { Cause, Problem, Problems }
+import ./quantities { Quantities }
 import ./rational { Rational }
 import ./sections { Mistake, Mistakes }
-import ./solver { Quantities }
 import ./worth { Valuation }
 
 pub data Inputs {
@@ -209,8 +209,8 @@ pub fn of_lines(known: Kitchen, lines: [Use], edit found: Problems) -> Inputs {
     if known.find(line.name) is some(:recipe(used)) { inputs.recipes_used.push(used) }
     measured = measure(known, line)
     match measured {
-      :packs(ingredient, count) => solver.add(edit inputs.packs, ingredient, count)
-      :batches(used, count) => solver.add(edit inputs.batches, used, count)
+      :packs(ingredient, count) => quantities.add(edit inputs.packs, ingredient, count)
+      :batches(used, count) => quantities.add(edit inputs.batches, used, count)
       :unknown(cause) => inputs.problems.push(found.note(cause, [line.place]))
       :of_mistaken_recipe => {}  // It's in `recipes_used`, so its mistakes will block this one too.
     }

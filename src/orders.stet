@@ -2,8 +2,8 @@
 import ./costing { Purchase }
 import ./fraction { Fraction, Positive }
 import ./kitchen { Kitchen }
+import ./quantities { Quantities }
 import ./rational { Rational }
-import ./solver { Quantities }
 import ./units { Amount }
 import ./worth { count_of }
 
@@ -86,7 +86,7 @@ pub fn of(known: Kitchen, needed: Quantities, on_shelves: Quantities) -> Order {
       }
     }
 
-    if item_of(known, index, solver.amount(on_shelves, index), needed[index]) is some(item) {
+    if item_of(known, index, quantities.amount(on_shelves, index), needed[index]) is some(item) {
       items.push(item)
     }
   }

@@ -9,9 +9,10 @@ import ./groups
 import ./inputs { Inputs }
 import ./kitchen { Kitchen }
 import ./menus
+import ./quantities { Quantities }
 import ./rational { Rational }
 import ./shopping
-import ./solver { Equation, Quantities }
+import ./solver { Equation }
 import ./worth { Valuation, Values, count_of }
 
 // The batches to make of each recipe, and all that the wanted lines and those batches consume.
@@ -73,8 +74,8 @@ pub fn least(_known: Kitchen, direct: [Inputs], wanted: Inputs, on_shelves: Quan
 
     spec before = prep
     each = direct[recipe]
-    solver.add_scaled(edit prep.batches_needed, each.batches, batches)
-    solver.add_scaled(edit prep.packs_needed, each.packs, batches)
+    quantities.add_scaled(edit prep.batches_needed, each.batches, batches)
+    quantities.add_scaled(edit prep.packs_needed, each.packs, batches)
     proof one_more_recipe(_known, direct, wanted, rest, recipe, before, prep)
     spec rest = rest.without(recipe)
   }
@@ -93,14 +94,15 @@ fn is_just_enough(prep: Prep, on_shelves: Quantities) -> Bool {
     (recipe, needed) => not prep.supplied(on_shelves, recipe).is_less_than(needed)
   )
     and prep.made.all(
-      (recipe, _) => prep.supplied(on_shelves, recipe) == solver.amount(prep.batches_needed, recipe)
+      (recipe, _) => prep.supplied(on_shelves, recipe)
+        == quantities.amount(prep.batches_needed, recipe)
     )
 }
 
 fn Prep.supplied(self, on_shelves: Quantities, recipe: Int) -> Fraction {
   claim result.value() == @supply(on_shelves, recipe)
 
-  solver.amount(on_shelves, recipe).plus(solver.amount(@made, recipe))
+  quantities.amount(on_shelves, recipe).plus(quantities.amount(@made, recipe))
 }
 
 // If prep is all used up, then any other that's enough makes at least as much of every recipe. So
@@ -172,12 +174,12 @@ fn batches_to_make(direct: [Inputs], wanted: Quantities, on_shelves: Quantities)
 
 fn Tally.shortfall(self, recipe: Int) -> Positive? {
   needed = try @needed.get(recipe)
-  needed.excess_over(solver.amount(@on_shelves, recipe).plus(solver.amount(@made, recipe)))
+  needed.excess_over(quantities.amount(@on_shelves, recipe).plus(quantities.amount(@made, recipe)))
 }
 
 fn Tally.make(edit self, direct: [Inputs], recipe: Int, batches: Positive) {
-  solver.add(edit @made, recipe, batches)
-  solver.add_scaled(edit @needed, direct[recipe].batches, batches)
+  quantities.add(edit @made, recipe, batches)
+  quantities.add_scaled(edit @needed, direct[recipe].batches, batches)
 }
 
 // Makes the shortfall of each member that isn't being made yet, and returns whether there was any.

@@ -12,12 +12,12 @@ fn litres(recipes: [Str], wanted: [Int], on_shelves: [Int]) -> Text {
   known = kitchen_of(text)
   var found = Problems()
   direct = shopping.inputs_of_all(known, edit found)
-  prep = least(known, direct, Inputs { batches: quantities(wanted) }, quantities(on_shelves))
-  made = List.filled_by(recipes.size, recipe => solver.amount(prep.made, recipe).exact_text())
-  "{made.join(" ")}, {solver.amount(prep.packs_needed, 0).exact_text()} kg"
+  prep = least(known, direct, Inputs { batches: quantities_of(wanted) }, quantities_of(on_shelves))
+  made = List.filled_by(recipes.size, recipe => quantities.amount(prep.made, recipe).exact_text())
+  "{made.join(" ")}, {quantities.amount(prep.packs_needed, 0).exact_text()} kg"
 }
 
-fn quantities(counts: [Int]) -> Quantities {
+fn quantities_of(counts: [Int]) -> Quantities {
   var all = Quantities()
   for key, count in counts {
     if count > 0 { all[key] = ratio(count) }

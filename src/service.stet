@@ -10,9 +10,9 @@ import ./orders { Order }
 import ./plans { Have, Plan }
 import ./prep { Prep }
 import ./problems { Problem, Problems }
+import ./quantities { Quantities }
 import ./shelves { Shelves }
 import ./shopping { Batch }
-import ./solver { Quantities }
 import ./turns
 import ./units { Amount }
 import ./worth { Valuation, Values }
@@ -261,7 +261,7 @@ fn food_cost(known: Kitchen, _lines: [Use], wanted: Inputs, batches: Map<Int, Ba
 
     :needs(each) = batches[recipe] else panic("a line that names a blocked recipe is left out")
     proof worth.move(prices.of(packs), rest, recipe, costs)
-    solver.add_scaled(edit packs, each, count)
+    quantities.add_scaled(edit packs, each, count)
     spec rest = rest.without(recipe)
   }
 

@@ -2,9 +2,9 @@
 import ./fraction { Positive }
 import ./kitchen { Kitchen }
 import ./plans { Have }
+import ./quantities { Quantities }
 import ./rational { Rational }
 import ./sections { Mistake, Mistakes }
-import ./solver { Quantities }
 import ./units { Amount, Units }
 import ./worth { Valuation }
 
@@ -103,13 +103,13 @@ fn Shelves.add(edit self, known: Kitchen, line: Have) {
       ingredient = known.ingredients[index]
       price = ingredient.price else return
       packs = measured(line, ingredient.name, ingredient.units, price.per) else return
-      solver.add(edit @packs, index, packs)
+      quantities.add(edit @packs, index, packs)
     }
     :recipe(index) => {
       recipe = known.recipes[index]
       :method(method) = recipe.body else return
       batches = measured(line, recipe.name, method.units, method.makes) else return
-      solver.add(edit @batches, index, batches)
+      quantities.add(edit @batches, index, batches)
     }
   }
 }

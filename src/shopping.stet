@@ -7,8 +7,9 @@ import ./inputs { Fault, Inputs }
 import ./kitchen { Kitchen }
 import ./menus { Menu, Route, lines_of, uses_recipe }
 import ./problems { Cause, Problem, Problems }
+import ./quantities { Quantities }
 import ./rational { Rational }
-import ./solver { Equation, Quantities }
+import ./solver { Equation }
 import ./worth { Valuation, Values }
 
 // The packs of each ingredient that one batch needs, or the indexes of the problems in the way.
@@ -377,7 +378,7 @@ fn equation_of(
     spec before = equation
     match finished.get(used) {
       some(:needs(packs)) => {
-        solver.add_scaled(edit equation.purchases, packs, batches)
+        quantities.add_scaled(edit equation.purchases, packs, batches)
         proof one_more_finished(rest, used, before, equation, recipe, _group, finished)
       }
       // This blocks the group too, so its purchases won't be used.
@@ -386,7 +387,7 @@ fn equation_of(
       }
       none => {
         position = positions.get(used) else panic("only the group's own members are unfinished")
-        solver.add(edit equation.batches, position, batches)
+        quantities.add(edit equation.batches, position, batches)
         proof one_more_member(rest, used, position, before, equation, recipe, _group, finished)
       }
     }

@@ -9,6 +9,22 @@ pub type Cause =
   | impossible_loop(recipes: List<Text>)
   | buys_nothing(recipes: List<Text>)
 
+pub fn Cause.message(self) -> Text {
+  match self {
+    :mistake(mistake) => mistake.message
+    :undefined(name) => "no price or recipe for {quoted(name)}"
+    :no_price(name) => "no price for {quoted(name)}"
+    :no_conversion(name, from, to) => "no conversion from {from} to {to} for {quoted(name)}"
+    :impossible_loop(names) =>
+      "impossible loop, which consumes as much as it makes, or more: {listed(names)}"
+    :buys_nothing(names) => "no purchased ingredient goes into {listed(names)}"
+  }
+}
+
+fn quoted(name: Str) -> Text { "\"{name}\"" }
+
+fn listed(names: [Text]) -> Text { names.map(name => quoted(name)).join(", ") }
+
 pub data Problem { cause: Cause, places: List<Place> }
 
 // Each cause is listed once, with all the places where it was met.

@@ -4,7 +4,7 @@ import ./costing { Breakdown, Costing, RecipeCost }
 import ./fraction { Fraction }
 import ./numbers { Places }
 import ./orders { Item }
-import ./problems { Cause, Problem }
+import ./problems { Problem }
 import ./service { Service, Task }
 import ./units { Amount }
 
@@ -104,24 +104,8 @@ fn problems_text(all: [Problem]) -> Text {
   var lines = "Problems\n"
   for index, problem in all {
     places = problem.places.map(place => place.label()).join(", ")
-    lines.add("  {index + 1}. {cause_text(problem.cause)} ({places})\n")
+    lines.add("  {index + 1}. {problem.cause.message()} ({places})\n")
   }
 
   lines
 }
-
-fn cause_text(cause: Cause) -> Text {
-  match cause {
-    :mistake(mistake) => mistake.message
-    :undefined(name) => "no price or recipe for {quoted(name)}"
-    :no_price(name) => "no price for {quoted(name)}"
-    :no_conversion(name, from, to) => "no conversion from {from} to {to} for {quoted(name)}"
-    :impossible_loop(names) =>
-      "impossible loop, which consumes as much as it makes, or more: {listed(names)}"
-    :buys_nothing(names) => "no purchased ingredient goes into {listed(names)}"
-  }
-}
-
-fn quoted(name: Str) -> Text { "\"{name}\"" }
-
-fn listed(names: [Text]) -> Text { names.map(name => quoted(name)).join(", ") }

@@ -2,6 +2,7 @@
 import ./fraction { Positive }
 import ./kitchen { Kitchen }
 import ./plans { Have }
+import ./problems { Cause }
 import ./quantities { Quantities }
 import ./rational { Rational }
 import ./sections { Mistake, Mistakes }
@@ -96,8 +97,7 @@ fn Shelves.add(edit self, known: Kitchen, line: Have) {
     }
   }
 
-  item = known.find(line.name)
-    else fail Mistake { place: line.place, message: "no price or recipe for \"{line.name}\"" }
+  item = known.find(line.name) else fail unusable(line, :undefined(line.name))
   match item {
     :ingredient(index) => {
       ingredient = known.ingredients[index]
@@ -123,12 +123,14 @@ fn measured(line: Have, name: Str, conversions: Units, measure: Amount) -> Posit
         == if result is some(count) { count.value() } else { rational.zero() }
   }
 
-  each = conversions.ratio(line.one_unit(), measure) else {
-    message = "no conversion from {line.unit} to {measure.unit} for \"{name}\""
-    fail Mistake { place: line.place, message }
-  }
-
+  each = conversions.ratio(line.one_unit(), measure)
+    else fail unusable(line, :no_conversion(name, line.unit, measure.unit))
   Positive.of(line.count.times(each))
+}
+
+// What would only be a problem in a wanted line stops the whole plan in a have line.
+fn unusable(line: Have, cause: Cause) -> Mistake {
+  Mistake { place: line.place, message: cause.message() }
 }
 
 proof fn no_lines(known: Kitchen, shelves: Shelves, lines: [Have]) {

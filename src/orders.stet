@@ -10,14 +10,14 @@ import ./worth { count_of }
 pub type Packing = packs(count: Positive, pack: Amount) | loose
 
 // The purchase has the amount that's ordered, and `short_by` is in the same unit.
-pub data Item { purchase: Purchase, packing: Packing, short_by: Positive }
+pub data Row { purchase: Purchase, packing: Packing, short_by: Positive }
 
-// The dearest item comes first.
-pub data Order { items: List<Item>, total: Fraction }
+// The dearest row comes first.
+pub data Order { rows: List<Row>, total: Fraction }
 
 // Whether it's just enough of this ingredient, at its price, for someone who has and needs these
 // packs.
-pub spec fn Item.is_of(self, known: Kitchen, index: Int, had: Rational, needed: Rational) -> Bool {
+pub spec fn Row.is_of(self, known: Kitchen, index: Int, had: Rational, needed: Rational) -> Bool {
   opaque
   ingredient = known.ingredients.get(index) else return false
   price = ingredient.price else return false
@@ -53,14 +53,14 @@ spec fn is_enough_loose(amount: Rational, had: Rational, needed: Rational) -> Bo
   }
 }
 
-// Whether it has an item for each ingredient that the shelves are short of, and for nothing else.
+// Whether it has a row for each ingredient that the shelves are short of, and for nothing else.
 pub spec fn Order.is_of(self, known: Kitchen, needed: Quantities, had: Quantities) -> Bool {
-  @total.value() == costing.sum_of_costs(@items.map(item => item.purchase))
-    and @items.size == needed.keys().count(index => is_short(needed, had, index))
+  @total.value() == costing.sum_of_costs(@rows.map(row => row.purchase))
+    and @rows.size == needed.keys().count(index => is_short(needed, had, index))
     and every index: Int {
       if is_short(needed, had, index) {
-        any item in @items {
-          item.is_of(known, index, count_of(had, index), count_of(needed, index))
+        any row in @rows {
+          row.is_of(known, index, count_of(had, index), count_of(needed, index))
         }
       }
     }
@@ -74,40 +74,40 @@ spec fn is_short(needed: Quantities, had: Quantities, index: Int) -> Bool {
 pub fn of(known: Kitchen, needed: Quantities, on_shelves: Quantities) -> Order {
   claim result.is_of(known, needed, on_shelves)
 
-  var items = List<Item>()
+  var rows = List<Row>()
   indexes = needed.keys()
   for at, index in indexes {
-    invariant items.size == indexes[..at].count(done => is_short(needed, on_shelves, done))
+    invariant rows.size == indexes[..at].count(done => is_short(needed, on_shelves, done))
     invariant every done in indexes[..at] {
       if is_short(needed, on_shelves, done) {
-        any item in items {
-          item.is_of(known, done, count_of(on_shelves, done), count_of(needed, done))
+        any row in rows {
+          row.is_of(known, done, count_of(on_shelves, done), count_of(needed, done))
         }
       }
     }
 
-    if item_of(known, index, quantities.amount(on_shelves, index), needed[index]) is some(item) {
-      items.push(item)
+    if row_of(known, index, quantities.amount(on_shelves, index), needed[index]) is some(row) {
+      rows.push(row)
     }
   }
 
   prove every index: Int { needed.has(index) or not is_short(needed, on_shelves, index) }
 
-  items.sort_with((a, b) => a.purchase.comes_before(b.purchase))
+  rows.sort_with((a, b) => a.purchase.comes_before(b.purchase))
   var total = fraction.whole(0)
-  for at, item in items {
-    invariant total.value() == costing.sum_of_costs(items[..at].map(done => done.purchase))
+  for at, row in rows {
+    invariant total.value() == costing.sum_of_costs(rows[..at].map(done => done.purchase))
 
-    total = total.plus(item.purchase.cost)
+    total = total.plus(row.purchase.cost)
   }
 
-  Order { items, total }
+  Order { rows, total }
 }
 
 // Returns none if there's enough already.
-fn item_of(known: Kitchen, index: Int, had: Fraction, needed: Positive) -> Item? {
+fn row_of(known: Kitchen, index: Int, had: Fraction, needed: Positive) -> Row? {
   claim (result is not none) == had.value().is_less_than(needed.value())
-  claim if result is some(item) { item.is_of(known, index, had.value(), needed.value()) }
+  claim if result is some(row) { row.is_of(known, index, had.value(), needed.value()) }
 
   lacking = try needed.excess_over(had)
   ingredient = known.ingredients[index]
@@ -119,12 +119,12 @@ fn item_of(known: Kitchen, index: Int, had: Fraction, needed: Positive) -> Item?
     spec on_shelves = had.value().times(price.per.count.value())
     proof still_just_enough(amount.value(), on_shelves, short_by.value())
     packs: Positive = amount.over(price.per.count)
-    return Item { purchase: costing.purchase_of(known, index, packs), packing: :loose, short_by }
+    return Row { purchase: costing.purchase_of(known, index, packs), packing: :loose, short_by }
   }
 
   packs: Positive = lacking.rounded_up()
   proof is_just_enough(had.value(), lacking, packs)
-  Item {
+  Row {
     purchase: costing.purchase_of(known, index, packs),
     packing: :packs(packs, price.per),
     short_by,

@@ -3,7 +3,7 @@ import unicode
 import ./costing { Breakdown, Costing, RecipeCost }
 import ./fraction { Fraction }
 import ./numbers { Places }
-import ./orders { Item }
+import ./orders { Row }
 import ./problems { Problem }
 import ./service { Service, Task }
 import ./units { Amount }
@@ -23,7 +23,7 @@ pub fn text(costs: Costing, style: Style) -> Text {
 
 pub fn service_text(planned: Service, style: Style) -> Text {
   prep = list_text("Prep", planned.tasks.map(task => task_text(task, style)))
-  order = list_text("Order", planned.order.items.map(item => item_text(item, style)))
+  order = list_text("Order", planned.order.rows.map(row => order_row_text(row, style)))
   total = style.money(planned.order.total, total_places)
   match planned.coverage {
     :complete(food_cost) =>
@@ -89,15 +89,15 @@ fn task_text(task: Task, style: Style) -> Text {
   "{task.recipe}: {style.amount(task.amount)} ({style.quantity(task.batches)} x the recipe)"
 }
 
-fn item_text(item: Item, style: Style) -> Text {
-  ordered = match item.packing {
+fn order_row_text(row: Row, style: Style) -> Text {
+  ordered = match row.packing {
     :packs(count, pack) => "{style.quantity(count)} x {style.amount(pack)}"
-    :loose => style.amount(item.purchase.bought)
+    :loose => style.amount(row.purchase.bought)
   }
 
-  cost = style.money(item.purchase.cost, total_places)
-  short_by = "{style.quantity(item.short_by)} {item.purchase.bought.unit}"
-  "{item.purchase.ingredient}: {ordered} = {cost} (short by {short_by})"
+  cost = style.money(row.purchase.cost, total_places)
+  short_by = "{style.quantity(row.short_by)} {row.purchase.bought.unit}"
+  "{row.purchase.ingredient}: {ordered} = {cost} (short by {short_by})"
 }
 
 fn problems_text(all: [Problem]) -> Text {

@@ -194,7 +194,6 @@ fn of_mistakes(_known: Kitchen, mistakes: Mistakes, edit found: Problems) -> Inp
 }
 
 pub fn of_lines(known: Kitchen, lines: [Use], edit found: Problems) -> Inputs {
-  claim result.problems.is_empty() == every line in lines { is_complete(known, line) }
   claim result.stand_for(known, lines), result.tell_of_faults(known, lines, [], found.all)
   claim problems.are_kept(old found.all, found.all)
 

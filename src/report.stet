@@ -1,4 +1,5 @@
-// Lays out the costs, or a service, for a chef to read. Numbers are rounded here, and nowhere else.
+// Lays out the costs, or a service, for a chef to read. Numbers are rounded here only for display.
+// The one rounding that changes an answer is in orders, which rounds up what's to be bought.
 import unicode
 import ./costing { Breakdown, Costing, RecipeCost }
 import ./fraction { Fraction }

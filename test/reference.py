@@ -5,13 +5,15 @@ The model shares no method with the program. It knows each unit's true size, fin
 reachability, judges them by the signs of an inverse matrix, and solves a whole dish at once.
 Each kitchen is run twice, for the exact report and for the rounded one.
 """
-import os
 import random
 import re
-import subprocess
+import sys
 from collections import Counter, namedtuple
 from decimal import ROUND_HALF_UP, Decimal, getcontext
 from fractions import Fraction as F
+
+sys.dont_write_bytecode = True
+from program import run
 
 KITCHENS = 2000
 KITCHENS_WITH_MISTAKES = 1000
@@ -310,27 +312,26 @@ def expected_paragraph(recipe, purchases, is_exact):
     return f"{recipe.name}: {money(total, 2)} per {basis}", rows
 
 
-def write_files(rng, items):
-    """Shuffles the sections into two files, and returns the items in their new order."""
+def shuffled_files(rng, items):
+    """Shuffles the sections into two files. Returns those, and the items in their new order."""
     sections = [(None, UNITS)] + [(item, "\n".join(item.text)) for item in items]
     rng.shuffle(sections)
     cut = rng.randint(0, len(sections))
+    files = {}
     for name, part in [("a", sections[:cut]), ("b", sections[cut:])]:
-        with open(name, "w") as file:
-            file.write("\n".join(text for _, text in part))
+        files[name] = "\n".join(text for _, text in part)
         line = 1
         for item, text in part:
             if item:
                 item.file, item.first_line = name, line
             line += text.count("\n") + 1
-    return [item for item, _ in sections]
+    return files, [item for item, _ in sections]
 
 
-def run(is_exact, *options):
+def read_report(files, is_exact, plan=None):
     """Returns the exit code, each paragraph's lines, and the numbered problems."""
-    command = [os.environ["PROGRAM"], *["--exact"] * is_exact, *options, "a", "b"]
-    done = subprocess.run(command, capture_output=True, text=True)
-    assert done.returncode in (0, 1), done.stderr
+    done = run(files, *["--exact"] * is_exact, plan=plan)
+    assert done.exit_code in (0, 1), done.stderr
     report, _, listed = done.stdout.partition("\nProblems\n")
     problems = {}
     for line in listed.splitlines():
@@ -339,7 +340,7 @@ def run(is_exact, *options):
             problems[number] = (text.partition(' "')[0], *sorted(re.findall(r'"(.*?)"', text)))
         else:
             problems[number] = ("mistake", text)
-    return done.returncode, [text.splitlines() for text in report.split("\n\n")], problems
+    return done.exit_code, [text.splitlines() for text in report.split("\n\n")], problems
 
 
 def compare(rng, seen, has_mistakes):
@@ -349,8 +350,9 @@ def compare(rng, seen, has_mistakes):
             add_mistakes(rng, recipe)
     for recipe in recipes:
         judge_conversions(recipe)
-    in_files = [item for item in write_files(rng, ingredients + recipes) if item in recipes]
-    reports = {is_exact: run(is_exact) for is_exact in (True, False)}
+    files, in_order = shuffled_files(rng, ingredients + recipes)
+    in_files = [item for item in in_order if item in recipes]
+    reports = {is_exact: read_report(files, is_exact) for is_exact in (True, False)}
     all_wanted = set()
     for position, recipe in enumerate(in_files):
         below = reached_from(recipe, recipes)

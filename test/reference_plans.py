@@ -16,8 +16,8 @@ from types import SimpleNamespace
 sys.dont_write_bytecode = True
 from reference import (
     UNDEFINED, Line, add_line, add_mistakes, batches_made, expected_problems, expected_purchases,
-    judge_conversions, printers, problems_of_lines, random_kitchen, reached_from, run, share_used,
-    write_files, written,
+    judge_conversions, printers, problems_of_lines, random_kitchen, reached_from, read_report,
+    share_used, shuffled_files, written,
 )
 
 PLANS = 3000
@@ -39,7 +39,7 @@ def add_loop(rng, recipes):
 
 
 def random_plan(rng, ingredients, recipes):
-    """Writes a plan. Returns its wanted lines as written, and the packs or batches on the shelves."""
+    """Returns a plan, its wanted lines as written, and the packs or batches on the shelves."""
     plan = SimpleNamespace(text=[], lines=[])
     choices = recipes * 8 + ingredients * 2 + [UNDEFINED]
     for item in rng.choices(choices, k=rng.randint(1, 4)):
@@ -55,9 +55,8 @@ def random_plan(rng, ingredients, recipes):
             unit = "pinch"
         plan.text.insert(rng.randint(0, len(plan.text)), f"have {count} {unit} {item.name.title()}")
         shelves[item] += share
-    with open("plan", "w") as file:
-        file.write("\n".join(plan.text))
-    return [(" ".join(name.split()), line) for name, line in zip(names, plan.lines)], shelves
+    wanted = [(" ".join(name.split()), line) for name, line in zip(names, plan.lines)]
+    return "\n".join(plan.text), wanted, shelves
 
 
 def problems_of_line(line, recipes):
@@ -154,8 +153,9 @@ def compare_plan(rng, seen):
         add_mistakes(rng, rng.choice(recipes))
     for recipe in recipes:
         judge_conversions(recipe)
-    in_files = [item for item in write_files(rng, ingredients + recipes) if item in recipes]
-    wanted, shelves = random_plan(rng, ingredients, recipes)
+    files, in_order = shuffled_files(rng, ingredients + recipes)
+    in_files = [item for item in in_order if item in recipes]
+    plan, wanted, shelves = random_plan(rng, ingredients, recipes)
 
     judged = [(name, line, problems_of_line(line, recipes)) for name, line in wanted]
     left_out = [(name, problems) for name, _, problems in judged if problems]
@@ -168,7 +168,7 @@ def compare_plan(rng, seen):
     food_cost = sum(cost_of_line(line, ingredients, recipes) for line in planned.lines)
 
     for is_exact in (True, False):
-        exit_code, paragraphs, problems = run(is_exact, "--plan", "plan")
+        exit_code, paragraphs, problems = read_report(files, is_exact, plan)
         if left_out:
             check_left_out(paragraphs.pop(0), problems, left_out)
         assert exit_code == bool(left_out) == bool(problems)

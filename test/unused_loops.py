@@ -3,13 +3,12 @@
 
 Each of these loops takes about a minute to solve, and each plan should take well under a second.
 """
-import os
-import subprocess
 import sys
 from random import Random
 
 sys.dont_write_bytecode = True
-from reference import random_kitchen, write_files
+from program import run
+from reference import random_kitchen, shuffled_files
 from reference_plans import random_plan
 
 SECONDS_ALLOWED = 10
@@ -48,20 +47,12 @@ STOCKS = large_kitchen(200, 120, 4, lambda rng, n: [(n + 1) % 120, *rng.sample(r
 CATERER = large_kitchen(600, 1000, 8, lambda rng, n: rng.sample(range(1000 if n < 10 else min(n, 150)), 3))
 
 
-def write(**files):
-    for name, text in files.items():
-        with open(name, "w") as file:
-            file.write(text)
+def run_plan(files, plan):
+    return run(files, plan=plan, timeout=SECONDS_ALLOWED)
 
 
-def run_plan(*files):
-    command = [os.environ["PROGRAM"], "--plan", "plan", *files]
-    done = subprocess.run(command, capture_output=True, text=True, timeout=SECONDS_ALLOWED)
-    return done.returncode, done.stdout, done.stderr
-
-
-write(butcher=BUTCHER, stocks=STOCKS, plan="9 l starter\n1 kg ribeye\nhave 2 l d7")
-assert run_plan("butcher", "stocks") == (0, """Prep
+beside_stocks = {"butcher": BUTCHER, "stocks": STOCKS}
+assert run_plan(beside_stocks, "9 l starter\n1 kg ribeye\nhave 2 l d7") == (0, """Prep
   starter: 10 l (10 x the recipe)
 
 Order
@@ -72,12 +63,10 @@ Order total: 46.00
 Food cost: 46.00
 """, "")
 
-write(plan="9 l starter\nhave 2 kg d7")
 refusal = 'plan:2: no conversion from kg to l for "d7"\nplatecost: nothing was planned\n'
-assert run_plan("butcher", "stocks") == (2, "", refusal)
+assert run_plan(beside_stocks, "9 l starter\nhave 2 kg d7") == (2, "", refusal)
 
-write(caterer=CATERER, plan="1 kg f0")
-assert run_plan("butcher", "caterer") == (0, """Prep
+assert run_plan({"butcher": BUTCHER, "caterer": CATERER}, "1 kg f0") == (0, """Prep
   nothing
 
 Order
@@ -91,20 +80,19 @@ Food cost: 13.19
 def compare_beside_loop(rng):
     """The loop may use what's wanted, be used by other dishes, be on the shelves or have problems."""
     ingredients, recipes = random_kitchen(rng)
-    write_files(rng, ingredients + recipes)
-    random_plan(rng, ingredients, recipes)
-    alone = run_plan("a", "b")
+    files, _ = shuffled_files(rng, ingredients + recipes)
+    plan, _, _ = random_plan(rng, ingredients, recipes)
+    alone = run_plan(files, plan)
 
     # These go below the last stock's lines.
     more = [f"1 {recipe.unit} {recipe.name}" for recipe in recipes]
     more += ["1 kg unheard of", "99 l d119", "recipe leftovers\nserves 1\n1 l d7"]
-    write(stocks="\n".join([STOCKS] + [line for line in more if rng.random() < 0.3]))
-    with open("plan", "a") as file:
-        file.writelines(f"\nhave {rng.randint(0, 3)} l d{n}" for n in range(rng.randint(0, 2)))
-    files = ["a", "b"]
-    files.insert(rng.randint(0, 2), "stocks")
-    assert run_plan(*files) == alone
-    return alone[0]
+    stocks = "\n".join([STOCKS] + [line for line in more if rng.random() < 0.3])
+    plan += "".join(f"\nhave {rng.randint(0, 3)} l d{n}" for n in range(rng.randint(0, 2)))
+    beside = list(files.items())
+    beside.insert(rng.randint(0, 2), ("stocks", stocks))
+    assert run_plan(dict(beside), plan) == alone
+    return alone.exit_code
 
 
 exit_codes = set()

@@ -7,9 +7,9 @@ import sys
 from random import Random
 
 sys.dont_write_bytecode = True
+from kitchens import random_kitchen, random_plan, shuffled_files
 from program import run
-from reference import random_kitchen, shuffled_files
-from reference_plans import random_plan
+from trials import for_each_seed
 
 SECONDS_ALLOWED = 10
 PLANS = 200
@@ -95,12 +95,5 @@ def compare_beside_loop(rng):
     return alone.exit_code
 
 
-exit_codes = set()
-for seed in range(PLANS):
-    try:
-        exit_codes.add(compare_beside_loop(Random(f"unused {seed}")))
-    except Exception:
-        print(f"plan {seed} is slow or different beside a loop")
-        raise
-
-assert exit_codes == {0, 1}, "some plans should be complete, and the others partial"
+exit_codes = for_each_seed([f"unused {n}" for n in range(PLANS)], compare_beside_loop)
+assert set(exit_codes) == {0, 1}, "some plans should be complete, and the others partial"

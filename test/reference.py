@@ -15,10 +15,21 @@ from model import (
     reached_from,
 )
 from program import read_report
-from trials import for_each_seed
+from trials import expect_outcomes, for_each_seed
 
 KITCHENS = 2000
 KITCHENS_WITH_MISTAKES = 1000
+
+OUTCOMES = [
+    # A recipe is costed.
+    "costed", "solved together", "costed beside a mistake", "measured by a chain",
+    "used by the portion", "uses an unknown portion", "rounded from a tie", "too small to show",
+    # It's costed with its size given in each way.
+    "makes", "serves", "makes, serves", "makes, portion", "serves, portion",
+    # It's refused.
+    "no price or recipe for", "no price for", "no conversion", "unknown portion", "impossible loop",
+    "no purchased ingredient goes into", "mistake", "measures nothing", "uses a mistake",
+]
 
 
 def compare(rng, seen, has_mistakes):
@@ -76,5 +87,4 @@ seen = Counter()
 for_each_seed(range(KITCHENS), lambda rng: compare(rng, seen, has_mistakes=False))
 later_seeds = range(KITCHENS, KITCHENS + KITCHENS_WITH_MISTAKES)
 for_each_seed(later_seeds, lambda rng: compare(rng, seen, has_mistakes=True))
-print(dict(seen))
-assert len(seen) == 22 and min(seen.values()) >= 50, "the kitchens should reach every outcome"
+expect_outcomes(seen, OUTCOMES, at_least=50)

@@ -15,9 +15,17 @@ from model import (
     used_by,
 )
 from program import read_report
-from trials import for_each_seed
+from trials import expect_outcomes, for_each_seed
 
 PLANS = 3000
+
+OUTCOMES = [
+    "complete", "partly planned",
+    # The prep.
+    "covered exactly", "all of a loop", "part of a loop",
+    # The order.
+    "whole packs exactly", "loose exactly", "the nearest would be short", "loose beside packs",
+]
 
 
 def check_left_out(paragraph, problems, left_out):
@@ -78,5 +86,4 @@ def compare_plan(rng, seen):
 
 seen = Counter()
 for_each_seed([f"plan {n}" for n in range(PLANS)], lambda rng: compare_plan(rng, seen))
-print(dict(seen))
-assert len(seen) == 9 and min(seen.values()) >= 30, "the plans should reach every outcome"
+expect_outcomes(seen, OUTCOMES, at_least=30)

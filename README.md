@@ -1,59 +1,57 @@
 # platecost
 
-Works out what one portion of each dish costs, and what's bought for it, from files of prices and
-recipes. It follows recipes through other recipes, trim losses and unit conversions, in exact
-fractions. Stocks that reuse themselves or each other are solved as simultaneous equations.
-With `--plan`, it says [what to prep and order](#planning-a-service) for a service.
+platecost tells a chef what one portion of each dish costs, and what has to be bought for it. It reads
+files of prices and recipes, and follows each recipe through other recipes, trim losses and unit
+conversions, in exact fractions. It solves stocks that reuse themselves or each other, and it never
+guesses a missing price. It can also say [what to prep and order](#planning-a-service) for a service.
 
-`stet build` writes the program to tmp/main. Give it any number of files, in any order:
+## A first example
+Save this as soup.txt:
+
+    units
+      1 kg = 1000 g
+
+    ingredient onion
+      price 12 per 10 kg
+      yield 80%
+
+    ingredient bones
+      price 2 per kg
+
+    recipe stock
+      makes 10 l
+      4.5 kg bones
+      1 l stock
+
+    recipe onion soup
+      serves 4
+      800 g onion
+      1 l stock
+
+Run `stet build`, which writes the program to tmp/main. Then give it the file:
+
+    tmp/main soup.txt
+
+It prints:
+
+    stock: 10.00 per batch of 10 l
+      bones  5  kg  10.0000
+
+    onion soup: 0.55 per portion
+      onion   0.25  kg  0.3000
+      bones  0.125  kg  0.2500
+
+Each recipe gets its cost, and then a row for each ingredient, with how much is bought and what that
+costs. A portion of soup has 200 g of peeled onion, so 250 g is bought. The stock has no portions, so
+it's costed by the batch. Each batch starts with a litre of the last one, which brings its 4.5 kg of
+bones up to 5.
+
+Each figure is rounded by itself, so the rows may not add up to the total as printed. `--exact` shows
+the fractions, which do.
+
+You can give any number of files, in any order. The folder examples/ has a larger kitchen:
 
     tmp/main examples/units.txt examples/prices.txt examples/recipes.txt
-
-For each recipe, it prints the cost, and then how much of each ingredient is bought and what that
-costs. A recipe without portions is costed by the batch.
-
-    braised chicken: 2.04 per portion
-      chicken thigh  0.2907  kg  1.9768
-      onion          0.0428  kg  0.0535
-      veal bones     0.0043  lb  0.0091
-      water          0.1449  l   0.0000
-
-Each figure is rounded by itself, so the lines may not add up to the total as printed. `--exact`
-shows the fractions, which do.
-
-A recipe that depends on a missing price, a missing conversion or an impossible loop gets no cost,
-and the others still get theirs. `tmp/main examples/*.txt` ends like this:
-
-    saffron chicken: NO COST, see problems 1, 2, 3
-
-    Problems
-      1. no conversion from each to kg for "chicken thigh" (examples/trouble.txt:13)
-      2. no price or recipe for "saffron" (examples/trouble.txt:14)
-      3. impossible loop, which consumes as much as it makes, or more: "glaze", "jus" (examples/trouble.txt:2, examples/trouble.txt:6)
-
-A mistake under a recipe's heading stops only that recipe and those that use it, however deep. That
-covers a line that can't be read or doesn't belong there, a second `makes` or `serves`, a conversion
-that contradicts others or can't measure what the recipe makes, and a missing size. Each mistake is a
-problem of its own:
-
-      1. stew needs a makes line or a serves line (r.txt:1)
-
-A recipe with a mistake lists only its mistakes. Its other lines aren't followed, and no missing
-conversion to it is reported. One with a line that can't be read isn't also said to lack a size.
-
-The whole run stops for a file that can't be read, a name that's defined twice, a heading that may be
-a recipe's line, `units` indented under an ingredient or a recipe (see below for both), or a mistake
-under `units`, under an ingredient or above the first heading. It then also lists the recipes' lines
-that can't be read.
-
-| Exit code | Meaning |
-|-|-|
-| 0 | Every recipe was costed, or every wanted line was planned. |
-| 1 | Some recipes have no cost, or some wanted lines were left out. |
-| 2 | The command, a file or the plan is wrong, so nothing was costed or planned. |
-| 3 | The report couldn't be written. |
-
-If its reader stops early, as `| head` does, the command ends quietly by SIGPIPE, like other tools.
 
 ## The notation
 Files are UTF-8 text, with three kinds of heading. Each line belongs to the heading above it.
@@ -81,45 +79,11 @@ Files are UTF-8 text, with three kinds of heading. Each line belongs to the head
 - A unit is one word that doesn't begin with a digit or a fraction sign (¼, ½, ¾, or ⅐ to ⅞). So
   `1 ½ kg flour` can't be read: write `1 1/2 kg flour`. A name such as `½ chicken` is fine.
 - No conversion is built in, and examples/units.txt is a start.
+- A line that begins with `#` is a comment. Later in a line, `#` needs a space on both sides to begin
+  one, so `flour #2` is a name.
 - Names ignore case. Units don't, so `T` and `t` can be different spoons.
 
-NOTES.md has the finer points.
-
-### Where a conversion holds
-Whatever is under `units` holds for everything. So `1 lb = 16 oz` with `1 cup = 8 oz` gives everything
-a density, and a missing one goes unreported. Writing `1 cup = 8 floz` avoids that.
-
-One ingredient's density goes straight under its own heading. A `units` heading stops the run if the
-nearest heading above it in that file is an ingredient or a recipe, and is indented less. A space or a
-tab counts as one. Indentation means nothing otherwise.
-
-A recipe's conversions only measure what it makes. So one is a mistake in that recipe if no chain links
-its units to the unit in `makes`, or to `portion`. A chain may use the recipe's conversions in any
-order, the general ones and `serves`. This is only reported if the recipe has no other kind of mistake.
-
-A conversion that's accepted still never applies to the recipe's lines. With `makes 400 g` and
-`1 each = 400 g`, a line of `1 each ribeye` is costed at the ingredient's own weight per piece. Write
-`400 g ribeye`.
-
-### Lines that read as something else
-`2 eggs = 100 g` reads as a conversion, which would leave the eggs out. So a conversion under a recipe
-is a mistake in that recipe, if either unit matches the name of an ingredient or of another recipe, in
-any file. They match if, ignoring case, they're equal or one is the other plus `s` or `es`. `portion`,
-and any unit that appears under `units`, never match. Write `2 each egg` or `100 g egg`.
-
-This doesn't catch `2 yolks = 36 g` where nothing is named yolk, even if there's an `egg yolk`. Nor
-does it catch other plurals, such as `loaves` for `loaf`, or `2 egg = 100 g` if `egg` appears under
-`units`. Those are taken as conversions if they can measure what the recipe makes, as with
-`makes 1 kg`, and then add nothing to the cost.
-
-`ingredient 2 kg beef` reads as a heading, which would leave the beef out of the recipe above. So a
-heading whose name begins with a digit stops the whole run, if it's an ingredient with no price, or a
-recipe with no `makes` or `serves` line. Write a recipe's line as `2 kg beef`.
-`ingredient 00 pizza flour` with a price is fine, as is `recipe 12 oz ribeye` with a size.
-
-This doesn't catch a line with its name first, such as `ingredient beef 2 kg` or `recipe stock 2 l`,
-or one that happens to have a price or a size below it. Those are taken as headings, and the recipe
-above is costed without them.
+Some lines [may not mean what you expect](#what-to-watch-for), and NOTES.md has the finer points.
 
 ## Planning a service
 `--plan PLAN` prints a prep list and an order in place of the costs, and works with `--exact`. A plan
@@ -166,6 +130,9 @@ places. It costs that amount at the price's rate, so `price 12.50 per 10 kg` is 
 `--exact` orders the same amount, shown as `51/100 kg`. `sold loose` ignores case, and can stand
 anywhere under its ingredient, but only once. It changes nothing but the order and its total.
 
+A dear loose ingredient, such as saffron, is best priced per gram. At `price 9000 per kg`, a need for
+0.1 g is rounded up to `0.01 kg = 90.00`. At `price 9 per g`, the order is `0.1 g = 0.90`.
+
 A plan doesn't check that a loop has something to start from. A stock that takes a ladle of itself is
 planned in its steady state, as it's costed, even with none on the shelves.
 
@@ -179,6 +146,92 @@ met. Other problems aren't shown, and don't change the exit code.
 A `have` line for an ingredient with no price, or a recipe with a mistake, is ignored. The run stops
 for any other whose name is unknown or whose unit doesn't convert, for a line of neither kind, for a
 plan that can't be read or wants nothing, and for whatever stops it without a plan.
+
+## When something is missing or wrong
+A recipe that depends on a missing price, a missing conversion or an impossible loop gets no cost,
+and the others still get theirs. `tmp/main examples/*.txt` ends like this:
+
+    saffron chicken: NO COST, see problems 1, 2, 3
+
+    Problems
+      1. no conversion from each to kg for "chicken thigh" (examples/trouble.txt:13)
+      2. no price or recipe for "saffron" (examples/trouble.txt:14)
+      3. impossible loop, which consumes as much as it makes, or more: "glaze", "jus" (examples/trouble.txt:2, examples/trouble.txt:6)
+
+A mistake under a recipe's heading stops only that recipe and those that use it, however deep. That
+covers a line that can't be read or doesn't belong there, a second `makes` or `serves`, a conversion
+that contradicts others or can't measure what the recipe makes, and a missing size. Each mistake is a
+problem of its own:
+
+      1. stew needs a makes line or a serves line (r.txt:1)
+
+A recipe with a mistake lists only its mistakes. Its other lines aren't followed, and no missing
+conversion to it is reported. One with a line that can't be read isn't also said to lack a size.
+
+The whole run stops for a file that can't be read, a name that's defined twice, a heading that may be
+a recipe's line, `units` indented under an ingredient or a recipe ([see below](#what-to-watch-for) for
+both), or a mistake under `units`, under an ingredient or above the first heading. It then also lists the
+recipes' lines that can't be read.
+
+| Exit code | Meaning |
+|-|-|
+| 0 | Every recipe was costed, or every wanted line was planned. |
+| 1 | Some recipes have no cost, or some wanted lines were left out. |
+| 2 | The command, a file or the plan is wrong, so nothing was costed or planned. |
+| 3 | The report couldn't be written. |
+
+If its reader stops early, as `| head` does, the command ends quietly by SIGPIPE, like other tools.
+
+## What to watch for
+
+### Numbers and comments
+The program gives no warning of these.
+- `price 60 per 4/5 lb` is for four fifths of a pound, and not a case of four bags. For four bags of
+  5 lb, write `price 60 per 20 lb`.
+- `1.500 g` is a gram and a half. Write `1500 g` if you mean a kilo and a half.
+- `#10 can beef` is a comment, so that beef is left out of its recipe or plan. So is the end of
+  `tuna # 1`, which is just `tuna`. Write `1 can beef` and `tuna #1`.
+
+### Where a conversion holds
+Whatever is under `units` holds for everything. So `1 lb = 16 oz` with `1 cup = 8 oz` gives everything
+a density, and a missing one goes unreported. Writing `1 cup = 8 floz` avoids that.
+
+In the same way, a portion's weight under `units` gives a weight to a recipe that only says `serves`.
+With `1 portion = 200 g` there, a recipe that `serves 4` is taken to weigh 800 g. A dish that takes
+`400 g` of it is then charged for half the batch, whatever that really weighs.
+
+One ingredient's density goes straight under its own heading. A `units` heading stops the run if the
+nearest heading above it in that file is an ingredient or a recipe, and is indented less. A space or a
+tab counts as one. Indentation means nothing otherwise.
+
+A recipe's conversions only measure what it makes. So one is a mistake in that recipe if no chain links
+its units to the unit in `makes`, or to `portion`. A chain may use the recipe's conversions in any
+order, the general ones and `serves`. This is only reported if the recipe has no other kind of mistake.
+
+A conversion that's accepted still never applies to the recipe's lines. With `makes 400 g` and
+`1 each = 400 g`, a line of `1 each ribeye` is costed at the ingredient's own weight per piece. Write
+`400 g ribeye`.
+
+### Lines that read as something else
+`2 eggs = 100 g` reads as a conversion, which would leave the eggs out. So a conversion under a recipe
+is a mistake in that recipe, if either unit matches the name of an ingredient or of another recipe, in
+any file. They match if, ignoring case, they're equal or one is the other plus `s` or `es`. `portion`,
+and any unit that appears under `units`, never match. Write `2 each egg` or `100 g egg`.
+
+This doesn't catch `2 yolks = 36 g` where nothing is named yolk, even if there's an `egg yolk`. Nor
+does it catch other plurals, such as `loaves` for `loaf`, or `2 egg = 100 g` if `egg` appears under
+`units`. Those are taken as conversions if they can measure what the recipe makes, as with
+`makes 1 kg`, and then add nothing to the cost.
+
+`ingredient 2 kg beef` reads as a heading, which would leave the beef out of the recipe above. So a
+heading whose name begins with a digit stops the whole run, if it's an ingredient with no price, or a
+recipe with no `makes` or `serves` line. Write a recipe's line as `2 kg beef`.
+`ingredient 00 pizza flour` with a price is fine, as is `recipe 12 oz ribeye` with a size.
+
+This doesn't catch a line with its name first, such as `ingredient beef 2 kg` or `recipe stock 2 l`,
+or one that happens to have a price or a size below it. Nor does it catch `ingredient .5 kg beef` or
+`ingredient ½ kg beef`, whose names don't begin with a digit. Those are all taken as headings, and the
+recipe above is costed without them.
 
 ## What's proved and what's tested
 The proofs are about the exact costs and lists, for the recipes and plans as the program has read them.
@@ -256,25 +309,31 @@ by which no batch gains. That every loop is one or the other is a known theorem,
   that nothing is left over of any that's made, and the program panics if not.
 
 **Only tested**
-- Reading: the notation and its numbers, which heading a line belongs to, that every ingredient, recipe
-  and general conversion is passed on to be costed, and that files and recipes with no mistake are
-  accepted. So are refusing a heading that may be a line, an indented `units` or a fraction sign for a
-  unit, which mistakes stop the whole run, and that a recipe's other mistakes are all listed, in the
-  right words.
-- Writing: the report's digits, order and layout, lowest terms, the places of problems, that a dish
-  lists no problem but those that stop it, and the exit codes.
-- Plans: reading one, refusing a second, that the search's answer passes its check, that no unused loop
-  is solved, the order of each list, which problems are given for a line that's left out, and the words
-  that mark a plan as incomplete.
+- Most of reading is only tested. That covers the notation and its numbers, which heading a line belongs
+  to, that every ingredient, recipe and general conversion is passed on to be costed, and that files and
+  recipes with no mistake are accepted. It also covers refusing a heading that may be a line, an indented
+  `units` or a fraction sign for a unit, which mistakes stop the whole run, and that a recipe's other
+  mistakes are all listed, in the right words.
+- For the report, tests check its digits, order and layout, lowest terms, the places of problems, that a
+  dish lists no problem but those that stop it, and the exit codes.
+- For plans, tests check reading one, refusing a second, that the search's answer passes its check, that
+  no unused loop is solved, the order of each list, which problems are given for a line that's left out,
+  and the words that mark a plan as incomplete.
 
 test/reference.py compares the exact and the rounded report with an independent model on 3,000 random
 kitchens, a third of them with mistakes, and the solver's tests compare it with Cramer's rule.
 test/reference_plans.py does the same for 3,000 random plans, by trying every possible prep list.
 
-5,000 nested recipes take about a second, and so does a loop of 40 stocks that all use each other.
-Exact fractions grow long in larger tangles: 100 such stocks take about 20 seconds. A loop of 200
-stocks with few links can take 5 seconds too, depending on the order of their lines. But with hundreds
-of ingredients, a loop of over 100 recipes can take minutes (see REVIEWS.md).
+`stet prove` checks the proofs, and `stet test --scripts` runs all the tests.
+
+## How long it takes
+5,000 nested recipes take about a second, but only if their breakdowns are short. If each leads to
+hundreds of ingredients, the report can have millions of lines, and take a minute or two.
+
+A loop of 40 stocks that all use each other takes about a second too. Exact fractions grow long in larger
+tangles: 100 such stocks take about 20 seconds. A loop of 200 stocks with few links can take 5 seconds,
+depending on the order of their lines. But with hundreds of ingredients, a loop of over 100 recipes can
+take minutes.
 
 A plan reads every recipe, but only solves those behind its wanted lines, so it never waits for a loop
 that it doesn't use (test/unused_loops.py). One that preps all of a very long loop takes longer than its

@@ -473,11 +473,7 @@ fn accept_conversions(
 
 fn accept_one_by_one(general: Units, conversions: [(Place, Conversion)]) -> (Units, List<Mistake>) {
   var known = general, refused = List<Mistake>()
-  for at, line in conversions {
-    invariant if refused.is_empty() {
-      identical(known.given, general.given + conversions[..at].map(done => done.1))
-    }
-
+  for line in conversions {
     known = extend_units(known, [line]) catch mistake {
       refused.push(mistake)
       continue

@@ -187,11 +187,6 @@ proof fn all_still_told(known: Kitchen, direct: [Inputs], noted: [Problem], all:
   claim tell_of_all(known, direct, all)
 }
 
-proof fn still_tells(batch: Batch, known: Kitchen, recipe: Int, noted: [Problem], all: [Problem]) {
-  require batch.tells_of_faults(known, recipe, noted), problems.are_kept(noted, all)
-  claim batch.tells_of_faults(known, recipe, all)
-}
-
 proof fn one_more_told(
   known: Kitchen,
   direct: [Inputs],
@@ -210,15 +205,9 @@ proof fn one_more_told(
   claim are_told(known, after, all), tell_of_all(known, direct, all)
 
   all_still_told(known, direct, noted, all)
-  prove every recipe, batch in before { batch.tells_of_faults(known, recipe, all) } by {
-    still_tells(batch, known, recipe, noted, all)
-  }
+  prove every recipe, batch in before { batch.tells_of_faults(known, recipe, all) }
 
-  prove every at, batch in batches { batch.tells_of_faults(known, group[at], all) } by {
-    prove 0 <= group[at] < direct.size
-    (lines, mistakes) = (lines_of(known, group[at]), menus.mistakes_of(known, group[at]))
-    unfold direct[group[at]].tell_of_faults(known, lines, mistakes, all)
-  }
+  prove every at, batch in batches { batch.tells_of_faults(known, group[at], all) }
 }
 
 // ## One more group

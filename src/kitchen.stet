@@ -345,7 +345,13 @@ fn read_method(name: Str, section: Section, general: Units, all_names: Names) ->
 
   sorted = sort_lines(name, section, all_names)
   conversions = sorted.conversions_with_serves()
-  (known, contradictions) = accept_conversions(general, conversions)
+
+  // A recipe with no size is refused anyway, so it's not worth trying its conversions all at once.
+  (known, contradictions) = if sorted.has_size() {
+    accept_conversions(general, conversions)
+  } else {
+    accept_one_by_one(general, conversions)
+  }
 
   // These are all listed together.
   mistakes = sorted.mistakes + missing_size(name, section, sorted) + contradictions
@@ -429,6 +435,8 @@ fn SortedLines.add(edit self, place: Place, detail: Detail, recipe: Str, all_nam
   }
 }
 
+fn SortedLines.has_size(self) -> Bool { @makes is not none or @serves is not none }
+
 fn SortedLines.batch(self) -> Amount? { @makes else @serves.map(((_, portions)) => portions) }
 
 // A serves line converts the batch to portions. It comes last, so that it's judged by all the
@@ -440,7 +448,7 @@ fn SortedLines.conversions_with_serves(self) -> List<(Place, Conversion)> {
 
 // A line that can't be read hides this mistake, since it may have been the size.
 fn missing_size(name: Str, section: Section, sorted: SortedLines) -> List<Mistake> {
-  if sorted.batch() is not none or not section.unreadable.is_empty() { return [] }
+  if sorted.has_size() or not section.unreadable.is_empty() { return [] }
   [Mistake { place: section.place, message: "{name} needs a makes line or a serves line" }]
 }
 

@@ -38,15 +38,14 @@ pub data Mistakes { all: List<Mistake> } where not all.is_empty()
 pub fn split(sources: [Source]) -> List<Section> {
   var sections = List<Section>(), mistakes = List<Mistake>(), is_stopped = false
   for source in sources {
-    var in_file = List<Section>()
+    first_in_file = sections.size
     for index, text in source.lines() {
-      add_line(edit in_file, Place { file: source.name, line: index + 1 }, text) catch mistake {
+      place = Place { file: source.name, line: index + 1 }
+      add_line(edit sections, first_in_file, place, text) catch mistake {
         mistakes.push(mistake)
-        if not ends_in_recipe(in_file) { is_stopped = true }
+        if not ends_in_recipe(sections[first_in_file..]) { is_stopped = true }
       }
     }
-
-    sections.append(in_file)
   }
 
   doubts = sections.filter_map(section => section.doubt_of_heading())
@@ -54,11 +53,11 @@ pub fn split(sources: [Source]) -> List<Section> {
   sections
 }
 
-// Fails if the line has a mistake, which is then in the last section, or else above the first.
-fn add_line(edit in_file: List<Section>, place: Place, text: Str) {
+// Fails if the line has a mistake, which is then in the file's last section, or above its first.
+fn add_line(edit sections: List<Section>, first_in_file: Int, take place: Place, text: Str) {
   line = notation.parse_line(text) catch error {
     mistake = Mistake { place, message: error.message }
-    if edit in_file.last() is some(section) {
+    if edit sections[first_in_file..].last() is some(section) {
       section.unreadable.push(UnreadableLine { keyword: notation.keyword_of(text), mistake })
     }
 
@@ -69,12 +68,13 @@ fn add_line(edit in_file: List<Section>, place: Place, text: Str) {
     :blank => {}
     :heading(heading) => {
       section = Section { place, heading, indent: notation.indent_of(text) }
-      nesting = if in_file.last() is some(above) { section.nesting_under(above) } else { none }
-      in_file.push(section)
+      above: read Section? = sections[first_in_file..].last()
+      nesting = if above is some(last) { section.nesting_under(last) } else { none }
+      sections.push(section)
       if nesting is some(mistake) { fail mistake }
     }
     :detail(detail) => {
-      edit section = in_file.last() else fail Mistake {
+      edit section = sections[first_in_file..].last() else fail Mistake {
         place,
         message: "expected a heading above this line: units, ingredient or recipe",
       }
